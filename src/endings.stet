@@ -1,0 +1,78 @@
+// The lengths that the match may have, how likely each is, and which are still possible.
+
+// In hundredths of a percent.
+pub const certain = 10_000
+pub type Chance = Int where 0 <= it <= certain
+
+// `chances` has an entry for each length, shortest first, as judged before the match. A match that
+// takes three wins has three lengths, so its size is also the number of wins. The match can still
+// end after any number of games from `fewest` to `most`, even one whose chance was given as 0.
+pub data Endings { chances: List<Chance>, fewest: Int, most: Int }
+  where chances.sum() == certain and 1 <= chances.size <= fewest <= most < 2 * chances.size,
+    "needs chances that add up to 10000, and lengths that the match can have"
+
+// Returns none unless the chances add up to 100%.
+pub fn Endings.with_chances(chances: [Chance]) -> Endings? {
+  if chances.is_empty() or chances.sum() != certain { return none }
+  Endings { chances, fewest: chances.size, most: 2 * chances.size - 1 }
+}
+
+// A best-of-five between evenly matched sides.
+pub const even_best_of_five = Endings { chances: [2500, 3750, 3750], fewest: 3, most: 5 }
+
+pub fn Endings.shortest(self) -> Int { @chances.size }
+pub fn Endings.best_of(self) -> Int { 2 * @chances.size - 1 }
+
+// Returns none if the match can't have those lengths.
+pub fn Endings.between(self, fewest: Int, most: Int) -> Endings? {
+  if not (@shortest() <= fewest <= most <= @best_of()) { return none }
+  Endings { chances: @chances, fewest, most }
+}
+
+// An ending's probability is its share of all the possible endings' weights.
+pub data Ending { games: Int, weight: Chance }
+
+// If everything that's left was given no chance, those endings count as equally likely.
+pub fn Endings.possible(self) -> List<Ending> {
+  claim result.size == @most - @fewest + 1
+  claim every at, ending in result { ending.games == @fewest + at }
+
+  left = @chances[@fewest - @shortest()..@most - @shortest() + 1]
+  is_upset = left.sum() == 0
+  List.filled_by(left.size, at => Ending {
+    games: @fewest + at,
+    weight: if is_upset { 1 } else { left[at] },
+  })
+}
+
+// An exact probability. The first two cases are about every possible ending, however
+// unlikely, so a `share` can still be all or none of the weight.
+pub type Odds = in_every_ending | in_no_ending | share(weight: Int, total: Int)
+
+pub fn Endings.odds(self, holds_after: fn(Int) -> Bool) -> Odds {
+  possible = @possible()
+  good = possible.filter(ending => holds_after(ending.games))
+  if good.is_empty() { return :in_no_ending }
+  if good.size == possible.size { return :in_every_ending }
+  :share(good.sum(ending => ending.weight), possible.sum(ending => ending.weight))
+}
+
+// Rounds to a tenth of a percent, but never so that something doubtful looks settled.
+pub fn Odds.percent(self) -> Text {
+  :share(weight, total) = self else return if self is :in_every_ending { "100%" } else { "0%" }
+  match (weight * 1000 + total / 2) / total {
+    0 => "<0.1%"
+    1000 => ">99.9%"
+    tenths if tenths % 10 == 0 => "{tenths / 10}%"
+    tenths => "{tenths / 10}.{tenths % 10}%"
+  }
+}
+
+// The expected value of an amount that depends on the number of games and is never negative,
+// rounded half up.
+pub fn Endings.expected(self, amount_after: fn(Int) -> Int) -> Int {
+  possible = @possible()
+  total = possible.sum(ending => ending.weight)
+  weighted = possible.sum(ending => i128(amount_after(ending.games)) * ending.weight)
+  Int((weighted + total / 2) / total)
+}
