@@ -22,6 +22,25 @@ pub type Plan {
       @deals[later].spot.advertiser != @deals[earlier].spot.advertiser
     }
   }
+  // A break whose time has passed is never left open, where a promise could still count on it.
+  claim every later in 0..@breaks.size {
+    every earlier in 0..later {
+      not (@breaks[earlier].status is :open and @breaks[later].status is :aired)
+    }
+  }
+  // The endings agree with what has aired and what's still to come.
+  claim every lane in @breaks {
+    (lane.status is not :aired or lane.stage.games_needed() <= @endings.fewest)
+      and (lane.status is not :open or lane.stage.games_needed() <= @endings.most)
+  }
+  // **Aired spots never move.** An aired break keeps its place, and all that's in it.
+  claim every method { keeps_aired((old self).breaks, @breaks) }
+
+pub fn keeps_aired(before: [Break], after: [Break]) -> Bool {
+  every at in 0..before.size {
+    before[at].status is not :aired or (at < after.size and after[at] == before[at])
+  }
+}
 
 pub fn Plan.new() -> Plan { Plan {} }
 
@@ -48,6 +67,10 @@ fn with_lineups(lanes: [Break], lineups: Lineups) -> List<Break> {
 
   var changed = List<Break>()
   for at, lane in lanes {
+    if lane.status is :lost and lineups[at].size > lane.lineup.size {
+      fail Refusal.is_lost(lane.name)
+    }
+
     changed.push(if lane.lineup == lineups[at] { lane } else { lane.with_lineup(lineups[at]) })
   }
 
@@ -56,13 +79,16 @@ fn with_lineups(lanes: [Break], lineups: Lineups) -> List<Break> {
 
 // Where a new break goes: as near to the wanted position as the order of the broadcast allows.
 pub fn Plan.position_for(self, stage: Stage, wanted: Size) -> Size {
-  last_earlier = @breaks.find_last_where(lane => lane.stage.precedes(stage))
+  last_earlier =
+    @breaks.find_last_where(lane => lane.stage.precedes(stage) or lane.status is :aired)
   first = if last_earlier is some(at) { at + 1 } else { 0 }
   last = @breaks.find_where(lane => stage.precedes(lane.stage)) else @breaks.size
   min(max(wanted, first), last)
 }
 
 pub fn Plan.add_break(edit self, name: Name, stage: Stage, seconds: Seconds, near: Size) {
+  if stage.games_needed() > @endings.most { fail Refusal.no_such_game(stage.games_needed()) }
+  check_none_aired(@breaks, lane => stage.precedes(lane.stage))
   @breaks.insert(@position_for(stage, near), Break.new(name, stage, seconds))
 }
 
@@ -70,7 +96,17 @@ pub fn Plan.edit_break(edit self, at: Size, name: Name, seconds: Seconds) {
   @breaks[at] = @breaks[at].revised(name, seconds, @breaks[at].lineup)
 }
 
-pub fn Plan.remove_break(edit self, at: Size) { @breaks.remove(at) }
+pub fn Plan.remove_break(edit self, at: Size) {
+  if @breaks[at].status is :aired { fail Refusal.has_aired(@breaks[at].name) }
+  check_none_aired(@breaks[at..], _ => true)
+  @breaks.remove(at)
+}
+
+fn check_none_aired(lanes: [Break], is_later: fn(Break) -> Bool) {
+  if lanes.first_where(lane => lane.status is :aired and is_later(lane)) is some(aired) {
+    fail Refusal.time_has_passed(aired.name)
+  }
+}
 
 fn check_name_is_free(signed: [Deal], name: Name, except: Size?) {
   for at, deal in signed {
@@ -102,4 +138,55 @@ pub fn Plan.remove_deal(edit self, at: Size) {
   former = @deals[at].spot
   @rearrange(@breaks.map(lane => lane.lineup.filter(spot => spot != former)))
   @deals.remove(at)
+}
+
+// A break that airs shows that its game is being played, which rules out the shorter endings.
+pub fn Plan.air(edit self, at: Size) {
+  require at < @breaks.size
+
+  claim if succeeds {
+    @breaks[at].status is :aired and @breaks[at].lineup == (old @breaks)[at].lineup
+  }
+
+  match @breaks[at].status {
+    :aired => fail Refusal.has_aired(@breaks[at].name)
+    :lost => fail Refusal.is_lost(@breaks[at].name)
+    :open => {}
+  }
+
+  if @breaks[..at].first_where(lane => lane.status is :open) is some(earlier) {
+    fail Refusal.earlier_is_open(earlier.name)
+  }
+
+  @endings = Endings { ..@endings, fewest: max(@endings.fewest, @breaks[at].stage.games_needed()) }
+  @breaks[at].status = :aired
+}
+
+// This says nothing about the ending, since a break can also be lost to an overrun or a fault.
+pub fn Plan.lose(edit self, at: Size) {
+  if @breaks[at].status is :aired { fail Refusal.has_aired(@breaks[at].name) }
+  @breaks[at].status = :lost
+}
+
+pub fn Plan.reopen(edit self, at: Size) {
+  games = @breaks[at].stage.games_needed()
+  if games > @endings.most { fail Refusal.no_such_game(games) }
+  check_none_aired(@breaks[at..], _ => true)
+  @breaks[at].status = :open
+}
+
+// The breaks of games that can no longer be played are lost.
+pub fn Plan.set_endings(edit self, latest: Endings) {
+  check_none_aired(@breaks, lane => lane.stage.games_needed() > latest.fewest)
+  for edit lane in @breaks {
+    if lane.stage.games_needed() > latest.most { lane.status = :lost }
+  }
+
+  @endings = latest
+}
+
+pub fn Plan.set_length(edit self, fewest: Int, most: Int) {
+  narrowed = @endings.between(fewest, most)
+    else fail Refusal.no_such_length(@endings.shortest(), @endings.best_of())
+  @set_endings(narrowed)
 }

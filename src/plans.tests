@@ -52,3 +52,57 @@ test "an advertiser leaves with its spots, unless one is keeping rivals apart" {
   plan.remove_deal(0)
   expect plan.lineups() == [[volt, pop], [], [], []] and plan.deals.size == 2
 }
+
+test "nothing changes a break that has aired" {
+  var plan = plan_with([[fizz, volt], [], [], []])
+  plan.air(0)
+  deal = plan.deals[0]
+  expect plan.rearrange([[volt, fizz], [], [], []]) fails :has_aired("Opener")
+  expect plan.edit_break(0, "First", 90) fails :has_aired("Opener")
+  expect plan.remove_break(0) fails :has_aired("Opener")
+  expect plan.lose(0) fails :has_aired("Opener")
+  expect plan.reopen(0) fails :time_has_passed("Opener")
+  expect plan.remove_deal(0) fails :has_aired("Opener")
+  expect plan.edit_deal(0, Deal { ..deal, spot: Spot { ..fizz, seconds: 5 } }) fails :has_aired(_)
+
+  // The terms can still be renegotiated.
+  plan.edit_deal(0, Deal { ..deal, promised: 1 })
+}
+
+test "breaks air in order" {
+  var plan = plan_with([[], [], [], []])
+  expect plan.air(1) fails :earlier_is_open("Opener")
+  plan.lose(0)
+  expect plan.air(0) fails :is_lost("Opener")
+  plan.air(1)
+  expect plan.reopen(0) fails :time_has_passed("Fourth")
+  expect plan.add_break("Late", :game(3), 30, near: 0) fails :time_has_passed("Fourth")
+  plan.add_break("Timeout", :game(4), 30, near: 0)
+  expect plan.breaks[2].name == "Timeout"
+}
+
+test "a break that airs rules out shorter matches, and a lost one rules out nothing" {
+  var plan = plan_with([[], [], [], []])
+  plan.air(0)
+  plan.lose(2)
+  expect (plan.endings.fewest, plan.endings.most) == (3, 5)
+  plan.air(1)
+  expect (plan.endings.fewest, plan.endings.most) == (4, 5)
+  expect plan.set_length(3, 3) fails :time_has_passed("Fourth")
+}
+
+test "an early ending takes the later games' breaks, but not those after the match" {
+  var plan = plan_with([[], [fizz], [], []])
+  expect plan.set_length(2, 2) fails :no_such_length(3, 5)
+  plan.set_length(3, 3)
+  expect plan.breaks.map(lane => lane.status) == [:open, :lost, :lost, :open]
+  expect plan.reopen(1) fails :no_such_game(4)
+  expect plan.add_break("Extra", :game(4), 30, near: 0) fails :no_such_game(4)
+}
+
+test "a spot can leave a lost break, but can't enter one" {
+  var plan = plan_with([[volt], [fizz], [], []])
+  plan.lose(1)
+  expect plan.rearrange([[], [fizz, volt], [], []]) fails :is_lost("Fourth")
+  plan.rearrange([[volt], [], [], [fizz]])
+}

@@ -5,6 +5,11 @@ pub type Refusal =
   | rivals_meet(first: Text, second: Text)
   | has_aired(break_name: Text)
   | name_taken(advertiser: Text)
+  | is_lost(break_name: Text)
+  | earlier_is_open(break_name: Text)
+  | time_has_passed(aired_break: Text)
+  | no_such_game(game: Int)
+  | no_such_length(shortest: Int, longest: Int)
 
 pub fn Refusal.message(self) -> Text {
   match self {
@@ -12,5 +17,10 @@ pub fn Refusal.message(self) -> Text {
     :rivals_meet(first, second) => "Rivals {first} and {second} would play back to back."
     :has_aired(name) => "{name} has aired, so it can't change."
     :name_taken(name) => "There's already an advertiser called {name}."
+    :is_lost(name) => "{name} is lost, so nothing can air in it."
+    :earlier_is_open(name) => "{name} comes first. Mark it aired or lost."
+    :time_has_passed(name) => "It's too late for that: {name} has aired."
+    :no_such_game(game) => "There will be no game {game}."
+    :no_such_length(shortest, longest) => "The match lasts from {shortest} to {longest} games."
   }
 }
