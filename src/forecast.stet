@@ -1,0 +1,104 @@
+// What a plan delivers and earns under each ending that's still possible.
+import ./breaks { Break, Game }
+import ./deals { Deal }
+import ./endings { Odds }
+import ./plans { Plan }
+
+// Whether the break airs in a match of that many games.
+pub fn comes(lane: Break, games: Game) -> Bool {
+  lane.status is :aired or (lane.status is :open and lane.stage.games_needed() <= games)
+}
+
+pub fn odds_of_coming(plan: Plan, lane: Break) -> Odds {
+  plan.endings.odds(games => comes(lane, games))
+}
+
+fn spots_in(lane: Break, deal: Deal) -> Size {
+  lane.lineup.count(spot => spot.advertiser == deal.spot.advertiser)
+}
+
+pub fn showings(plan: Plan, deal: Deal, games: Game) -> Size {
+  claim result == times_seen(plan.breaks, deal.spot.advertiser, games)
+
+  plan.breaks.sum(lane => if comes(lane, games) { spots_in(lane, deal) } else { 0 })
+}
+
+pub fn aired(plan: Plan, deal: Deal) -> Size {
+  plan.breaks.sum(lane => if lane.status is :aired { spots_in(lane, deal) } else { 0 })
+}
+
+// The promised showings that have no place, as they were never given one or their break was lost.
+pub fn waiting(plan: Plan, deal: Deal) -> Size {
+  max(deal.promised - showings(plan, deal, plan.endings.most), 0)
+}
+
+// What a viewer would count. It's stated apart from the code above, in order to check it.
+spec fn times_seen(lanes: [Break], advertiser: Str, games: Int) -> Int {
+  lanes.sum(lane => {
+    is_seen = match lane.status {
+      :aired => true
+      :lost => false
+      :open => if lane.stage is :game(number) { number <= games } else { true }
+    }
+
+    if is_seen { lane.lineup.count(spot => spot.advertiser == advertiser) } else { 0 }
+  })
+}
+
+spec fn is_always_kept(plan: Plan, deal: Deal) -> Bool {
+  every games in plan.endings.fewest..=plan.endings.most {
+    times_seen(plan.breaks, deal.spot.advertiser, games) >= deal.promised
+  }
+}
+
+pub table Verdict | title: Str {
+  kept            | "kept"     // Enough spots have aired already.
+  safe            | "safe"     // Enough will air, however the match ends.
+  at_risk         | "at risk"  // It depends on the ending.
+  short           | "short"    // No ending is enough, as the plan stands.
+}
+
+pub fn verdict(plan: Plan, deal: Deal) -> Verdict {
+  // **Safe means safe.** Chances play no part in it.
+  claim (result is :kept | :safe) == is_always_kept(plan, deal)
+
+  endings = plan.endings
+  var is_ever_kept = false, is_ever_broken = false
+  for games in endings.fewest..endings.most + 1 {
+    if is_kept(plan, deal, games) { is_ever_kept = true } else { is_ever_broken = true }
+  }
+
+  if is_ever_broken {
+    return if is_ever_kept { :at_risk } else { :short }
+  }
+
+  if aired(plan, deal) >= deal.promised { :kept } else { :safe }
+}
+
+fn is_kept(plan: Plan, deal: Deal, games: Game) -> Bool {
+  showings(plan, deal, games) >= deal.promised
+}
+
+pub fn odds_of_keeping(plan: Plan, deal: Deal) -> Odds {
+  plan.endings.odds(games => is_kept(plan, deal, games))
+}
+
+pub fn refund(plan: Plan, deal: Deal, games: Game) -> Int {
+  deal.refund(showings(plan, deal, games))
+}
+
+pub fn refunds(plan: Plan, games: Game) -> Int { plan.deals.sum(deal => refund(plan, deal, games)) }
+
+// What the advertisers pay if every promise is kept.
+pub fn sold(plan: Plan) -> Int { plan.deals.sum(deal => deal.value()) }
+
+pub data Outlook { expected_earnings: Int, expected_refunds: Int, refund_risk: Odds }
+
+pub fn outlook(plan: Plan) -> Outlook {
+  expected_refunds = plan.endings.expected(games => refunds(plan, games))
+  Outlook {
+    expected_earnings: sold(plan) - expected_refunds,
+    expected_refunds,
+    refund_risk: plan.endings.odds(games => refunds(plan, games) > 0),
+  }
+}
