@@ -10,6 +10,8 @@ pub type Refusal =
   | time_has_passed(aired_break: Text)
   | no_such_game(game: Int)
   | no_such_length(shortest: Int, longest: Int)
+  | nothing_to_undo
+  | airing_is_final
 
 pub fn Refusal.message(self) -> Text {
   match self {
@@ -22,5 +24,7 @@ pub fn Refusal.message(self) -> Text {
     :time_has_passed(name) => "It's too late for that: {name} has aired."
     :no_such_game(game) => "There will be no game {game}."
     :no_such_length(shortest, longest) => "The match lasts from {shortest} to {longest} games."
+    :nothing_to_undo => "There's nothing to undo."
+    :airing_is_final => "A break that has aired can't be undone."
   }
 }
