@@ -26,3 +26,10 @@ expect Deal {
   price: 100,
   penalty: 7,
 }.refund(1) == 207
+
+pub fn dollars(amount: Int) -> Text {
+  sign = if amount < 0 { "-" } else { "" }
+  "{sign}${amount.abs().with_commas()}"
+}
+
+expect dollars(-1200) == "-$1,200"

@@ -1,0 +1,116 @@
+// Draws each break as a lane, with its spots as blocks on a common scale of time.
+import unicode
+import extra/tui { Frame, Run, Style }
+import /src/app { App }
+import /src/breaks { Break }
+import /src/forecast
+import /src/plans { Plan }
+import /src/spots { Spot }
+import ./styles { bad, doubtful, focused, good, muted, plain }
+
+const stage_width = 8
+const odds_width = 6
+const free_width = 7
+const narrowest_block = 2
+
+pub fn draw(edit frame: Frame, state: App, plan: Plan) {
+  name_width = max(frame.columns / 7, 8)
+  track_start = 1 + stage_width + name_width + odds_width + 2
+  track_width = max(frame.columns - track_start - free_width, 1)
+  heading = if state.pane is :lanes { focused } else { muted }
+  frame.put(
+    1,
+    0,
+    "When".pad_end(stage_width) + "Break".pad_end(name_width) + "  Comes Spots",
+    heading,
+  )
+  frame.put(track_start + track_width, 0, "Free".pad_start(free_width), heading)
+
+  longest = plan.breaks.map(lane => lane.seconds).max()
+    else return frame.put(1, 1, "No breaks yet. Press b to add one.", muted)
+  scale = Scale { columns: track_width, seconds: longest }
+  (first, end) = styles.visible_rows(plan.breaks.size, state.lane, frame.rows - 1)
+  styles.mark_hidden_rows(edit frame, first, end, plan.breaks.size)
+  for at in first..end {
+    lane = plan.breaks[at]
+    lineup = lane.lineup
+    row = 1 + at - first
+    is_selected = state.pane is :lanes and at == state.lane
+    starts_stage = at == first or plan.breaks[at - 1].stage != lane.stage
+    status = status_of(plan, lane)
+    frame.put_row(0, row, [
+      Run { text: if is_selected { "▶" } else { " " }, style: focused },
+      Run { text: unicode.fit(if starts_stage { lane.stage.title() } else { "" }, stage_width) },
+      Run {
+        text: unicode.fit(lane.name, name_width),
+        style: if is_selected { focused } else { plain },
+      },
+      Run { ..status, text: status.text.pad_start(odds_width + 1) },
+    ])
+
+    selected: Size? = if is_selected { state.position } else { none }
+    frame.put_frame(track_start, row, track(plan, lane, lineup, selected, scale))
+    free = lane.seconds - lineup.sum(spot => spot.seconds)
+    frame.put(
+      track_start + track_width,
+      row,
+      "{free}s".pad_start(free_width),
+      if free < 0 { bad } else { muted },
+    )
+  }
+}
+
+fn status_of(plan: Plan, lane: Break) -> Run {
+  odds = forecast.odds_of_coming(plan, lane)
+  match lane.status {
+    :aired => Run { text: "aired", style: good }
+    :lost => Run { text: "lost", style: bad }
+    :open => Run {
+      text: odds.percent(),
+      style: if odds is :in_every_ending { plain } else { doubtful },
+    }
+  }
+}
+
+data Scale { columns: Int, seconds: Int }
+
+fn Scale.column_at(self, second: Int) -> Int { (second * @columns + @seconds / 2) / @seconds }
+
+// A very short spot is drawn wider than its time, so a track may have to scroll to the selection.
+fn track(plan: Plan, lane: Break, lineup: [Spot], selected: Size?, scale: Scale) -> Frame {
+  var blocks = List<Run>(), second = 0, column = 0, scroll = 0
+  for at, spot in lineup {
+    second += spot.seconds
+    width = max(scale.column_at(second) - column, narrowest_block)
+    column += width
+    if selected == at { scroll = max(column - scale.columns, 0) }
+    blocks.push(block(plan, lane, spot, width, is_selected: selected == at))
+  }
+
+  if second < lane.seconds {
+    blocks.push(Run {
+      text: "·".repeat(max(scale.column_at(lane.seconds) - column, 1)),
+      style: muted,
+    })
+  }
+
+  var frame = Frame.new((scale.columns, 1))
+  frame.put_row(-scroll, 0, blocks)
+  if column - scroll > scale.columns { frame.put(scale.columns - 1, 0, "…", plain) }
+  frame
+}
+
+fn block(plan: Plan, lane: Break, spot: Spot, width: Int, is_selected: Bool) -> Run {
+  timed = "{spot.advertiser} {spot.seconds}"
+  label = if unicode.display_width(timed) < width { timed } else { spot.advertiser }
+  edge = if is_selected { "▶" } else { "▏" }
+  color = styles.advertiser_color(plan, spot.advertiser)
+  style = match lane.status {
+    _ if is_selected => Style { reverse: true, bold: true }
+    :open => Style { color: :numbered(16), background: color }
+    :aired => Style { color, background: :numbered(237) }
+    :lost => Style { dim: true, strike: true }
+  }
+
+  Run { text: edge + unicode.fit(label, width - 1, ellipsis: ""), style }
+}

@@ -1,0 +1,53 @@
+// What the screen shows, and what each key does.
+import extra/term_ui as ui
+import extra/tui { Run }
+import /src/app { App }
+import /src/deals { dollars }
+import /src/forecast
+import /src/plans { Plan }
+import ./lanes
+import ./styles { doubtful, good, muted, strong }
+
+// This runs several times for each key, so the state changes only inside a key's handler.
+pub fn show(edit state: App) {
+  plan = copy state.plan()
+  summary(plan)
+  ui.canvas((edit frame) => lanes.draw(edit frame, state, plan))
+  ui.key_help()
+
+  arrow_keys(edit state)
+  if ui.is_pressed(:char('q'), help: "quit") { ui.quit() }
+}
+
+fn summary(plan: Plan) {
+  outlook = forecast.outlook(plan)
+  risk = if outlook.refund_risk is :in_no_ending { good } else { doubtful }
+  totals: List<Run> = [
+    Run { text: " Expected earnings " },
+    Run { text: dollars(outlook.expected_earnings), style: strong },
+    Run { text: "   Refund risk " },
+    Run { text: outlook.refund_risk.percent(), style: risk },
+    Run { text: "   Expected refunds " },
+    Run { text: dollars(outlook.expected_refunds), style: risk },
+  ]
+  ui.styled_text(totals, wraps: false)
+
+  var runs = List<Run>()
+  for at, ending in plan.endings.possible() {
+    odds = plan.endings.odds(games => games == ending.games)
+    earnings = forecast.sold(plan) - forecast.refunds(plan, ending.games)
+    if at > 0 { runs.push(Run { text: " │ ", style: muted }) }
+    runs.push(Run { text: "{ending.games.with_noun("game", "games")} ", style: muted })
+    runs.push(Run { text: odds.percent(), style: strong })
+    runs.push(Run { text: " {dollars(earnings)}" })
+  }
+
+  ui.column(height: :at_most(3), padding: (1, 0), () => ui.styled_text(runs))
+}
+
+fn arrow_keys(edit state: App) {
+  if ui.is_pressed(:up) { state.move_cursor(down: -1, right: 0) }
+  if ui.is_pressed(:down) { state.move_cursor(down: 1, right: 0) }
+  if ui.is_pressed(:left) { state.move_cursor(down: 0, right: -1) }
+  if ui.is_pressed(:right) { state.move_cursor(down: 0, right: 1) }
+}

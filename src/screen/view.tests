@@ -1,0 +1,63 @@
+// A Session runs the view with no terminal.
+import /src/deals { Deal }
+import /src/fixtures { fizz, plan_with, pop, volt }
+import /src/sample
+import /src/spots { Spot }
+
+const up = "\x1b[A"
+const down = "\x1b[B"
+const right = "\x1b[C"
+const left = "\x1b[D"
+
+type Desk { state: App, session: ui.Session }
+
+fn Desk.new(plan: Plan, size: (Int, Int) = (80, 24)) -> Desk {
+  Desk { state: App.new(plan), session: ui.Session.new(size) }
+}
+
+// Returns the text on the screen after these keys are typed.
+fn Desk.press(edit self, keys: Str) -> Text {
+  @session.send_keys(keys, uses_alt: false)
+  @session.render((edit provider) => with ui.View = edit provider { show(edit @state) }).text()
+}
+
+// The first line that has the text, with single spaces between its words.
+fn line_with(screen: Str, text: Str) -> Text {
+  line = screen.lines().first_where(each_line => each_line.contains(text)) else return screen
+  line.words().list().join(" ")
+}
+
+test "the screen shows the earnings, the endings and each break's chance" {
+  var desk = Desk(plan_with([[fizz], [fizz], [pop], [volt]]))
+  screen = desk.press("")
+  expect line_with(screen, "Expected")
+    == "Expected earnings $2,075 Refund risk 62.5% Expected refunds $725"
+  expect line_with(screen, "3 games")
+    == "3 games 25% $800 │ 4 games 37.5% $2,200 │ 5 games 37.5% $2,800"
+  expect line_with(screen, "Fourth") == "Game 4 Fourth 75% ▏Fizz 30 {"·".repeat(22)} 30s"
+}
+
+test "the arrows select a spot, and stop at the edges" {
+  var desk = Desk(plan_with([[fizz, volt], [pop], [], []]))
+  expect desk.press(up + left).contains("▶Fizz")
+  expect desk.press(right + right).contains("▶Volt")
+  expect desk.press(down).contains("▶Pop")
+}
+
+test "the lanes scroll down and across to the selection" {
+  var small = Desk(sample.plan(), (80, 12))
+  expect not small.press("").contains("Trophy")
+  expect small.press(down.repeat(8)).contains("Trophy")
+
+  blink = Spot { advertiser: "Blink", sector: "", seconds: 1 }
+  var crowded = plan_with([[], [], [], []])
+  crowded.add_deal(Deal { spot: blink, promised: 45, price: 1 })
+  crowded.rearrange([List.filled(45, blink) + [volt], [], [], []])
+  var desk = Desk(crowded)
+  expect desk.press(right.repeat(45)).contains("▏B▶V")
+}
+
+test "a screen of any size can be drawn" (columns: u8, rows: u8) {
+  var desk = Desk(sample.plan(), (Int(columns), Int(rows)))
+  _ = desk.press(down + right)
+}
