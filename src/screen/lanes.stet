@@ -106,8 +106,8 @@ fn block(plan: Plan, lane: Break, spot: Spot, width: Int, is_selected: Bool) -> 
   edge = if is_selected { "▶" } else { "▏" }
   color = styles.advertiser_color(plan, spot.advertiser)
   style = match lane.status {
-    _ if is_selected => Style { reverse: true, bold: true }
-    :open => Style { color: :numbered(16), background: color }
+    _ if is_selected => styles.selected
+    :open => styles.label(color)
     :aired => Style { color, background: :numbered(237) }
     :lost => Style { dim: true, strike: true }
   }

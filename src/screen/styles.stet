@@ -9,6 +9,9 @@ pub const focused = Style { color: :cyan, bold: true }
 pub const good = Style { color: :green }
 pub const doubtful = Style { color: :yellow }
 pub const bad = Style { color: :red }
+pub const selected = Style { reverse: true, bold: true }
+
+pub fn label(background: Color) -> Style { Style { color: :numbered(16), background } }
 
 // These are pale enough to carry black text.
 const palette: [u8; 10] = [210, 117, 150, 222, 183, 116, 216, 147, 187, 218]
@@ -19,9 +22,9 @@ pub fn advertiser_color(plan: Plan, name: Str) -> Color {
 }
 
 // The first row to show and the one past the last, which keep the selected row near the middle.
-pub fn visible_rows(count: Size, selected: Size, room: Int) -> (Size, Size) {
+pub fn visible_rows(count: Size, cursor: Size, room: Int) -> (Size, Size) {
   shown = max(min(count, room), 0)
-  first = max(min(selected - shown / 2, count - shown), 0)
+  first = max(min(cursor - shown / 2, count - shown), 0)
   (first, first + shown)
 }
 

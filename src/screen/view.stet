@@ -6,16 +6,18 @@ import /src/deals { dollars }
 import /src/forecast
 import /src/plans { Plan }
 import ./lanes
+import ./promises
 import ./styles { doubtful, good, muted, strong }
 
 // This runs several times for each key, so the state changes only inside a key's handler.
 pub fn show(edit state: App) {
   plan = copy state.plan()
   summary(plan)
-  ui.canvas((edit frame) => lanes.draw(edit frame, state, plan))
+  panes(state, plan)
   ui.key_help()
 
   arrow_keys(edit state)
+  if ui.is_pressed(:tab) { state.switch_pane() }
   if ui.is_pressed(:char('q'), help: "quit") { ui.quit() }
 }
 
@@ -43,6 +45,20 @@ fn summary(plan: Plan) {
   }
 
   ui.column(height: :at_most(3), padding: (1, 0), () => ui.styled_text(runs))
+}
+
+// When rows are short, each pane gets at least half of them, if it can use that many.
+fn panes(state: App, plan: Plan) {
+  ui.with_size((_, rows) => {
+    room = max(rows - 2, 0)
+    wanted_by_lanes = 1 + max(plan.breaks.size, 1)
+    wanted_by_promises = 1 + max(plan.deals.size, 1)
+    lane_rows = min(wanted_by_lanes, max(room - wanted_by_promises, room.ceil_div(2)))
+    ui.separator()
+    ui.canvas(height: :fixed(lane_rows), (edit frame) => lanes.draw(edit frame, state, plan))
+    ui.separator()
+    ui.canvas((edit frame) => promises.draw(edit frame, state, plan))
+  })
 }
 
 fn arrow_keys(edit state: App) {

@@ -61,3 +61,18 @@ test "a screen of any size can be drawn" (columns: u8, rows: u8) {
   var desk = Desk(sample.plan(), (Int(columns), Int(rows)))
   _ = desk.press(down + right)
 }
+
+test "each promise has its odds, its expected refund and its showings under each ending" {
+  var desk = Desk(plan_with([[fizz], [fizz], [], [volt]]))
+  screen = desk.press("")
+  expect line_with(screen, "Advertiser")
+    == "Advertiser Sector Spot Sold Aired Wait Odds Promise Refund 3g 4g 5g"
+  expect line_with(screen, " Fizz ") == "Fizz drinks 30s 2 0 0 75% at risk $350 1 2 2"
+  expect line_with(screen, " Pop ") == "Pop drinks 15s 1 0 1 0% short $600 0 0 0"
+  expect line_with(screen, " Volt ") == "Volt cars 15s 1 0 0 100% safe $0 1 1 1"
+}
+
+test "Tab moves the selection to the promises, which scroll too" {
+  var desk = Desk(sample.plan(), (80, 12))
+  expect desk.press("\t" + down.repeat(9)).contains("▶Chip")
+}
