@@ -1,12 +1,24 @@
 // The state of the interface, and what the scheduler can do to it. This knows nothing about the
 // screen or the keys.
-import ./history { History }
-import ./plans { Plan }
+import ./breaks { Break }
+import ./history { Change, History }
+import ./plans { Lineups, Plan }
+import ./refusals { Refusal }
+import ./spots { Spot }
 
 pub type Pane = lanes | promises
 
+pub type Mode =
+  | browsing
+  // The spot follows the cursor through the others. The plan changes only when it's dropped.
+  | carrying(spot: Spot, others: Lineups)
+
+pub type Notice = news(Text) | warning(Text)
+
 pub data App {
   history: History,
+  mode: Mode = :browsing,
+  notice: Notice? = none,
   pane: Pane = :lanes,
   // The selected break, the position in it, and the selected deal. Each is 0 if there are none.
   lane: Size = 0,
@@ -18,6 +30,32 @@ pub fn App.new(plan: Plan) -> App { App { history: History.new(plan) } }
 
 pub fn App.plan(self) -> read Plan { @history.plan }
 
+// The spots as they're drawn. While one is being carried, they may break a rule.
+pub fn App.shown_lineups(self) -> Lineups {
+  :carrying(spot, others) = @mode else return @plan().lineups()
+  var lineups = others
+  lineups[@lane].insert(@position, spot)
+  lineups
+}
+
+// The plan as it would be if the spots stayed as they're drawn.
+pub fn App.preview(self) -> Plan {
+  var plan = copy @plan()
+  plan.rearrange(@shown_lineups())
+  plan
+}
+
+pub fn App.selected_break(self) -> Break? {
+  if @pane is :lanes { @plan().breaks.get(@lane) } else { none }
+}
+
+pub fn App.selected_spot(self) -> Spot? {
+  match @pane {
+    :lanes => (try @plan().breaks.get(@lane)).lineup.get(@position)
+    :promises => @plan().deals.get(@deal)?.spot
+  }
+}
+
 pub fn App.switch_pane(edit self) {
   @pane = if @pane is :lanes { :promises } else { :lanes }
 }
@@ -26,9 +64,63 @@ pub fn App.move_cursor(edit self, down: Int, right: Int) {
   if @pane is :promises {
     @deal = nearest_index(@deal + down, @plan().deals.size)
   } else {
-    @lane = nearest_index(@lane + down, @plan().breaks.size)
-    @position = nearest_index(@position + right, @plan().breaks.get(@lane)?.lineup.size else 0)
+    @select(@lane + down, @position + right)
   }
 }
 
+fn App.select(edit self, lane: Int, position: Int) {
+  @lane = nearest_index(lane, @plan().breaks.size)
+  positions = if @mode is :carrying(_, others) {
+    others[@lane].size + 1
+  } else {
+    @plan().breaks.get(@lane)?.lineup.size else 0
+  }
+
+  @position = nearest_index(position, positions)
+}
+
 fn nearest_index(wanted: Int, count: Size) -> Size { max(min(wanted, count - 1), 0) }
+
+// Leaves whatever was under way, and puts the cursors on things that exist.
+pub fn App.browse(edit self) {
+  @mode = :browsing
+  @select(@lane, @position)
+  @deal = nearest_index(@deal, @plan().deals.size)
+}
+
+fn App.refuse(edit self, refusal: Refusal) { @notice = :warning(refusal.message()) }
+
+fn App.attempt(edit self, change: Change) {
+  @history.apply(change) catch refusal { return @refuse(refusal) }
+  @browse()
+}
+
+pub fn App.undo(edit self) {
+  @history.undo() catch refusal { return @refuse(refusal) }
+  @browse()
+  @notice = :news("Undone.")
+}
+
+// From a lane this lifts the selected spot. From the promises it takes a new one.
+pub fn App.pick_up(edit self) {
+  spot = @selected_spot() else return
+  var others = @plan().lineups()
+  if @selected_break() is some(source) {
+    if source.status is :aired { return @refuse(:has_aired(source.name)) }
+    others[@lane].remove(@position)
+  } else if others.is_empty() {
+    return @refuse(:no_breaks)
+  }
+
+  @mode = :carrying(spot, others)
+  @pane = :lanes
+}
+
+pub fn App.put_down(edit self) { @attempt(:rearrange(@shown_lineups())) }
+
+pub fn App.take_out(edit self) {
+  if @pane is :promises or @selected_spot() is none { return }
+  var lineups = @plan().lineups()
+  lineups[@lane].remove(@position)
+  @attempt(:rearrange(lineups))
+}

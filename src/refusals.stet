@@ -12,6 +12,7 @@ pub type Refusal =
   | no_such_length(shortest: Int, longest: Int)
   | nothing_to_undo
   | airing_is_final
+  | no_breaks
 
 pub fn Refusal.message(self) -> Text {
   match self {
@@ -26,5 +27,6 @@ pub fn Refusal.message(self) -> Text {
     :no_such_length(shortest, longest) => "The match lasts from {shortest} to {longest} games."
     :nothing_to_undo => "There's nothing to undo."
     :airing_is_final => "A break that has aired can't be undone."
+    :no_breaks => "There's no break to put a spot in yet."
   }
 }

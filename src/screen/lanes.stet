@@ -28,12 +28,13 @@ pub fn draw(edit frame: Frame, state: App, plan: Plan) {
 
   longest = plan.breaks.map(lane => lane.seconds).max()
     else return frame.put(1, 1, "No breaks yet. Press b to add one.", muted)
+  lineups = state.shown_lineups()
   scale = Scale { columns: track_width, seconds: longest }
   (first, end) = styles.visible_rows(plan.breaks.size, state.lane, frame.rows - 1)
   styles.mark_hidden_rows(edit frame, first, end, plan.breaks.size)
   for at in first..end {
     lane = plan.breaks[at]
-    lineup = lane.lineup
+    lineup = lineups[at]
     row = 1 + at - first
     is_selected = state.pane is :lanes and at == state.lane
     starts_stage = at == first or plan.breaks[at - 1].stage != lane.stage

@@ -1,24 +1,28 @@
-// What the screen shows, and what each key does.
+// The layout of the screen.
 import extra/term_ui as ui
 import extra/tui { Run }
 import /src/app { App }
 import /src/deals { dollars }
 import /src/forecast
 import /src/plans { Plan }
+import ./keys
 import ./lanes
 import ./promises
+import ./status
 import ./styles { doubtful, good, muted, strong }
 
 // This runs several times for each key, so the state changes only inside a key's handler.
 pub fn show(edit state: App) {
-  plan = copy state.plan()
+  // The figures follow a spot as it's carried, wherever it could be dropped.
+  plan = state.preview() catch _ { state.plan() }
   summary(plan)
   panes(state, plan)
-  ui.key_help()
+  ui.column(padding: (1, 0), () => {
+    ui.styled_text([status.line(state)])
+    ui.key_help()
+  })
 
-  arrow_keys(edit state)
-  if ui.is_pressed(:tab) { state.switch_pane() }
-  if ui.is_pressed(:char('q'), help: "quit") { ui.quit() }
+  keys.handle(edit state)
 }
 
 fn summary(plan: Plan) {
@@ -59,11 +63,4 @@ fn panes(state: App, plan: Plan) {
     ui.separator()
     ui.canvas((edit frame) => promises.draw(edit frame, state, plan))
   })
-}
-
-fn arrow_keys(edit state: App) {
-  if ui.is_pressed(:up) { state.move_cursor(down: -1, right: 0) }
-  if ui.is_pressed(:down) { state.move_cursor(down: 1, right: 0) }
-  if ui.is_pressed(:left) { state.move_cursor(down: 0, right: -1) }
-  if ui.is_pressed(:right) { state.move_cursor(down: 0, right: 1) }
 }

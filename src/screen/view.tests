@@ -8,6 +8,7 @@ const up = "\x1b[A"
 const down = "\x1b[B"
 const right = "\x1b[C"
 const left = "\x1b[D"
+const escape = "\x1b"
 
 type Desk { state: App, session: ui.Session }
 
@@ -75,4 +76,35 @@ test "each promise has its odds, its expected refund and its showings under each
 test "Tab moves the selection to the promises, which scroll too" {
   var desk = Desk(sample.plan(), (80, 12))
   expect desk.press("\t" + down.repeat(9)).contains("▶Chip")
+}
+
+test "a carried spot shows what it would earn, and moves only when it's dropped" {
+  start = plan_with([[fizz], [fizz], [], []])
+  var desk = Desk(start)
+  screen = desk.press(down + " " + down + down)
+  expect screen.contains("+$350 expected") and line_with(screen, "drinks").contains("safe")
+  expect desk.state.plan() == start
+
+  _ = desk.press(" ")
+  expect desk.state.plan().lineups() == [[fizz], [], [], [fizz]]
+  expect desk.press("u").contains("Undone") and desk.state.plan() == start
+  expect not desk.press(up).contains("Undone")
+}
+
+test "a spot can't be dropped beside a rival or where it doesn't fit, and Esc puts it back" {
+  start = plan_with([[pop], [fizz], [fizz, fizz], []])
+  var desk = Desk(start)
+  expect desk.press(" " + down + " ").contains("Rivals Pop and Fizz would play back to back.")
+  expect desk.press(down + " ").contains("Decider would run 15s over.")
+  _ = desk.press(escape)
+  expect desk.state.plan() == start and desk.state.mode is :browsing
+}
+
+test "a new spot comes from the promises, and x takes one out unless it parts rivals" {
+  var desk = Desk(plan_with([[fizz, volt], [], [], []]))
+  _ = desk.press("\t" + down + "\r" + right + right + "\r")
+  expect desk.state.plan().breaks[0].lineup == [fizz, volt, pop]
+  expect desk.press(left + "x").contains("Rivals Fizz and Pop")
+  _ = desk.press(left + "x")
+  expect desk.state.plan().breaks[0].lineup == [volt, pop]
 }

@@ -1,0 +1,38 @@
+// What each key does.
+import extra/term_ui as ui
+import /src/app { App }
+
+pub fn handle(edit state: App) {
+  // A notice lasts until the next key.
+  ui.intercept_keys(_ => {
+    state.notice = none
+    false
+  })
+
+  match state.mode {
+    :browsing => while_browsing(edit state)
+    :carrying(_, _) => while_carrying(edit state)
+  }
+}
+
+fn while_browsing(edit state: App) {
+  arrows(edit state)
+  if ui.is_pressed(:tab) { state.switch_pane() }
+  if ui.is_pressed(:char(' '), help: "move") or ui.is_pressed(:enter) { state.pick_up() }
+  if ui.is_pressed(:char('x')) { state.take_out() }
+  if ui.is_pressed(:char('u'), help: "undo") { state.undo() }
+  if ui.is_pressed(:char('q'), help: "quit") { ui.quit() }
+}
+
+fn while_carrying(edit state: App) {
+  arrows(edit state)
+  if ui.is_pressed(:char(' '), help: "drop") or ui.is_pressed(:enter) { state.put_down() }
+  if ui.is_pressed(:escape, help: "put back") { state.browse() }
+}
+
+fn arrows(edit state: App) {
+  if ui.is_pressed(:up) { state.move_cursor(down: -1, right: 0) }
+  if ui.is_pressed(:down) { state.move_cursor(down: 1, right: 0) }
+  if ui.is_pressed(:left) { state.move_cursor(down: 0, right: -1) }
+  if ui.is_pressed(:right) { state.move_cursor(down: 0, right: 1) }
+}

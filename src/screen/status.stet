@@ -1,0 +1,41 @@
+// The line that says what has just happened, or what's selected.
+import extra/tui { Run }
+import /src/app { App }
+import /src/deals { dollars }
+import /src/forecast
+import /src/plans { Plan }
+import /src/spots { Spot }
+import ./styles { bad, focused, good }
+
+pub fn line(state: App) -> Run {
+  match state.notice {
+    some(:news(text)) => Run { text, style: good }
+    some(:warning(text)) => Run { text, style: bad }
+    none => match state.mode {
+      :carrying(spot, _) => about_move(state, spot)
+      else => Run { text: about_selection(state) else "" }
+    }
+  }
+}
+
+fn about_move(state: App, spot: Spot) -> Run {
+  preview = state.preview() catch refusal { return Run { text: refusal.message(), style: bad } }
+  Run {
+    text: "Moving {spot.advertiser} with the arrows. Here: {gain(state.plan(), preview)}.",
+    style: focused,
+  }
+}
+
+fn gain(before: Plan, after: Plan) -> Text {
+  change = forecast.outlook(after).expected_earnings - forecast.outlook(before).expected_earnings
+  sign = if change < 0 { "" } else { "+" }
+  "{sign}{dollars(change)} expected"
+}
+
+fn about_selection(state: App) -> Text? {
+  spot = try state.selected_spot()
+  deal = try state.plan().deals.first_where(signed => signed.spot.advertiser == spot.advertiser)
+  sector = if spot.sector.is_empty() { "" } else { " ({spot.sector})" }
+  "{spot.advertiser}{sector}: {spot.seconds}s, {dollars(deal.price)} a showing, "
+    + "{dollars(deal.penalty)} penalty if any is missed"
+}
