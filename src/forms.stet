@@ -1,0 +1,181 @@
+// The forms that the scheduler fills in, and how what she types becomes a change to the plan.
+import unicode
+import ./breaks { Game, Stage }
+import ./deals { Deal, Dollars, Showings, max_dollars, max_showings }
+import ./endings { Chance, Endings }
+import ./history { Change }
+import ./plans { Plan }
+import ./spots { Name, Seconds, Sector, Spot, max_seconds }
+
+pub type Subject =
+  | new_break(near: Size)
+  | existing_break(at: Size)
+  | new_deal
+  | existing_deal(at: Size)
+  | chances
+
+pub data Field { label: Text, hint: Text, value: Text }
+pub data Form { subject: Subject, title: Text, fields: List<Field>, problem: Text = "" }
+
+pub data Mistake { label: Text, message: Text }
+
+type Percent = Decimal(2)
+
+fn field(label: Str, hint: Str, value: Str = "") -> Field { Field { label, hint, value } }
+
+fn break_fields() -> List<Field> { [field("Name", ""), field("Length", "in seconds")] }
+
+pub fn new_break(near: Size) -> Form {
+  fields = break_fields() + [field("Game", `a number, "before" or "after"`)]
+  Form { subject: :new_break(near), title: "New break", fields }
+}
+
+pub fn existing_break(plan: Plan, at: Size) -> Form {
+  lane = plan.breaks[at]
+  fields = filled(break_fields(), [lane.name, "{lane.seconds}"])
+  Form { subject: :existing_break(at), title: "Edit break", fields }
+}
+
+fn deal_fields() -> List<Field> {
+  [
+    field("Name", ""),
+    field("Sector", "shared with its rivals, if any"),
+    field("Length", "of its spot, in seconds"),
+    field("Showings", "that were promised"),
+    field("Price", "$ a showing, refunded if missed"),
+    field("Penalty", "$ owed once, if any is missed"),
+  ]
+}
+
+pub fn new_deal() -> Form {
+  Form { subject: :new_deal, title: "New advertiser", fields: deal_fields() }
+}
+
+pub fn existing_deal(plan: Plan, at: Size) -> Form {
+  Deal { spot, promised, price, penalty } = plan.deals[at]
+  values: List<Text> = [
+    spot.advertiser,
+    spot.sector,
+    "{spot.seconds}",
+    "{promised}",
+    "{price}",
+    "{penalty}",
+  ]
+  Form {
+    subject: :existing_deal(at),
+    title: "Edit advertiser",
+    fields: filled(deal_fields(), values),
+  }
+}
+
+pub fn chances(current: Endings) -> Form {
+  fields: List<Field> = [
+    field("Best of", "an odd number of games", "{current.best_of()}"),
+    field(
+      "Chances",
+      "% of each length, shortest first",
+      current.chances.map(chance => percent(chance)).join(" "),
+    ),
+  ]
+
+  Form { subject: :chances, title: "How long will the match be?", fields }
+}
+
+fn filled(take fields: List<Field>, values: [Text]) -> List<Field> {
+  for at, value in values { fields[at].value = value }
+  fields
+}
+
+fn percent(hundredths: Int) -> Text { Percent.units(hundredths).text().without_trailing_zeros() }
+
+pub fn Form.change(self, plan: Plan) -> Change {
+  match @subject {
+    :new_break(near) => {
+      (name, seconds) = (@fields[0].name(), @fields[1].seconds())
+      :add_break(name, @fields[2].stage(), seconds, near)
+    }
+    :existing_break(at) => :edit_break(at, @fields[0].name(), @fields[1].seconds())
+    :new_deal => :add_deal(read_deal(@fields))
+    :existing_deal(at) => :edit_deal(at, read_deal(@fields))
+    :chances => :set_endings(read_endings(@fields[0], @fields[1], plan.endings))
+  }
+}
+
+fn read_deal(fields: [Field]) -> Deal {
+  Deal {
+    spot: Spot {
+      advertiser: fields[0].name(),
+      sector: fields[1].sector(),
+      seconds: fields[2].seconds(),
+    },
+    promised: Showings.of(fields[3].number()) else fail fields[3].out_of_range(1, max_showings),
+    price: fields[4].dollars(),
+    penalty: if fields[5].value.is_blank() { 0 } else { fields[5].dollars() },
+  }
+}
+
+fn read_endings(length: Field, percents: Field, current: Endings) -> Endings {
+  best_of = length.number()
+  if best_of < 1 or best_of % 2 == 0 { fail length.mistake("must be odd, such as 3, 5 or 7") }
+
+  var typed = List<Chance>()
+  for word in percents.value.words() {
+    amount = Percent.read(word.trim_suffix(",").trim_suffix("%"))
+      else fail percents.mistake("must be numbers such as 25 or 37.5, with spaces between")
+    typed.push(Chance.of(amount.units) else fail percents.mistake("must be from 0 to 100"))
+  }
+
+  shortest = best_of / 2 + 1
+  if typed.size != shortest {
+    fail percents.mistake("must have a number for each length from {shortest} to {best_of} games")
+  }
+
+  fresh = Endings.with_chances(typed)
+    else fail percents.mistake("must add up to 100, and not {percent(typed.sum())}")
+
+  // New chances for the same match don't bring back an ending that has been ruled out.
+  if best_of == current.best_of() { Endings { ..current, chances: typed } } else { fresh }
+}
+
+fn Field.mistake(self, rule: Str) -> Mistake {
+  Mistake { label: @label, message: "{@label} {rule}." }
+}
+
+fn Field.out_of_range(self, low: Int, high: Int) -> Mistake {
+  @mistake("must be from {low} to {high.with_commas()}")
+}
+
+fn Field.name(self) -> Name {
+  Name.of(unicode.trim(@value)) else fail @mistake("must be filled in, with printable text")
+}
+
+fn Field.sector(self) -> Sector {
+  Sector.of(unicode.name_key(@value)) else fail @mistake("must be printable text")
+}
+
+// Commas count only between thousands, so that 12,50 isn't taken for 1,250.
+fn Field.number(self) -> Int {
+  text = @value.trim().trim_prefix("$")
+  if text.replace(",", "").to_int() is some(number)
+      and (not text.has(',') or number.with_commas() == text) {
+    return number
+  }
+
+  fail @mistake("must be a whole number")
+}
+
+fn Field.seconds(self) -> Seconds {
+  Seconds.of(@number()) else fail @out_of_range(1, max_seconds)
+}
+
+fn Field.dollars(self) -> Dollars {
+  Dollars.of(@number()) else fail @out_of_range(0, max_dollars)
+}
+
+fn Field.stage(self) -> Stage {
+  text = @value.trim().lower_ascii()
+  if text == "before" { return :before }
+  if text == "after" { return :after }
+  if text.to_int() is some(number) and Game.of(number) is some(game) { return :game(game) }
+  fail @mistake(`must be a game's number, "before" or "after"`)
+}

@@ -1,0 +1,54 @@
+import ./fixtures { fizz, plan_with }
+
+fn submit(form: Form, values: List<Text>, plan: Plan = Plan.new()) -> Change {
+  Form { ..form, fields: filled(form.fields, values) }.change(plan)
+}
+
+fn complaint(form: Form, values: List<Text>) -> Text {
+  _ = submit(form, values) catch mistake { return mistake.message }
+  "accepted"
+}
+
+test "an advertiser's details are tidied as they're read" {
+  expect submit(new_deal(), [" Fizz ", "DRINKS ", "30", "2", "$1,500", ""])
+    == :add_deal(Deal { spot: fizz, promised: 2, price: 1500 })
+}
+
+test "a form that's left as it was changes nothing" {
+  plan = plan_with([[], [], [], []])
+  expect existing_deal(plan, 0).change(plan) == :edit_deal(0, plan.deals[0])
+  expect existing_break(plan, 1).change(plan) == :edit_break(1, "Fourth", 60)
+  expect chances(plan.endings).change(plan) == :set_endings(plan.endings)
+}
+
+test "numbers are whole, and within their ranges" {
+  expect complaint(new_break(0), ["A", "7.5", "1"]) == "Length must be a whole number."
+  expect complaint(new_break(0), ["A", "0", "1"]) == "Length must be from 1 to 86,400."
+  expect complaint(new_break(0), ["A", "9", "0"]).starts_with("Game must be")
+  expect complaint(new_break(0), [" ", "9", "1"]).starts_with("Name must be")
+  expect complaint(new_deal(), ["A", "", "9", "0"]) == "Showings must be from 1 to 10,000."
+  expect complaint(new_deal(), ["A", "", "9", "1", "12,50"]) == "Price must be a whole number."
+  expect complaint(new_deal(), ["A", "", "9", "1", "-1"]).starts_with("Price must be from 0")
+}
+
+test "there's a chance for each length, and they add up to 100" {
+  form = chances(Plan.new().endings)
+  expect complaint(form, ["4", "50 50"]).starts_with("Best of must be odd")
+  expect complaint(form, ["7", "25 25 50"]).contains("each length from 4 to 7 games")
+  expect complaint(form, ["5", "33.3 33.3 33.3"]) == "Chances must add up to 100, and not 99.9."
+  expect complaint(form, ["5", "-10 10 100"]) == "Chances must be from 0 to 100."
+  expect submit(form, ["3", "40%, 60%"])
+    == :set_endings(Endings { chances: [4000, 6000], fewest: 2, most: 3 })
+}
+
+test "new chances don't bring back an ending that was ruled out" {
+  var plan = Plan.new()
+  plan.set_length(4, 5)
+  expect submit(chances(plan.endings), ["5", "10 30 60"], plan)
+    == :set_endings(Endings { chances: [1000, 3000, 6000], fewest: 4, most: 5 })
+}
+
+test "nothing that's typed can crash a form" (a: Text, b: Text, number: Int) {
+  _ = complaint(new_deal(), [a, b, "{number}", "{number}", "{number}", b])
+  _ = complaint(chances(Plan.new().endings), ["{number}", "{a} {number}"])
+}
