@@ -1,6 +1,7 @@
 // The state of the interface, and what the scheduler can do to it. This knows nothing about the
 // screen or the keys.
 import ./breaks { Break }
+import ./forms { Form }
 import ./history { Change, History }
 import ./plans { Lineups, Plan }
 import ./refusals { Refusal }
@@ -12,6 +13,7 @@ pub type Mode =
   | browsing
   // The spot follows the cursor through the others. The plan changes only when it's dropped.
   | carrying(spot: Spot, others: Lineups)
+  | filling_in(Form)
 
 pub type Notice = news(Text) | warning(Text)
 
@@ -123,4 +125,47 @@ pub fn App.take_out(edit self) {
   var lineups = @plan().lineups()
   lineups[@lane].remove(@position)
   @attempt(:rearrange(lineups))
+}
+
+pub fn App.open(edit self, form: Form) { @mode = :filling_in(form) }
+
+pub fn App.edit_selection(edit self) {
+  match @pane {
+    :lanes if @lane < @plan().breaks.size => @open(forms.existing_break(@plan(), @lane))
+    :promises if @deal < @plan().deals.size => @open(forms.existing_deal(@plan(), @deal))
+    else => {}
+  }
+}
+
+pub fn App.delete_selection(edit self) {
+  match @pane {
+    :lanes if @lane < @plan().breaks.size => @attempt(:remove_break(@lane))
+    :promises if @deal < @plan().deals.size => @attempt(:remove_deal(@deal))
+    else => {}
+  }
+}
+
+// If the form is refused, it stays open. Returns the label of the field at fault, if there's one.
+pub fn App.submit(edit self) -> Text? {
+  :filling_in(form) = @mode else return none
+  change = form.change(@plan()) catch mistake {
+    @open(Form { ..form, problem: mistake.message })
+    return mistake.label
+  }
+
+  // The cursor goes to what has been added.
+  (pane, lane, deal) = match change {
+    :add_break(_, stage, _, near) => (Pane.lanes, @plan().position_for(stage, near), @deal)
+    :add_deal(_) => (Pane.promises, @lane, @plan().deals.size)
+    else => (@pane, @lane, @deal)
+  }
+
+  @history.apply(change) catch refusal {
+    @open(Form { ..form, problem: refusal.message() })
+    return none
+  }
+
+  (@pane, @lane, @deal) = (pane, lane, deal)
+  @browse()
+  none
 }

@@ -1,6 +1,8 @@
 // What each key does.
 import extra/term_ui as ui
 import /src/app { App }
+import /src/forms
+import ./dialogs
 
 pub fn handle(edit state: App) {
   // A notice lasts until the next key.
@@ -12,6 +14,7 @@ pub fn handle(edit state: App) {
   match state.mode {
     :browsing => while_browsing(edit state)
     :carrying(_, _) => while_carrying(edit state)
+    :filling_in(form) => dialogs.form(edit state, form.title)
   }
 }
 
@@ -20,6 +23,11 @@ fn while_browsing(edit state: App) {
   if ui.is_pressed(:tab) { state.switch_pane() }
   if ui.is_pressed(:char(' '), help: "move") or ui.is_pressed(:enter) { state.pick_up() }
   if ui.is_pressed(:char('x')) { state.take_out() }
+  if ui.is_pressed(:char('b')) { state.open(forms.new_break(near: state.lane + 1)) }
+  if ui.is_pressed(:char('n')) { state.open(forms.new_deal()) }
+  if ui.is_pressed(:char('c')) { state.open(forms.chances(state.plan().endings)) }
+  if ui.is_pressed(:char('e')) { state.edit_selection() }
+  if ui.is_pressed(:char('D')) { state.delete_selection() }
   if ui.is_pressed(:char('u'), help: "undo") { state.undo() }
   if ui.is_pressed(:char('q'), help: "quit") { ui.quit() }
 }

@@ -9,6 +9,7 @@ const down = "\x1b[B"
 const right = "\x1b[C"
 const left = "\x1b[D"
 const escape = "\x1b"
+const clear = "\x15"
 
 type Desk { state: App, session: ui.Session }
 
@@ -107,4 +108,33 @@ test "a new spot comes from the promises, and x takes one out unless it parts ri
   expect desk.press(left + "x").contains("Rivals Fizz and Pop")
   _ = desk.press(left + "x")
   expect desk.state.plan().breaks[0].lineup == [volt, pop]
+}
+
+test "a plan can be typed in from nothing" {
+  var desk = Desk(Plan.new())
+  expect desk.press(" xeD\t xeD\t").contains("No breaks yet")
+  expect desk.press("nFizz\rDrinks\r30\r1\r1000\r\r ").contains("no break to put a spot in")
+  _ = desk.press("bDecider\r60\r5\r")
+  _ = desk.press("c" + down + clear + "50 30 20\r")
+  screen = desk.press("\t  ")
+  expect line_with(screen, "at risk") == "Fizz drinks 30s 1 0 0 20% at risk $800 0 0 1"
+}
+
+test "a form with a mistake stays open, at the field to mend" {
+  var desk = Desk(plan_with([[fizz], [], [], []]))
+  expect desk.press("bRecap\rlong\rafter\r").contains("Length must be a whole number.")
+  expect desk.session.focused_name() == "Length"
+  _ = desk.press(clear + "45\r\r")
+  expect desk.state.selected_break()?.seconds == 45
+
+  expect desk.press(up.repeat(4) + "e\r" + clear + "20\r").contains("Opener would run 10s over.")
+  _ = desk.press(escape)
+  expect desk.state.mode is :browsing and desk.state.plan().breaks[0].seconds == 60
+}
+
+test "D deletes the selected break or advertiser" {
+  var desk = Desk(plan_with([[volt], [], [], [fizz]]))
+  _ = desk.press(down.repeat(3) + "D\t" + down.repeat(2) + "D")
+  expect desk.state.plan().lineups() == [[], [], []]
+  expect desk.state.lane == 2 and desk.state.deal == 1
 }
