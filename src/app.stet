@@ -14,6 +14,8 @@ pub type Mode =
   // The spot follows the cursor through the others. The plan changes only when it's dropped.
   | carrying(spot: Spot, others: Lineups)
   | filling_in(Form)
+  | confirming_air
+  | reading_help
 
 pub type Notice = news(Text) | warning(Text)
 
@@ -168,4 +170,22 @@ pub fn App.submit(edit self) -> Text? {
   (@pane, @lane, @deal) = (pane, lane, deal)
   @browse()
   none
+}
+
+// Airing can't be undone, so it has to be confirmed.
+pub fn App.ask_to_air(edit self) {
+  if @selected_break() is none { return @refuse(:no_break_selected) }
+  var trial = copy @plan()
+  trial.air(@lane) catch refusal { return @refuse(refusal) }
+  @mode = :confirming_air
+}
+
+pub fn App.air(edit self) {
+  @attempt(:air(@lane))
+  @select(@plan().breaks.find_where(lane => lane.status is :open) else @lane, 0)
+}
+
+pub fn App.toggle_lost(edit self) {
+  lane = @selected_break() else return @refuse(:no_break_selected)
+  @attempt(if lane.status is :lost { :reopen(@lane) } else { :lose(@lane) })
 }

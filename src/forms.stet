@@ -13,6 +13,8 @@ pub type Subject =
   | new_deal
   | existing_deal(at: Size)
   | chances
+  | going_on
+  | over
 
 pub data Field { label: Text, hint: Text, value: Text }
 pub data Form { subject: Subject, title: Text, fields: List<Field>, problem: Text = "" }
@@ -81,6 +83,17 @@ pub fn chances(current: Endings) -> Form {
   Form { subject: :chances, title: "How long will the match be?", fields }
 }
 
+pub fn going_on(current: Endings) -> Form {
+  games =
+    field("At least", "games are sure to be played", "{min(current.fewest + 1, current.best_of())}")
+  Form { subject: :going_on, title: "The match goes on", fields: [games] }
+}
+
+pub fn over(current: Endings) -> Form {
+  games = field("Games", "that were played", "{current.fewest}")
+  Form { subject: :over, title: "The match is over", fields: [games] }
+}
+
 fn filled(take fields: List<Field>, values: [Text]) -> List<Field> {
   for at, value in values { fields[at].value = value }
   fields
@@ -98,6 +111,8 @@ pub fn Form.change(self, plan: Plan) -> Change {
     :new_deal => :add_deal(read_deal(@fields))
     :existing_deal(at) => :edit_deal(at, read_deal(@fields))
     :chances => :set_endings(read_endings(@fields[0], @fields[1], plan.endings))
+    :going_on => :set_length(@fields[0].number(), plan.endings.best_of())
+    :over => :set_length(@fields[0].number(), @fields[0].number())
   }
 }
 

@@ -13,6 +13,7 @@ pub type Refusal =
   | nothing_to_undo
   | airing_is_final
   | no_breaks
+  | no_break_selected
 
 pub fn Refusal.message(self) -> Text {
   match self {
@@ -28,5 +29,6 @@ pub fn Refusal.message(self) -> Text {
     :nothing_to_undo => "There's nothing to undo."
     :airing_is_final => "A break that has aired can't be undone."
     :no_breaks => "There's no break to put a spot in yet."
+    :no_break_selected => "Select a break first."
   }
 }

@@ -28,3 +28,46 @@ pub fn form(edit state: App, title: Str) {
     if is_submitted and state.submit() is some(wrong_field) { ui.focus(wrong_field) }
   })
 }
+
+pub fn confirm_air(edit state: App) {
+  lane = state.selected_break() else panic("only a selected break can be aired")
+  ui.dialog("air", "Has {lane.name} aired?", () => {
+    names = lane.lineup.map(spot => spot.advertiser).join(", ")
+    ui.text(if names.is_empty() { "It has no spots." } else { names })
+    ui.label("This can't be undone.", style: muted)
+    if ui.is_pressed(:char('y'), help: "yes") { state.air() }
+    if ui.is_pressed(:char('n'), help: "no") or ui.is_pressed(:escape) { state.browse() }
+    ui.key_help()
+  })
+}
+
+const glossary: List<(Text, Text)> = [
+  ("Arrows Tab", "select a spot, a break or an advertiser"),
+  ("Space", "pick up or drop a spot; on an advertiser, take a new one"),
+  ("x", "take the spot out of its break"),
+  ("b  n", "add a break, or a new advertiser"),
+  ("e  D", "edit or delete the selected break or advertiser"),
+  ("c", "enter the chance of each match length"),
+  ("a  l", "mark the break aired, or lost (l again brings it back)"),
+  ("g  o", "the match goes on to another game, or is over"),
+  ("u  q", "undo, or quit"),
+  ("", ""),
+  ("Sold Wait", "showings promised, and those that have no place"),
+  ("Odds Refund", "the chance of keeping the promise, and the expected refund"),
+  ("3g 4g 5g", "showings if the match lasts that many games"),
+  ("safe  short", "kept under every ending still possible, or under none"),
+]
+
+pub fn help(edit state: App) {
+  ui.dialog("help", "Keys and columns", width: :fixed(76), () => {
+    for (term, meaning) in glossary {
+      ui.row(() => {
+        ui.label(term, style: focused, width: :fixed(13))
+        ui.label(meaning)
+      })
+    }
+
+    if ui.is_pressed(:escape, help: "close") or ui.is_pressed(:char('?')) { state.browse() }
+    ui.key_help()
+  })
+}

@@ -15,6 +15,8 @@ pub fn handle(edit state: App) {
     :browsing => while_browsing(edit state)
     :carrying(_, _) => while_carrying(edit state)
     :filling_in(form) => dialogs.form(edit state, form.title)
+    :confirming_air => dialogs.confirm_air(edit state)
+    :reading_help => dialogs.help(edit state)
   }
 }
 
@@ -28,7 +30,12 @@ fn while_browsing(edit state: App) {
   if ui.is_pressed(:char('c')) { state.open(forms.chances(state.plan().endings)) }
   if ui.is_pressed(:char('e')) { state.edit_selection() }
   if ui.is_pressed(:char('D')) { state.delete_selection() }
+  if ui.is_pressed(:char('a'), help: "aired") { state.ask_to_air() }
+  if ui.is_pressed(:char('l'), help: "lost") { state.toggle_lost() }
+  if ui.is_pressed(:char('g')) { state.open(forms.going_on(state.plan().endings)) }
+  if ui.is_pressed(:char('o')) { state.open(forms.over(state.plan().endings)) }
   if ui.is_pressed(:char('u'), help: "undo") { state.undo() }
+  if ui.is_pressed(:char('?'), help: "all keys") { state.mode = :reading_help }
   if ui.is_pressed(:char('q'), help: "quit") { ui.quit() }
 }
 

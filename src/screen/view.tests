@@ -1,4 +1,5 @@
 // A Session runs the view with no terminal.
+import random
 import /src/deals { Deal }
 import /src/fixtures { fizz, plan_with, pop, volt }
 import /src/sample
@@ -137,4 +138,48 @@ test "D deletes the selected break or advertiser" {
   _ = desk.press(down.repeat(3) + "D\t" + down.repeat(2) + "D")
   expect desk.state.plan().lineups() == [[], [], []]
   expect desk.state.lane == 2 and desk.state.deal == 1
+}
+
+test "a break airs only after y, and then its spots stay put" {
+  var desk = Desk(plan_with([[fizz, volt], [], [], []]))
+  expect desk.press(down + "a").contains("Opener comes first.")
+  expect desk.press(up + "a").contains("Has Opener aired?")
+  expect line_with(desk.press("n"), "Opener").contains("100%")
+  expect line_with(desk.press("ay"), "Opener").contains("aired") and desk.state.lane == 1
+
+  aired = copy desk.state.plan()
+  _ = desk.press(up + each(" ", "x", "D", "l", "u", "\tD"))
+  expect desk.state.notice is some(:warning(_)) and desk.state.plan() == aired
+}
+
+test "l loses a break, and brings it back" {
+  var desk = Desk(plan_with([[volt], [], [], []]))
+  expect line_with(desk.press("l"), " cars ").contains("short")
+  expect line_with(desk.press("l"), " cars ").contains("safe")
+}
+
+test "g rules out a sweep, and o takes the later breaks" {
+  var desk = Desk(plan_with([[], [volt], [fizz], []]))
+  screen = desk.press("g\r")
+  expect line_with(screen, " cars ").contains("safe") and not screen.contains("3 games")
+  expect line_with(screen, "Decider").contains("50%")
+  expect line_with(desk.press("o\r"), "Decider").contains("lost")
+}
+
+test "? lists the keys" {
+  var desk = Desk(Plan.new())
+  expect desk.press("?").contains("enter the chance of each match length")
+  expect not desk.press(escape).contains("Keys and columns")
+}
+
+test "no run of keys crashes the screen or disturbs what has aired" (seed: u16) {
+  sequences: List<Text> = [up, down, left, right, escape, clear, "ay", "bB\r30\r4\r"]
+  choices = sequences + "  \r\r\txnceDlgou?35".char_list().map(char => "{char}")
+  var desk = Desk(plan_with([[fizz, volt, pop], [fizz], [pop], []])), rng = random.new(seed)
+  for _ in 0..40 {
+    aired = desk.state.plan().breaks.filter(lane => lane.status is :aired)
+    _ = desk.press(choices[rng.below(choices.size)])
+    expect desk.state.plan().breaks.filter(lane => lane.status is :aired).first_items(aired.size)
+      == aired
+  }
 }
