@@ -1,0 +1,84 @@
+import ./fixtures { fizz, plan_with, pop, volt }
+
+// The plan would refuse an answer that broke a rule, and that would fail the test.
+fn improved(plan: Plan, aim: Aim) -> Plan {
+  var after = plan
+  if Problem(plan).improve(plan.lineups(), aim) is some(lineups) { after.rearrange(lineups) }
+  after
+}
+
+test "displaced spots go to the surest break, with rivals parted" {
+  var plan = plan_with([[fizz], [fizz, volt], [pop], []])
+  plan.air(0)
+  plan.set_length(3, 3)
+  trophy = improved(plan, :fill_gaps).breaks[3].lineup
+  expect trophy == [fizz, volt, pop] or trophy == [pop, volt, fizz]
+}
+
+test "filling the gaps moves nothing, while earning more bumps a cheaper spot" {
+  var plan = plan_with([[fizz, volt, pop], [fizz], [], [volt, volt, volt]])
+  plan.air(0)
+  plan.set_length(3, 3)
+  expect improved(plan, :fill_gaps) == plan
+
+  trophy = improved(plan, :earn_more).breaks[3].lineup
+  expect trophy.sorted_by(spot => spot.seconds) == [volt, volt, fizz]
+}
+
+test "a plan that can't be bettered is left alone" {
+  plan = plan_with([[fizz, fizz], [volt], [], [pop, volt]])
+  expect improved(plan, each(Aim.all)) == plan
+}
+
+fn small_plan(seed: Int) -> Plan {
+  var plan = plan_with([[], [], [], []]), rng = random.new(seed)
+  for at, spot in [fizz, pop, volt] {
+    (price, penalty) = (rng.between(1, 9) * 100, rng.below(3) * 400)
+    plan.edit_deal(at, Deal { spot, promised: rng.between(1, 4), price, penalty })
+  }
+
+  for at in 0..4 { plan.edit_break(at, "Break {at}", rng.between(1, 3) * 15) }
+  for _ in 0..6 {
+    var lineups = plan.lineups()
+    spot = [fizz, pop, volt][rng.below(3)]
+    lineups[rng.below(4)].push(spot)
+    plan.rearrange(lineups) catch _ {}
+  }
+
+  plan.lose(rng.between(1, 3))
+  if rng.chance(0.5) { plan.air(0) }
+  plan
+}
+
+// Tries every lineup that the plan allows, in the open breaks from `lane` on.
+fn most_earnings(plan: Plan, lane: Size, lineup: List<Spot> = []) -> Int? {
+  if lane == plan.breaks.size { return forecast.outlook(plan).expected_earnings }
+  if plan.breaks[lane].status is not :open { return most_earnings(plan, lane + 1) }
+
+  var trial = copy plan, lineups = plan.lineups()
+  lineups[lane] = lineup
+  trial.rearrange(lineups) catch _ { return none }
+  var best = try most_earnings(trial, lane + 1)
+  for deal in plan.deals {
+    if most_earnings(plan, lane, lineup + [deal.spot]) is some(more) { best = max(best, more) }
+  }
+
+  best
+}
+
+test "on small plans it earns as much as trying everything" {
+  plan = small_plan(each(0..60))
+  expect forecast.outlook(improved(plan, :earn_more)).expected_earnings == most_earnings(plan, 0)
+}
+
+test "filling the gaps keeps the other spots in their breaks and their order" {
+  plan = small_plan(each(0..60))
+  for at, lane in improved(plan, :fill_gaps).breaks {
+    var found = 0
+    for spot in lane.lineup {
+      if plan.breaks[at].lineup.get(found) == spot { found += 1 }
+    }
+
+    expect found == plan.breaks[at].lineup.size
+  }
+}
