@@ -1,9 +1,11 @@
 // The state of the interface, and what the scheduler can do to it. This knows nothing about the
 // screen or the keys.
 import ./breaks { Break }
+import ./forecast
 import ./forms { Form }
 import ./history { Change, History }
 import ./plans { Lineups, Plan }
+import ./proposals { Proposal }
 import ./refusals { Refusal }
 import ./spots { Spot }
 
@@ -13,6 +15,7 @@ pub type Mode =
   | browsing
   // The spot follows the cursor through the others. The plan changes only when it's dropped.
   | carrying(spot: Spot, others: Lineups)
+  | choosing(offered: List<Proposal>, shown: Size)
   | filling_in(Form)
   | confirming_air
   | reading_help
@@ -36,6 +39,7 @@ pub fn App.plan(self) -> read Plan { @history.plan }
 
 // The spots as they're drawn. While one is being carried, they may break a rule.
 pub fn App.shown_lineups(self) -> Lineups {
+  if @mode is :choosing(offered, shown) { return offered[shown].lineups }
   :carrying(spot, others) = @mode else return @plan().lineups()
   var lineups = others
   lineups[@lane].insert(@position, spot)
@@ -77,7 +81,7 @@ fn App.select(edit self, lane: Int, position: Int) {
   positions = if @mode is :carrying(_, others) {
     others[@lane].size + 1
   } else {
-    @plan().breaks.get(@lane)?.lineup.size else 0
+    @shown_lineups().get(@lane)?.size else 0
   }
 
   @position = nearest_index(position, positions)
@@ -120,7 +124,8 @@ pub fn App.pick_up(edit self) {
   @pane = :lanes
 }
 
-pub fn App.put_down(edit self) { @attempt(:rearrange(@shown_lineups())) }
+// Drops the carried spot, or takes the proposal that's shown.
+pub fn App.accept(edit self) { @attempt(:rearrange(@shown_lineups())) }
 
 pub fn App.take_out(edit self) {
   if @pane is :promises or @selected_spot() is none { return }
@@ -149,7 +154,7 @@ pub fn App.delete_selection(edit self) {
 
 // If the form is refused, it stays open. Returns the label of the field at fault, if there's one.
 pub fn App.submit(edit self) -> Text? {
-  :filling_in(form) = @mode else return none
+  :filling_in(form) = copy @mode else return none
   change = form.change(@plan()) catch mistake {
     @open(Form { ..form, problem: mistake.message })
     return mistake.label
@@ -169,6 +174,7 @@ pub fn App.submit(edit self) -> Text? {
 
   (@pane, @lane, @deal) = (pane, lane, deal)
   @browse()
+  if form.subject is :over { @report_ending() }
   none
 }
 
@@ -188,4 +194,36 @@ pub fn App.air(edit self) {
 pub fn App.toggle_lost(edit self) {
   lane = @selected_break() else return @refuse(:no_break_selected)
   @attempt(if lane.status is :lost { :reopen(@lane) } else { :lose(@lane) })
+  if lane.status is :open { @report_waiting() }
+}
+
+// The forecast counts on every open break, so one from a finished match has to be marked.
+fn App.report_ending(edit self) {
+  unmarked = @plan().breaks.first_where(lane => lane.status is :open and lane.stage is not :after)
+    else return @report_waiting()
+  @notice =
+    :warning("{unmarked.name} is still open. If its time has passed, mark it aired or lost.")
+}
+
+fn App.report_waiting(edit self) {
+  waiting = forecast.all_waiting(@plan())
+  if waiting > 0 {
+    @notice =
+      :warning("{waiting.with_noun("spot has", "spots have")} no place. Press p for proposals.")
+  }
+}
+
+pub fn App.propose(edit self) {
+  offered = proposals.find(@plan())
+  if not offered.is_empty() {
+    @mode = :choosing(offered, 0)
+  } else if forecast.all_waiting(@plan()) > 0 {
+    @notice = :warning("Found no place for the waiting spots that would be worth making.")
+  } else {
+    @notice = :news("Every spot has a place, and no better arrangement was found.")
+  }
+}
+
+pub fn App.show_next_proposal(edit self) {
+  if edit @mode is :choosing(offered, shown) { shown = (shown + 1) % offered.size }
 }

@@ -32,6 +32,8 @@ pub fn waiting(plan: Plan, deal: Deal) -> Size {
   max(deal.promised - showings(plan, deal, plan.endings.most), 0)
 }
 
+pub fn all_waiting(plan: Plan) -> Int { plan.deals.sum(deal => waiting(plan, deal)) }
+
 // What a viewer would count. It's stated apart from the code above, in order to check it.
 spec fn times_seen(lanes: [Break], advertiser: Str, games: Int) -> Int {
   lanes.sum(lane => {

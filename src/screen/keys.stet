@@ -14,6 +14,7 @@ pub fn handle(edit state: App) {
   match state.mode {
     :browsing => while_browsing(edit state)
     :carrying(_, _) => while_carrying(edit state)
+    :choosing(_, _) => while_choosing(edit state)
     :filling_in(form) => dialogs.form(edit state, form.title)
     :confirming_air => dialogs.confirm_air(edit state)
     :reading_help => dialogs.help(edit state)
@@ -34,6 +35,7 @@ fn while_browsing(edit state: App) {
   if ui.is_pressed(:char('l'), help: "lost") { state.toggle_lost() }
   if ui.is_pressed(:char('g')) { state.open(forms.going_on(state.plan().endings)) }
   if ui.is_pressed(:char('o')) { state.open(forms.over(state.plan().endings)) }
+  if ui.is_pressed(:char('p'), help: "propose") { state.propose() }
   if ui.is_pressed(:char('u'), help: "undo") { state.undo() }
   if ui.is_pressed(:char('?'), help: "all keys") { state.mode = :reading_help }
   if ui.is_pressed(:char('q'), help: "quit") { ui.quit() }
@@ -41,8 +43,16 @@ fn while_browsing(edit state: App) {
 
 fn while_carrying(edit state: App) {
   arrows(edit state)
-  if ui.is_pressed(:char(' '), help: "drop") or ui.is_pressed(:enter) { state.put_down() }
+  if ui.is_pressed(:char(' '), help: "drop") or ui.is_pressed(:enter) { state.accept() }
   if ui.is_pressed(:escape, help: "put back") { state.browse() }
+}
+
+fn while_choosing(edit state: App) {
+  arrows(edit state)
+  if ui.is_pressed(:tab) { state.switch_pane() }
+  if ui.is_pressed(:enter, help: "accept") { state.accept() }
+  if ui.is_pressed(:char('p'), help: "next proposal") { state.show_next_proposal() }
+  if ui.is_pressed(:escape, help: "leave as it is") { state.browse() }
 }
 
 fn arrows(edit state: App) {

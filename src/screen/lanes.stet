@@ -13,7 +13,8 @@ const odds_width = 6
 const free_width = 7
 const narrowest_block = 2
 
-pub fn draw(edit frame: Frame, state: App, plan: Plan) {
+pub fn draw(edit frame: Frame, state: App) {
+  plan = state.plan()
   name_width = max(frame.columns / 7, 8)
   track_start = 1 + stage_width + name_width + odds_width + 2
   track_width = max(frame.columns - track_start - free_width, 1)
@@ -79,13 +80,18 @@ fn Scale.column_at(self, second: Int) -> Int { (second * @columns + @seconds / 2
 
 // A very short spot is drawn wider than its time, so a track may have to scroll to the selection.
 fn track(plan: Plan, lane: Break, lineup: [Spot], selected: Size?, scale: Scale) -> Frame {
+  var booked = Map<Text, Int>()
+  for spot in lane.lineup { booked.increment(spot.advertiser) }
+
   var blocks = List<Run>(), second = 0, column = 0, scroll = 0
   for at, spot in lineup {
     second += spot.seconds
     width = max(scale.column_at(second) - column, narrowest_block)
     column += width
     if selected == at { scroll = max(column - scale.columns, 0) }
-    blocks.push(block(plan, lane, spot, width, is_selected: selected == at))
+    edit unmatched = booked.get_or_insert(spot.advertiser, 0)
+    unmatched -= 1
+    blocks.push(block(plan, lane, spot, width, is_selected: selected == at, is_new: unmatched < 0))
   }
 
   if second < lane.seconds {
@@ -101,10 +107,10 @@ fn track(plan: Plan, lane: Break, lineup: [Spot], selected: Size?, scale: Scale)
   frame
 }
 
-fn block(plan: Plan, lane: Break, spot: Spot, width: Int, is_selected: Bool) -> Run {
+fn block(plan: Plan, lane: Break, spot: Spot, width: Int, is_selected: Bool, is_new: Bool) -> Run {
   timed = "{spot.advertiser} {spot.seconds}"
   label = if unicode.display_width(timed) < width { timed } else { spot.advertiser }
-  edge = if is_selected { "▶" } else { "▏" }
+  edge = if is_selected { "▶" } else if is_new { "+" } else { "▏" }
   color = styles.advertiser_color(plan, spot.advertiser)
   style = match lane.status {
     _ if is_selected => styles.selected

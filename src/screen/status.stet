@@ -4,6 +4,7 @@ import /src/app { App }
 import /src/deals { dollars }
 import /src/forecast
 import /src/plans { Plan }
+import /src/proposals { Proposal }
 import /src/spots { Spot }
 import ./styles { bad, focused, good }
 
@@ -13,6 +14,7 @@ pub fn line(state: App) -> Run {
     some(:warning(text)) => Run { text, style: bad }
     none => match state.mode {
       :carrying(spot, _) => about_move(state, spot)
+      :choosing(offered, shown) => about_proposal(state, offered, shown)
       else => Run { text: about_selection(state) else "" }
     }
   }
@@ -24,6 +26,13 @@ fn about_move(state: App, spot: Spot) -> Run {
     text: "Moving {spot.advertiser} with the arrows. Here: {gain(state.plan(), preview)}.",
     style: focused,
   }
+}
+
+fn about_proposal(state: App, offered: [Proposal], shown: Size) -> Run {
+  preview = state.preview() catch _ { panic("a proposal obeys the rules") }
+  title = "Proposal {shown + 1} of {offered.size}, to {offered[shown].aim.title}"
+  moves = offered[shown].describe(state.plan())
+  Run { text: "{title}: {gain(state.plan(), preview)}.\n{moves}", style: focused }
 }
 
 fn gain(before: Plan, after: Plan) -> Text {

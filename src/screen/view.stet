@@ -13,12 +13,12 @@ import ./styles { doubtful, good, muted, strong }
 
 // This runs several times for each key, so the state changes only inside a key's handler.
 pub fn show(edit state: App) {
-  // The figures follow a spot as it's carried, wherever it could be dropped.
+  // The figures follow a proposal, or a carried spot wherever it could be dropped.
   plan = state.preview() catch _ { state.plan() }
   summary(plan)
   panes(state, plan)
   ui.column(padding: (1, 0), () => {
-    ui.styled_text([status.line(state)])
+    ui.column(height: :at_most(4), () => ui.styled_text([status.line(state)]))
     ui.key_help()
   })
 
@@ -59,7 +59,7 @@ fn panes(state: App, plan: Plan) {
     wanted_by_promises = 1 + max(plan.deals.size, 1)
     lane_rows = min(wanted_by_lanes, max(room - wanted_by_promises, room.ceil_div(2)))
     ui.separator()
-    ui.canvas(height: :fixed(lane_rows), (edit frame) => lanes.draw(edit frame, state, plan))
+    ui.canvas(height: :fixed(lane_rows), (edit frame) => lanes.draw(edit frame, state))
     ui.separator()
     ui.canvas((edit frame) => promises.draw(edit frame, state, plan))
   })

@@ -174,7 +174,7 @@ test "? lists the keys" {
 
 test "no run of keys crashes the screen or disturbs what has aired" (seed: u16) {
   sequences: List<Text> = [up, down, left, right, escape, clear, "ay", "bB\r30\r4\r"]
-  choices = sequences + "  \r\r\txnceDlgou?35".char_list().map(char => "{char}")
+  choices = sequences + "  \r\r\txnceDlgoup?35".char_list().map(char => "{char}")
   var desk = Desk(plan_with([[fizz, volt, pop], [fizz], [pop], []])), rng = random.new(seed)
   for _ in 0..40 {
     aired = desk.state.plan().breaks.filter(lane => lane.status is :aired)
@@ -182,4 +182,25 @@ test "no run of keys crashes the screen or disturbs what has aired" (seed: u16) 
     expect desk.state.plan().breaks.filter(lane => lane.status is :aired).first_items(aired.size)
       == aired
   }
+}
+
+test "after a sweep, a proposal is shown, and changes the plan only when it's accepted" {
+  var desk = Desk(plan_with([[fizz, volt, pop], [fizz], [], [volt]]))
+  expect desk.press("ayo\r").contains("1 spot has no place. Press p for proposals.")
+  swept = copy desk.state.plan()
+
+  screen = desk.press("p")
+  expect screen.contains("Proposal 1 of 1, to fill the gaps: +$1,400 expected.")
+  expect screen.contains("Trophy +Fizz") and line_with(screen, "After").contains("+Fizz 30")
+  _ = desk.press("p" + escape)
+  expect desk.state.plan() == swept
+
+  expect desk.press("p\r").contains("Refund risk 0%")
+  expect desk.state.plan().breaks[3].lineup == [volt, fizz]
+  expect desk.press("p").contains("Every spot has a place")
+}
+
+test "ending the match points out a break that was never marked" {
+  var desk = Desk(plan_with([[], [], [], []]))
+  expect desk.press("o\r").contains("Opener is still open.")
 }

@@ -1,0 +1,43 @@
+// The arrangements that the scheduler is offered.
+import ./plans { Lineups, Plan }
+import ./search { Aim, Problem }
+
+pub data Proposal { aim: Aim, lineups: Lineups }
+
+// These are alternatives, and the one that disturbs the least comes first. Each beats the one
+// before it at its own aim.
+pub fn find(plan: Plan) -> List<Proposal> {
+  problem = Problem(plan)
+  var found = List<Proposal>()
+  for aim in Aim.all {
+    start = found.last()?.lineups else plan.lineups()
+    if problem.improve(start, aim) is some(lineups) and lineups != plan.lineups() {
+      if not found.any(earlier => earlier.lineups == lineups) {
+        found.push(Proposal { aim, lineups })
+      }
+    }
+  }
+
+  found
+}
+
+// Says what each break gains and loses, as in "Trophy +Fizz -2×Pop".
+pub fn Proposal.describe(self, plan: Plan) -> Text {
+  var parts = List<Text>()
+  for at, lane in plan.breaks {
+    var gains = Map<Text, Int>()
+    for spot in @lineups[at] { gains.increment(spot.advertiser) }
+    for spot in lane.lineup { gains.get_or_insert(spot.advertiser, 0) -= 1 }
+    gains.retain((_, gain) => gain != 0)
+    if gains.is_empty() { continue }
+    moves = gains.map((name, gain) => signed(name, gain)).sorted()
+    parts.push("{lane.name} {moves.join(" ")}")
+  }
+
+  parts.join("; ")
+}
+
+fn signed(name: Str, gain: Int) -> Text {
+  sign = if gain > 0 { "+" } else { "-" }
+  if gain.abs() == 1 { "{sign}{name}" } else { "{sign}{gain.abs()}×{name}" }
+}
