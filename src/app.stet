@@ -26,6 +26,8 @@ pub data App {
   history: History,
   mode: Mode = :browsing,
   notice: Notice? = none,
+  // Why the latest changes aren't on the disk. It's shown until they are.
+  save_problem: Text? = none,
   pane: Pane = :lanes,
   // The selected break, the position in it, and the selected deal. Each is 0 if there are none.
   lane: Size = 0,

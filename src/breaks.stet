@@ -1,4 +1,5 @@
 // One commercial break, and the two rules about what it may hold.
+import json { Json }
 import ./refusals { Refusal }
 import ./spots { Name, Seconds, Spot, find_clash, keeps_rivals_apart }
 
@@ -41,6 +42,8 @@ pub type Break {
   claim @lineup.sum(spot => spot.seconds) <= @seconds
   // **Rivals apart.** Rivals never play back to back.
   claim keeps_rivals_apart(@lineup)
+
+pub Break is Json
 
 pub fn Break.new(name: Name, stage: Stage, seconds: Seconds) -> Break {
   Break { name, stage, seconds }

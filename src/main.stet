@@ -1,42 +1,120 @@
-// program
+// breaks FOLDER [--demo]
 //
-// Shows a screen on the terminal until the user quits.
+// Schedules the commercials of a live final. The plan is saved in FOLDER as it changes.
 import cli
 import io
+import json
 import screen_io { ScreenIo }
 import terminal
 import extra/term_ui as ui
 import ./app { App }
+import ./plans { Plan }
 import ./sample
 import ./screen/view
+import ./storage
 
-// Counts key presses.
-data Options is cli.Cli {}
+// Schedules commercials for a live final whose later breaks may not come.
+data Options {
+  folder: cli.File,  // where the event is kept, which is made if it's missing
+  demo: Bool,        // start a new event from a made-up final
+}
+
+Options is cli.Cli { folder as "FOLDER" }
 
 // How long the program has to finish after a signal such as SIGTERM.
 const time_to_stop = 5s
+const save_delay = 200ms
 
-// Takes over the terminal, runs the view until it ends, and then puts the terminal back.
-fn run_on_screen(edit app: App) -> ui.Ending {
+type Failure { message: LogLine }
+
+// `saved` is the plan that the folder holds.
+type State { app: App, saved: Plan? }
+
+fn State.is_saved(self) -> Bool { @saved is some(plan) and plan == @app.plan() }
+
+// Two copies on one folder would save over each other's work.
+fn reserve(folder: Path) -> io.Lock {
+  {
+    io.make_folders(folder)
+    io.lock("{folder}/", 0s)
+  } catch e {
+    if e.reason is :busy {
+      fail Failure { message: "that event is already open elsewhere" }
+    }
+
+    fail Failure { message: "can't use the folder: {e}" }
+  }
+}
+
+fn load(folder: Path) -> Plan? {
+  storage.load_plan(folder) catch e {
+    reason: LogLine = match e {
+      io.Error(problem) => "{problem}"
+      json.Error(problem) => "{problem}"
+      storage.StraySpot(stray) => "a spot for {stray.advertiser} matches no deal"
+    }
+
+    fail Failure { message: "can't load plan.json: {reason}" }
+  }
+}
+
+// The event won't wait for a full disk, so work goes on after a failure, and the save is tried
+// again.
+fn autosave(folder: Path, edit state: State) {
+  if not state.is_saved() and ui.every("save", save_delay) {
+    storage.save_plan(folder, state.app.plan()) catch e {
+      state.app.save_problem = "{e}"
+      return
+    }
+
+    state.saved = copy state.app.plan()
+  }
+
+  if state.is_saved() { state.app.save_problem = none }
+}
+
+fn run_on_screen(folder: Path, edit state: State) -> ui.Ending {
+  options = ui.Options { uses_mouse: false, uses_alt: false }
   (ending, received) = terminal.full_screen(time_to_stop, screen => with ScreenIo = screen.io() {
-    ui.run(edit app, (edit draft, edit provider) => with ui.View = edit provider {
-      view.show(edit draft)
+    ui.run(edit state, options, (edit draft, edit provider) => with ui.View = edit provider {
+      view.show(edit draft.app)
+      autosave(folder, edit draft)
     })
-  })
+  }) catch e {
+    fail Failure { message: "can't use the terminal: {e}" }
+  }
 
   // If a signal stopped the program, it exits by that signal once main has returned.
   if received is some(signal) { Signals.exit_with_signal(signal) }
   ending
 }
 
-fn main() -> u8 {
-  _ = cli.read<Options>("breaks") catch e { return cli.report(e) }
-  var app = App.new(sample.plan())
-  ending = run_on_screen(edit app) catch e {
-    return io.report(1, "breaks: can't use the terminal: {e}")
+fn save_or_print(folder: Path, state: State) {
+  if state.is_saved() { return }
+  storage.save_plan(folder, state.app.plan()) catch e {
+    Console.print(storage.encode(state.app.plan()))
+    fail Failure { message: "can't save the plan, so it's printed above: {e}" }
+  }
+}
+
+fn run(options: Options) -> ui.Ending {
+  folder = options.folder.path()
+  _lock = reserve(folder)
+  saved = load(folder)
+  first = saved else if options.demo { sample.plan() } else { Plan.new() }
+  var state = State { app: App.new(first), saved }
+  ending = run_on_screen(folder, edit state) catch failure {
+    if state.app.plan() != first { save_or_print(folder, state) }
+    fail failure
   }
 
-  // Save the user's work however it ended, but act on what they chose only after a quit.
+  save_or_print(folder, state)
+  ending
+}
+
+fn main() -> u8 {
+  options = cli.read<Options>("breaks") catch e { return cli.report(e) }
+  ending = run(options) catch failure { return io.report(1, "breaks: {failure.message}") }
   match ending {
     :quit => 0
     :interrupted => 130  // as a shell reports Ctrl-C

@@ -1,9 +1,11 @@
 // These tests run the real main on a fake terminal. Time is simulated, so waiting takes no time.
 import sockets { FakeSignals }
-import system { FakeEnv, FakeLog, FakeStdin, FakeStdout }
+import system { FakeDisk, FakeEnv, FakeLog, FakeStdin, FakeStdout }
+import tasks
 import unix { FakeTerminal }
 
-with Env = FakeEnv.new(),
+with Env = FakeEnv { vars: Map(), arguments: ["final", "--demo"] },
+  Fs, Disk, FileInfo, FileControl = FakeDisk.new(),
   Log = FakeLog.new(),
   Signals = FakeSignals.new(),
   Stdin = FakeStdin { input: [], stays_open: true },
@@ -13,7 +15,6 @@ with Env = FakeEnv.new(),
 test "q quits, and the terminal is put back" {
   // If the q were lost, the program would rightly keep running.
   run_as_written()
-  Stdin.after(1s, "+")
   Stdin.after(2s, "q")
   expect main() == 0 and Terminal.mode is :normal
   expect Stdout.out.contains("Expected")
@@ -35,4 +36,39 @@ test "the terminal is put back after SIGTERM" {
 test "it says so if there's no terminal" {
   Terminal.attached = false
   expect main() == 1 and Log.lines.any(line => line.contains("can't use the terminal"))
+}
+
+test "a change made just before the end is saved, and --demo doesn't replace it" {
+  run_as_written()
+  Stdin.after(1s, "ay" + each("q", "\x03"))
+  _ = main()
+  Stdin.after(1s, "q")
+  expect main() == 0
+  expect storage.load_plan("final") is some(plan) and plan.breaks[0].status is :aired
+}
+
+test "a plan that can't be saved is flagged on the screen, and printed at the end" {
+  run_as_written()
+  Fs.free_bytes = 0
+  Stdin.after(1s, "ay")
+  Stdin.after(2s, "q")
+  expect main() == 1
+  expect Stdout.out.contains("Not saved") and Stdout.out.contains(`"status": "aired"`)
+}
+
+test "a file that isn't a plan is left alone" {
+  run_as_written()
+  Fs.files["final/plan.json"] = copy "shopping list".bytes
+  expect main() == 1 and Fs.files["final/plan.json"] == "shopping list"
+}
+
+test "a second copy is kept out while the first has the event open" {
+  run_as_written()
+  Stdin.after(2s, "q")
+  exit_codes = tasks.map([0s, 1s], delay => {
+    _ = tasks.sleep(delay)
+    main()
+  })
+
+  expect exit_codes == [0, 1] and Log.lines.any(line => line.contains("already open"))
 }

@@ -1,5 +1,6 @@
 // The whole schedule, and every way in which it can change. A change that's refused leaves it as it
 // was.
+import json { Json }
 import unicode
 import ./breaks { Break, Stage }
 import ./deals { Deal }
@@ -13,16 +14,19 @@ pub type Plan {
   pub readonly breaks: List<Break> = [],
 }
   // The breaks are in the order of the broadcast.
+  // allow(slow-guard): an event has dozens of breaks.
   claim every later in 0..@breaks.size {
     every earlier in 0..later { not @breaks[later].stage.precedes(@breaks[earlier].stage) }
   }
   // No advertiser has two deals, or one showing would count toward both.
+  // allow(slow-guard): an event has dozens of advertisers.
   claim every later in 0..@deals.size {
     every earlier in 0..later {
       @deals[later].spot.advertiser != @deals[earlier].spot.advertiser
     }
   }
   // A break whose time has passed is never left open, where a promise could still count on it.
+  // allow(slow-guard): an event has dozens of breaks.
   claim every later in 0..@breaks.size {
     every earlier in 0..later {
       not (@breaks[earlier].status is :open and @breaks[later].status is :aired)
@@ -35,6 +39,8 @@ pub type Plan {
   }
   // **Aired spots never move.** An aired break keeps its place, and all that's in it.
   claim every method { keeps_aired((old self).breaks, @breaks) }
+
+pub Plan is Json { is_saved = true }
 
 pub fn keeps_aired(before: [Break], after: [Break]) -> Bool {
   every at in 0..before.size {

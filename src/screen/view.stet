@@ -9,7 +9,7 @@ import ./keys
 import ./lanes
 import ./promises
 import ./status
-import ./styles { doubtful, good, muted, strong }
+import ./styles { bad, doubtful, good, muted, strong }
 
 // This runs several times for each key, so the state changes only inside a key's handler.
 pub fn show(edit state: App) {
@@ -19,6 +19,7 @@ pub fn show(edit state: App) {
   panes(state, plan)
   ui.column(padding: (1, 0), () => {
     ui.column(height: :at_most(4), () => ui.styled_text([status.line(state)]))
+    if state.save_problem is some(problem) { ui.label("Not saved: {problem}", style: bad) }
     ui.key_help()
   })
 

@@ -1,0 +1,30 @@
+// The files in an event's folder.
+import io
+import json
+import ./plans { Plan }
+
+pub data StraySpot { advertiser: Text }
+
+// Returns none if no plan has been saved there.
+pub fn load_plan(folder: Path) -> Plan? {
+  saved = io.read("{folder}/plan.json") catch io.Error { reason: :missing, .. } { return none }
+  decode(saved)
+}
+
+// The file may have been edited by hand. Reading it tests the claims on Plan and Break.
+fn decode(saved: [u8]) -> Plan {
+  plan = json.decode_saved<Plan>(saved)
+  for lane in plan.breaks {
+    for spot in lane.lineup {
+      if not plan.deals.any(deal => deal.spot == spot) {
+        fail StraySpot { advertiser: spot.advertiser }
+      }
+    }
+  }
+
+  plan
+}
+
+pub fn encode(plan: Plan) -> Text { json.pretty(json.encode(plan)) + "\n" }
+
+pub fn save_plan(folder: Path, plan: Plan) { io.save("{folder}/plan.json", encode(plan)) }

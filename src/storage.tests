@@ -1,0 +1,47 @@
+import sim
+import system { FakeDisk }
+import ./fixtures { fizz, plan_with, pop, volt }
+
+fn under_way() -> Plan {
+  var plan = plan_with([[fizz, volt, pop], [fizz], [], []])
+  plan.lose(0)
+  plan.air(1)
+  plan
+}
+
+test "a plan reads back as it was saved" { expect decode(encode(under_way())) == under_way() }
+
+test "a file that was edited to break a rule is refused" {
+  (from, to) = each(
+    (`"seconds": 60`, `"seconds": 59`),
+    (`"cars"`, `"drinks"`),
+    (`"cars"`, `"Drinks"`),
+    (`"Volt"`, `"Pop"`),
+    (`"Volt"`, `"\u001b[2J"`),
+    (`"lost"`, `"open"`),
+    (`"fewest": 4`, `"fewest": 3`),
+    (`"most": 5`, `"most": 6`),
+    ("2500", "2501"),
+    (`"penalty"`, `"penalti"`),
+  )
+
+  expect decode(encode(under_way()).replace(from, to)) fails json.Error { .. }
+}
+
+test "a spot that no advertiser has bought is refused" {
+  plan = plan_with([[], [], [], []])
+  stray = `"lineup": [{"advertiser": "Fizz", "sector": "cars", "seconds": 30}]`
+  expect decode(encode(plan).replace(`"lineup": []`, stray)) fails StraySpot { advertiser: "Fizz" }
+}
+
+test "a crash or a failing disk leaves the old plan or the new one"
+    with Fs, Disk, FileInfo, FileControl = FakeDisk.new() {
+  io.make_folders("final")
+  save_plan("final", Plan.new())
+  simulate(() => sim.with_crashes(() => {
+    save_plan("final", under_way()) catch _ {}
+  }))
+
+  Disk.restart(Sim.below(9))
+  expect load_plan("final") is some(found) and (found == Plan.new() or found == under_way())
+}
