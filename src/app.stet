@@ -28,6 +28,8 @@ pub data App {
   notice: Notice? = none,
   // Why the latest changes aren't on the disk. It's shown until they are.
   save_problem: Text? = none,
+  // Set by a key, and cleared by main, which writes the files.
+  is_log_wanted: Bool = false,
   pane: Pane = :lanes,
   // The selected break, the position in it, and the selected deal. Each is 0 if there are none.
   lane: Size = 0,

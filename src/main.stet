@@ -8,6 +8,7 @@ import screen_io { ScreenIo }
 import terminal
 import extra/term_ui as ui
 import ./app { App }
+import ./log
 import ./plans { Plan }
 import ./sample
 import ./screen/view
@@ -73,12 +74,23 @@ fn autosave(folder: Path, edit state: State) {
   if state.is_saved() { state.app.save_problem = none }
 }
 
+fn write_log(folder: Path, edit state: App) {
+  storage.save_log(folder, state.plan()) catch e {
+    state.notice = :warning("The log wasn't saved: {e}")
+    return
+  }
+
+  kind = if log.open_breaks(state.plan()) == 0 { "final" } else { "provisional" }
+  state.notice = :news("Saved the {kind} log in {folder.display()}/log.txt.")
+}
+
 fn run_on_screen(folder: Path, edit state: State) -> ui.Ending {
   options = ui.Options { uses_mouse: false, uses_alt: false }
   (ending, received) = terminal.full_screen(time_to_stop, screen => with ScreenIo = screen.io() {
     ui.run(edit state, options, (edit draft, edit provider) => with ui.View = edit provider {
       view.show(edit draft.app)
       autosave(folder, edit draft)
+      if replace(edit draft.app.is_log_wanted, false) { write_log(folder, edit draft.app) }
     })
   }) catch e {
     fail Failure { message: "can't use the terminal: {e}" }

@@ -72,3 +72,18 @@ test "a second copy is kept out while the first has the event open" {
 
   expect exit_codes == [0, 1] and Log.lines.any(line => line.contains("already open"))
 }
+
+test "w saves the log, even straight before q" {
+  run_as_written()
+  Stdin.after(1s, "ay".repeat(9) + "wq")
+  expect main() == 0
+  expect Fs.files["final/log.txt"].starts_with("FINAL LOG\nA match of 5 games.")
+}
+
+test "it says so if the log can't be saved" {
+  run_as_written()
+  Fs.free_bytes = 0
+  Stdin.after(1s, "w")
+  Stdin.after(2s, "q")
+  expect main() == 1 and Stdout.out.contains("The log wasn't saved")
+}

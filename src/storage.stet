@@ -1,6 +1,7 @@
 // The files in an event's folder.
 import io
 import json
+import ./log
 import ./plans { Plan }
 
 pub data StraySpot { advertiser: Text }
@@ -28,3 +29,5 @@ fn decode(saved: [u8]) -> Plan {
 pub fn encode(plan: Plan) -> Text { json.pretty(json.encode(plan)) + "\n" }
 
 pub fn save_plan(folder: Path, plan: Plan) { io.save("{folder}/plan.json", encode(plan)) }
+
+pub fn save_log(folder: Path, plan: Plan) { io.save("{folder}/log.txt", log.text(plan)) }

@@ -18,7 +18,7 @@ fn wait_for(terminal: net.Conn, edit screen: tui.Pane, text: Str) {
 }
 
 // Opens the event, types each step's keys and waits for its text, and then quits.
-fn play(steps: [(Str, Str)]) {
+fn play(steps: List<(Text, Text)>) {
   program = settings.program("PROGRAM") else panic("PROGRAM isn't set")
   options = exec.Start {
     input: :terminal,
@@ -53,6 +53,10 @@ fn sweep_with_a_restart() {
   start_event(sample.plan())
   play([("ayayayayayo\r", "6 spots have no place")])
   play([("p", "Proposal 1 of"), ("\r", "all keys")])
+  play([("\x1b[B".repeat(8) + "ayw", "Saved the final log")])
+  if not io.read_text("final/log.txt").contains("After, Trophy (120s): aired") {
+    panic("the log lacks the last break")
+  }
 }
 
 fn main() { sweep_with_a_restart() }

@@ -51,6 +51,7 @@ const glossary: List<(Text, Text)> = [
   ("a  l", "mark the break aired, or lost (l again brings it back)"),
   ("g  o", "the match goes on to another game, or is over"),
   ("p", "get proposals for the spots that have no place"),
+  ("w", "write the log (the plan is saved as it changes)"),
   ("u  q", "undo, or quit"),
   ("", ""),
   ("Sold Wait", "showings promised, and those that have no place"),

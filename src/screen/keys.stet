@@ -36,6 +36,7 @@ fn while_browsing(edit state: App) {
   if ui.is_pressed(:char('g')) { state.open(forms.going_on(state.plan().endings)) }
   if ui.is_pressed(:char('o')) { state.open(forms.over(state.plan().endings)) }
   if ui.is_pressed(:char('p'), help: "propose") { state.propose() }
+  if ui.is_pressed(:char('w'), help: "log") { state.is_log_wanted = true }
   if ui.is_pressed(:char('u'), help: "undo") { state.undo() }
   if ui.is_pressed(:char('?'), help: "all keys") { state.mode = :reading_help }
   if ui.is_pressed(:char('q'), help: "quit") { ui.quit() }
