@@ -14,8 +14,11 @@ pub table Aim   | title: Str           | moves_others: Bool {
 }
 
 // A larger plan gets fewer rounds, so that the scheduler isn't kept waiting during the event.
-const work_budget = 5_000_000
+const work_budget = 50_000_000
 const most_rounds = 10_000
+
+// A real break has fewer gaps than this. Trying all of a huge one's would take quadratic time.
+const most_gaps = 50
 
 // An open break. Here a spot is the index of its deal, and `booked` counts them by deal.
 data Slot { lane: Size, games_needed: Int, seconds: Int, booked: List<Size> }
@@ -76,8 +79,8 @@ pub fn Problem.improve(self, start: Lineups, aim: Aim) -> Lineups? {
   var best = @rows_of(start, is_pinned: not aim.moves_others)
   var best_score = @score(best, aim), rng = random.new(1)
   first_cost = copy best_score.cost
-  size =
-    @slots.size * @accounts.size * @endings.size + @accounts.sum(account => account.deal.promised)
+  size = @slots.size * @accounts.size * @endings.size
+    + most_gaps * @accounts.sum(account => account.deal.promised)
   for _ in 0..min(work_budget / size + 1, most_rounds) {
     var rows = copy best
     @take_some_out(edit rows, edit rng)
@@ -213,7 +216,8 @@ fn Problem.place(self, edit rows: List<Row>, deal: Size, edit rng: Rng) -> Bool 
 // The last position that's beside no rival, and if possible not beside the same spot either.
 fn Problem.find_gap(self, row: Row, deal: Size) -> Size? {
   var fallback: Size? = none
-  for gap in reverse 0..row.entries.size + 1 {
+  gaps = row.entries.size + 1
+  for gap in reverse max(gaps - most_gaps, 0)..gaps {
     if @has_rival_at(row, gap - 1, deal) or @has_rival_at(row, gap, deal) { continue }
     if row.entries.get(gap - 1)?.deal != deal and row.entries.get(gap)?.deal != deal { return gap }
     fallback = fallback else gap

@@ -5,8 +5,10 @@ import net
 import settings
 import tasks
 import extra/tui
+import /src/deals { Deal, max_dollars, max_showings }
 import /src/plans { Plan }
 import /src/sample
+import /src/spots { Spot, max_seconds }
 import /src/storage
 
 // Plays the program's output on `screen`, which is a terminal emulator, until that shows `text`.
@@ -59,4 +61,23 @@ fn sweep_with_a_restart() {
   }
 }
 
-fn main() { sweep_with_a_restart() }
+// Every number is at its limit, and there are 80,000 spots to place.
+fn largest_numbers() {
+  var plan = Plan.new()
+  for game in 1..=5 {
+    plan.add_break("Break {game}", :game(game), max_seconds, near: game)
+  }
+
+  for number in 0..8 {
+    spot = Spot { advertiser: "Ad {number}", sector: "sector {number % 2}", seconds: 1 }
+    plan.add_deal(Deal { spot, promised: max_showings, price: max_dollars, penalty: max_dollars })
+  }
+
+  start_event(plan)
+  play([("p", "Proposal 1 of"), ("\r", "all keys"), ("", "Expected earnings $80,000,000,000,000")])
+}
+
+fn main() {
+  sweep_with_a_restart()
+  largest_numbers()
+}
