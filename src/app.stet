@@ -193,6 +193,9 @@ pub fn App.ask_to_air(edit self) {
 pub fn App.air(edit self) {
   @attempt(:air(@lane))
   @select(@plan().breaks.find_where(lane => lane.status is :open) else @lane, 0)
+  if @plan().breaks.all(lane => lane.status is not :open) {
+    @notice = :news("That was the last break. Press w to save the final log.")
+  }
 }
 
 pub fn App.toggle_lost(edit self) {

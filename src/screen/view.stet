@@ -30,14 +30,14 @@ fn summary(plan: Plan) {
   outlook = forecast.outlook(plan)
   risk = if outlook.refund_risk is :in_no_ending { good } else { doubtful }
   totals: List<Run> = [
-    Run { text: " Expected earnings " },
+    Run { text: "Expected earnings " },
     Run { text: dollars(outlook.expected_earnings), style: strong },
     Run { text: "   Refund risk " },
     Run { text: outlook.refund_risk.percent(), style: risk },
     Run { text: "   Expected refunds " },
     Run { text: dollars(outlook.expected_refunds), style: risk },
   ]
-  ui.styled_text(totals, wraps: false)
+  ui.column(padding: (1, 0), () => ui.styled_text(totals))
 
   var runs = List<Run>()
   for at, ending in plan.endings.possible() {

@@ -204,3 +204,14 @@ test "ending the match points out a break that was never marked" {
   var desk = Desk(plan_with([[], [], [], []]))
   expect desk.press("o\r").contains("Opener is still open.")
 }
+
+test "the totals wrap on a narrow screen" {
+  var desk = Desk(sample.plan(), (60, 24))
+  expect desk.press("").contains("$121,125")
+}
+
+test "the last break brings a reminder to save the log" {
+  var desk = Desk(plan_with([[], [], [], []]))
+  expect not desk.press("ayayay").contains("final log")
+  expect desk.press("ay").contains("Press w to save the final log.")
+}
