@@ -50,7 +50,10 @@ pub fn History.apply(edit self, change: Change) {
 
 pub fn History.undo(edit self) {
   previous = @past.last() else fail Refusal.nothing_to_undo
-  if not keeps_aired(@plan.breaks, previous.breaks) { fail Refusal.airing_is_final }
+  for at, lane in @plan.breaks {
+    if lane.status is :aired and previous.breaks.get(at) != lane { fail Refusal.airing_is_final }
+  }
+
   @plan = previous.value
   _ = @past.pop()
 }

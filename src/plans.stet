@@ -42,7 +42,7 @@ pub type Plan {
 
 pub Plan is Json { is_saved = true }
 
-pub fn keeps_aired(before: [Break], after: [Break]) -> Bool {
+pub spec fn keeps_aired(before: [Break], after: [Break]) -> Bool {
   every at in 0..before.size {
     before[at].status is not :aired or (at < after.size and after[at] == before[at])
   }
