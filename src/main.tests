@@ -87,3 +87,19 @@ test "it says so if the log can't be saved" {
   Stdin.after(2s, "q")
   expect main() == 1 and Stdout.out.contains("The log wasn't saved")
 }
+
+test "a failed save is tried again, without another key" {
+  run_as_written()
+  Fs.free_bytes = 0
+  Stdin.after(5s, "q")
+  _ = tasks.map([true, false], is_program => {
+    if is_program {
+      expect main() == 0
+    } else {
+      _ = tasks.sleep(2s)
+      Fs.free_bytes = 1_000_000
+      _ = tasks.sleep(1s)
+      expect storage.load_plan("final") == sample.plan()
+    }
+  })
+}
