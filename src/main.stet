@@ -53,6 +53,7 @@ fn load(folder: Path) -> Plan? {
       io.Error(problem) => "{problem}"
       json.Error(problem) => "{problem}"
       storage.StraySpot(stray) => "a spot for {stray.advertiser} matches no deal"
+      storage.SharedName(shared) => "two advertisers are called {shared.advertiser}"
     }
 
     fail Failure { message: "can't load plan.json: {reason}" }

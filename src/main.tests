@@ -62,6 +62,14 @@ test "a file that isn't a plan is left alone" {
   expect main() == 1 and Fs.files["final/plan.json"] == "shopping list"
 }
 
+test "a plan with one name in two spellings is left alone, and the name is given" {
+  run_as_written()
+  edited = storage.encode(sample.plan()).replace("Chip", "fizz")
+  Fs.files["final/plan.json"] = copy edited.bytes
+  expect main() == 1 and Fs.files["final/plan.json"] == edited
+  expect Log.lines.any(line => line.contains("two advertisers are called fizz"))
+}
+
 test "a second copy is kept out while the first has the event open" {
   run_as_written()
   Stdin.after(2s, "q")

@@ -37,6 +37,11 @@ pub type Plan {
     (lane.status is not :aired or lane.stage.games_needed() <= @endings.fewest)
       and (lane.status is not :open or lane.stage.games_needed() <= @endings.most)
   }
+  // No change gives two advertisers one name, in any spelling, or one could be its own rival. A
+  // reader's claim can't call `name_key`, so storage tests the plan that it starts from.
+  claim every method {
+    if names_differ((old self).deals) { names_differ(@deals) }
+  }
   // **Aired spots never move.** An aired break keeps its place, and all that's in it.
   claim every method { keeps_aired((old self).breaks, @breaks) }
 
@@ -45,6 +50,15 @@ pub Plan is Json { is_saved = true }
 pub spec fn keeps_aired(before: [Break], after: [Break]) -> Bool {
   every at in 0..before.size {
     before[at].status is not :aired or (at < after.size and after[at] == before[at])
+  }
+}
+
+pub spec fn names_differ(signed: [Deal]) -> Bool {
+  every later in 0..signed.size {
+    every earlier in 0..later {
+      unicode.name_key(signed[later].spot.advertiser)
+        != unicode.name_key(signed[earlier].spot.advertiser)
+    }
   }
 }
 

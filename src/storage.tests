@@ -28,6 +28,14 @@ test "a file that was edited to break a rule is refused" {
   expect decode(encode(under_way()).replace(from, to)) fails json.Error { .. }
 }
 
+test "two advertisers whose names differ only in how they're typed are refused" {
+  saved = encode(plan_with([[], [], [], []])).replace(`"Fizz"`, `"Café"`)
+  expect decode(saved.replace(`"Volt"`, `"Cafe"`)).deals.size == 3
+
+  twin = each(`"café"`, `"CAFÉ"`, `" Café "`, `"Cafe\u0301"`)
+  expect decode(saved.replace(`"Volt"`, twin)) fails SharedName { .. }
+}
+
 test "a spot that no advertiser has bought is refused" {
   plan = plan_with([[], [], [], []])
   stray = `"lineup": [{"advertiser": "Fizz", "sector": "cars", "seconds": 30}]`
