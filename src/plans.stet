@@ -25,6 +25,14 @@ pub type Plan {
       @deals[later].spot.advertiser != @deals[earlier].spot.advertiser
     }
   }
+  // Every spot is its advertiser's current one, so a break's rules go by the true sector and
+  // length.
+  // allow(slow-guard): an event has dozens of advertisers.
+  claim every lane in @breaks {
+    every spot in lane.lineup {
+      any deal in @deals { deal.spot == spot }
+    }
+  }
   // A break whose time has passed is never left open, where a promise could still count on it.
   // allow(slow-guard): an event has dozens of breaks.
   claim every later in 0..@breaks.size {
@@ -79,11 +87,39 @@ pub fn Plan.rearrange(edit self, lineups: Lineups) {
 
   claim if fails { self == old self }
 
+  if find_stray(@deals, lineups) is some(stray) { fail Refusal.no_deal(stray.advertiser) }
   @breaks = with_lineups(@breaks, lineups)
+}
+
+// Returns a spot that isn't any advertiser's current one.
+pub fn find_stray(signed: [Deal], lineups: Lineups) -> Spot? {
+  claim (result is none) == every lineup in lineups {
+    every spot in lineup {
+      any deal in signed { deal.spot == spot }
+    }
+  }
+
+  for lineup in lineups {
+    for spot in lineup {
+      if not signed.any(deal => deal.spot == spot) { return spot }
+    }
+  }
+
+  none
 }
 
 fn with_lineups(lanes: [Break], lineups: Lineups) -> List<Break> {
   require lineups.size == lanes.size
+
+  claim if succeeds {
+    result.size == lanes.size and every at, lane in result {
+      lane.lineup == lineups[at]
+        and lane.stage == lanes[at].stage
+        and lane.status == lanes[at].status
+    }
+  }
+
+  claim if succeeds { keeps_aired(lanes, result) }
 
   var changed = List<Break>()
   for at, lane in lanes {
@@ -145,18 +181,15 @@ pub fn Plan.add_deal(edit self, deal: Deal) {
 pub fn Plan.edit_deal(edit self, at: Size, deal: Deal) {
   check_name_is_free(@deals, deal.spot.advertiser, except: at)
   former = @deals[at].spot
-  @rearrange(@breaks.map(lane => lane.lineup.map(spot => if spot == former {
-    deal.spot
-  } else {
-    spot
-  })))
-
+  lineups =
+    @breaks.map(lane => lane.lineup.map(spot => if spot == former { deal.spot } else { spot }))
+  @breaks = with_lineups(@breaks, lineups)
   @deals[at] = deal
 }
 
 pub fn Plan.remove_deal(edit self, at: Size) {
   former = @deals[at].spot
-  @rearrange(@breaks.map(lane => lane.lineup.filter(spot => spot != former)))
+  @breaks = with_lineups(@breaks, @breaks.map(lane => lane.lineup.filter(spot => spot != former)))
   @deals.remove(at)
 }
 
@@ -209,4 +242,20 @@ pub fn Plan.set_length(edit self, fewest: Int, most: Int) {
   narrowed = @endings.between(fewest, most)
     else fail Refusal.no_such_length(@endings.shortest(), @endings.best_of())
   @set_endings(narrowed)
+}
+
+// **Rivals apart** and **No overrun,** going by what the table of advertisers says of each.
+pub proof fn breaks_agree_with_deals(plan: Plan, lane: Break, first: Deal, second: Deal) {
+  require plan.breaks.has(lane) and plan.deals.has(first) and plan.deals.has(second)
+
+  claim every spot in lane.lineup {
+    if spot.advertiser == first.spot.advertiser { spot.seconds == first.spot.seconds }
+  }
+
+  claim if first != second and first.spot.sector == second.spot.sector and first.spot.sector != "" {
+    every at in 1..lane.lineup.size {
+      lane.lineup[at - 1].advertiser != first.spot.advertiser
+        or lane.lineup[at].advertiser != second.spot.advertiser
+    }
+  }
 }

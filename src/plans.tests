@@ -6,6 +6,18 @@ test "a move that's refused in one break changes none" {
   expect plan.lineups() == [[fizz], [], [pop], []]
 }
 
+test "only an advertiser's current spot can be put in a break" {
+  var plan = plan_with([[pop], [], [], []])
+  stray = each(
+    Spot { ..fizz, sector: "cars" },
+    Spot { ..fizz, seconds: 1 },
+    Spot { ..fizz, advertiser: "fizz" },
+  )
+
+  expect plan.rearrange([[pop], [], [], [volt, stray]]) fails :no_deal(_)
+  expect plan.lineups() == [[pop], [], [], []]
+}
+
 test "a new break goes among those of its own stage" {
   var plan = plan_with([[], [], [], []])
   plan.add_break("Anthem", :before, 30, near: 4)
@@ -44,6 +56,16 @@ test "editing an advertiser changes its spots, unless that would break a rule" {
   renamed = Spot { ..volt, advertiser: "Amp" }
   plan.edit_deal(2, Deal { ..deal, spot: renamed })
   expect plan.breaks[0].lineup == [fizz, renamed, pop]
+}
+
+test "an advertiser's spots follow its deal in a lost break too" {
+  var plan = plan_with([[], [fizz, volt], [], []])
+  plan.lose(1)
+  shorter = Spot { ..fizz, seconds: 20 }
+  plan.edit_deal(0, Deal { ..plan.deals[0], spot: shorter })
+  plan.remove_deal(2)
+  plan.reopen(1)
+  expect plan.lineups() == [[], [shorter], [], []]
 }
 
 test "an advertiser leaves with its spots, unless one is keeping rivals apart" {

@@ -5,6 +5,7 @@ pub type Refusal =
   | rivals_meet(first: Text, second: Text)
   | has_aired(break_name: Text)
   | name_taken(advertiser: Text)
+  | no_deal(advertiser: Text)
   | is_lost(break_name: Text)
   | earlier_is_open(break_name: Text)
   | time_has_passed(aired_break: Text)
@@ -21,6 +22,7 @@ pub fn Refusal.message(self) -> Text {
     :rivals_meet(first, second) => "Rivals {first} and {second} would play back to back."
     :has_aired(name) => "{name} has aired, so it can't change."
     :name_taken(name) => "There's already an advertiser called {name}."
+    :no_deal(name) => "A spot for {name} matches no deal."
     :is_lost(name) => "{name} is lost, so nothing can air in it."
     :earlier_is_open(name) => "{name} comes first. Mark it aired or lost."
     :time_has_passed(name) => "It's too late for that: {name} has aired."

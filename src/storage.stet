@@ -1,10 +1,12 @@
 // The files in an event's folder.
 import io
-import json
+import json { Json }
 import unicode
+import ./breaks { Break }
 import ./deals { Deal }
 import ./log
-import ./plans { Plan, names_differ }
+import ./plans { Plan, find_stray, names_differ }
+import ./spots { Spot }
 
 pub data StraySpot { advertiser: Text }
 pub data SharedName { advertiser: Text }
@@ -19,17 +21,22 @@ pub fn load_plan(folder: Path) -> Plan? {
 fn decode(saved: [u8]) -> Plan {
   claim if succeeds { names_differ(result.deals) }
 
-  plan = json.decode_saved<Plan>(saved)
-  check_names_differ(plan.deals)
-  for lane in plan.breaks {
-    for spot in lane.lineup {
-      if not plan.deals.any(deal => deal.spot == spot) {
-        fail StraySpot { advertiser: spot.advertiser }
-      }
-    }
+  plan = json.decode_saved<Plan>(saved) catch problem {
+    if stray_in(saved) is some(spot) { fail StraySpot { advertiser: spot.advertiser } }
+    fail problem
   }
 
+  check_names_differ(plan.deals)
   plan
+}
+
+// A plan without its claims. A broken claim doesn't say where it's broken, so this is used to look.
+data Unchecked { deals: List<Deal> = [], breaks: List<Break> = [] }
+Unchecked is Json
+
+fn stray_in(saved: [u8]) -> Spot? {
+  parts = json.decode<Unchecked>(saved) catch _ { return none }
+  find_stray(parts.deals, parts.breaks.map(lane => lane.lineup))
 }
 
 fn check_names_differ(signed: [Deal]) {
