@@ -3,6 +3,7 @@
 // In hundredths of a percent.
 pub const certain = 10_000
 pub type Chance = Int where 0 <= it <= certain
+pub type Chances = List<Chance> where it.sum() == certain
 
 // `chances` has an entry for each length, shortest first, as judged before the match. A match that
 // takes three wins has three lengths, so its size is also the number of wins. The match can still
@@ -11,9 +12,12 @@ pub data Endings { chances: List<Chance>, fewest: Int, most: Int }
   where chances.sum() == certain and 1 <= chances.size <= fewest <= most < 2 * chances.size,
     "needs chances that add up to 10000, and lengths that the match can have"
 
-// Returns none unless the chances add up to 100%.
-pub fn Endings.with_chances(chances: [Chance]) -> Endings? {
-  if chances.is_empty() or chances.sum() != certain { return none }
+pub spec fn Endings.allows(self, games: Int) -> Bool { @fewest <= games <= @most }
+
+// New chances for the same match neither rule out an ending nor bring one back. A match of another
+// length starts afresh.
+pub fn Endings.with_chances(self, chances: Chances) -> Endings {
+  if chances.size == @chances.size { return Endings { ..self, chances } }
   Endings { chances, fewest: chances.size, most: 2 * chances.size - 1 }
 }
 

@@ -3,9 +3,9 @@ fn endings_of(chances: List<Chance>, fewest: Int, most: Int) -> Endings {
 }
 
 test "chances have to add up to 100%" {
-  expect Endings.with_chances([2500, 3750, 3750]) == even_best_of_five
-  expect Endings.with_chances([2500, 3750, 3749]) is none
-  expect Endings.with_chances([]) is none
+  expect Chances.of([2500, 3750, 3750]) == even_best_of_five.chances
+  expect Chances.of([2500, 3750, 3749]) is none
+  expect Chances.of([]) is none
 }
 
 test "a best-of-five lasts from three games to five" {

@@ -1,4 +1,3 @@
-import ./endings { Endings }
 import ./fixtures { fizz, plan_with, pop, volt }
 
 fn verdicts(plan: Plan) -> List<Verdict> { plan.deals.map(deal => verdict(plan, deal)) }
@@ -16,7 +15,7 @@ test "odds and earnings match a case worked by hand" {
 
 test "a promise that only a 0% ending would break isn't safe" {
   var plan = plan_with([[fizz], [fizz], [], []])
-  plan.set_endings(Endings { chances: [0, 5000, 5000], fewest: 3, most: 5 })
+  plan.set_chances([0, 5000, 5000])
   expect verdicts(plan) == [:at_risk, :short, :short]
   expect odds_of_keeping(plan, plan.deals[0]).percent() == ">99.9%"
 }

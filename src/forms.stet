@@ -2,7 +2,7 @@
 import unicode
 import ./breaks { Game, Stage }
 import ./deals { Deal, Dollars, Showings, max_dollars, max_showings }
-import ./endings { Chance, Endings }
+import ./endings { Chance, Chances, Endings }
 import ./history { Change }
 import ./plans { Plan }
 import ./spots { Name, Seconds, Sector, Spot, max_seconds }
@@ -102,6 +102,16 @@ fn filled(take fields: List<Field>, values: [Text]) -> List<Field> {
 fn percent(hundredths: Int) -> Text { Percent.units(hundredths).text().without_trailing_zeros() }
 
 pub fn Form.change(self, plan: Plan) -> Change {
+  // Only two forms speak of the match's length, and one that goes on may still go all the way.
+  claim if succeeds {
+    match @subject {
+      :going_on => result is :set_length(_, most) and most == 2 * plan.endings.chances.size - 1
+      :over => result is :set_length(fewest, most) and fewest == most
+      :chances => result is :set_chances(_)
+      else => result is not :set_length(_, _) | :set_chances(_) | :air(_)
+    }
+  }
+
   match @subject {
     :new_break(near) => {
       (name, seconds) = (@fields[0].name(), @fields[1].seconds())
@@ -110,7 +120,7 @@ pub fn Form.change(self, plan: Plan) -> Change {
     :existing_break(at) => :edit_break(at, @fields[0].name(), @fields[1].seconds())
     :new_deal => :add_deal(read_deal(@fields))
     :existing_deal(at) => :edit_deal(at, read_deal(@fields))
-    :chances => :set_endings(read_endings(@fields[0], @fields[1], plan.endings))
+    :chances => :set_chances(read_chances(@fields[0], @fields[1]))
     :going_on => :set_length(@fields[0].number(), plan.endings.best_of())
     :over => :set_length(@fields[0].number(), @fields[0].number())
   }
@@ -129,7 +139,7 @@ fn read_deal(fields: [Field]) -> Deal {
   }
 }
 
-fn read_endings(length: Field, percents: Field, current: Endings) -> Endings {
+fn read_chances(length: Field, percents: Field) -> Chances {
   best_of = length.number()
   if best_of < 1 or best_of % 2 == 0 { fail length.mistake("must be odd, such as 3, 5 or 7") }
 
@@ -145,11 +155,7 @@ fn read_endings(length: Field, percents: Field, current: Endings) -> Endings {
     fail percents.mistake("must have a number for each length from {shortest} to {best_of} games")
   }
 
-  fresh = Endings.with_chances(typed)
-    else fail percents.mistake("must add up to 100, and not {percent(typed.sum())}")
-
-  // New chances for the same match don't bring back an ending that has been ruled out.
-  if best_of == current.best_of() { Endings { ..current, chances: typed } } else { fresh }
+  Chances.of(typed) else fail percents.mistake("must add up to 100, and not {percent(typed.sum())}")
 }
 
 fn Field.mistake(self, rule: Str) -> Mistake {

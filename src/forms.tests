@@ -18,7 +18,7 @@ test "a form that's left as it was changes nothing" {
   plan = plan_with([[], [], [], []])
   expect existing_deal(plan, 0).change(plan) == :edit_deal(0, plan.deals[0])
   expect existing_break(plan, 1).change(plan) == :edit_break(1, "Fourth", 60)
-  expect chances(plan.endings).change(plan) == :set_endings(plan.endings)
+  expect chances(plan.endings).change(plan) == :set_chances(plan.endings.chances)
 }
 
 test "numbers are whole, and within their ranges" {
@@ -37,15 +37,13 @@ test "there's a chance for each length, and they add up to 100" {
   expect complaint(form, ["7", "25 25 50"]).contains("each length from 4 to 7 games")
   expect complaint(form, ["5", "33.3 33.3 33.3"]) == "Chances must add up to 100, and not 99.9."
   expect complaint(form, ["5", "-10 10 100"]) == "Chances must be from 0 to 100."
-  expect submit(form, ["3", "40%, 60%"])
-    == :set_endings(Endings { chances: [4000, 6000], fewest: 2, most: 3 })
+  expect submit(form, ["3", "40%, 60%"]) == :set_chances([4000, 6000])
 }
 
-test "new chances don't bring back an ending that was ruled out" {
-  var plan = Plan.new()
-  plan.set_length(4, 5)
-  expect submit(chances(plan.endings), ["5", "10 30 60"], plan)
-    == :set_endings(Endings { chances: [1000, 3000, 6000], fewest: 4, most: 5 })
+test "the match goes on to at least the game that's typed, or is over at it" {
+  (endings, games) = (Plan.new().endings, each(3..=5))
+  expect submit(going_on(endings), ["{games}"]) == :set_length(games, 5)
+  expect submit(over(endings), ["{games}"]) == :set_length(games, games)
 }
 
 test "nothing that's typed can crash a form" (a: Text, b: Text, number: Int) {

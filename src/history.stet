@@ -1,7 +1,7 @@
 // The plan in use, and the earlier ones that undo goes back to.
 import ./breaks { Stage }
 import ./deals { Deal }
-import ./endings { Endings }
+import ./endings { Chances }
 import ./plans { Lineups, Plan, keeps_aired }
 import ./refusals { Refusal }
 import ./spots { Name, Seconds }
@@ -17,7 +17,7 @@ pub type Change =
   | air(at: Size)
   | lose(at: Size)
   | reopen(at: Size)
-  | set_endings(Endings)
+  | set_chances(Chances)
   | set_length(fewest: Int, most: Int)
 
 pub type History { pub readonly plan: Plan, past: List<Frozen<Plan>> = [] }
@@ -26,8 +26,37 @@ pub type History { pub readonly plan: Plan, past: List<Frozen<Plan>> = [] }
 
 pub fn History.new(plan: Plan) -> History { History { plan } }
 
+// Whether a match of that many games is possible once the change has been made.
+spec fn is_possible_after(plan: Plan, change: Change, games: Int) -> Bool {
+  was_possible = plan.endings.allows(games)
+  match change {
+    // A break of game 4 can't air in a match of three.
+    :air(at) if plan.breaks.get(at)?.stage is some(:game(number)) =>
+      was_possible and number <= games
+    :set_length(fewest, most) => fewest <= games <= most
+    // This is another kind of match, which takes as many wins as it has lengths.
+    :set_chances(chances) if chances.size != plan.endings.chances.size =>
+      chances.size <= games <= chances.size + (chances.size - 1)
+    else => was_possible
+  }
+}
+
 pub fn History.apply(edit self, change: Change) {
   claim if fails { @plan == old @plan }
+
+  // **The right endings.** Only what has happened rules one out, and chances never do.
+  claim if succeeds {
+    every games: Int {
+      @plan.endings.allows(games) == is_possible_after(old @plan, change, games)
+    }
+  }
+
+  claim if succeeds {
+    @plan.endings.chances
+      == if change is :set_chances(chances) { chances } else { (old @plan).endings.chances }
+  }
+
+  claim @past == if @plan == old @plan { old @past } else { old @past + [Frozen.of(old @plan)] }
 
   var next = @plan
   match change {
@@ -41,7 +70,7 @@ pub fn History.apply(edit self, change: Change) {
     :air(at) => next.air(at)
     :lose(at) => next.lose(at)
     :reopen(at) => next.reopen(at)
-    :set_endings(latest) => next.set_endings(latest)
+    :set_chances(chances) => next.set_chances(chances)
     :set_length(fewest, most) => next.set_length(fewest, most)
   }
 
@@ -49,6 +78,10 @@ pub fn History.apply(edit self, change: Change) {
 }
 
 pub fn History.undo(edit self) {
+  // It brings back the whole plan from before the last change, with its endings.
+  claim if succeeds { old @past == @past + [Frozen.of(@plan)] }
+  claim if fails { self == old self }
+
   previous = @past.last() else fail Refusal.nothing_to_undo
   for at, lane in @plan.breaks {
     if lane.status is :aired and previous.breaks.get(at) != lane { fail Refusal.airing_is_final }

@@ -4,7 +4,7 @@ import json { Json }
 import unicode
 import ./breaks { Break, Stage }
 import ./deals { Deal }
-import ./endings { Endings, even_best_of_five }
+import ./endings { Chances, Endings, even_best_of_five }
 import ./refusals { Refusal }
 import ./spots { Name, Seconds, Spot }
 
@@ -229,13 +229,17 @@ pub fn Plan.reopen(edit self, at: Size) {
 }
 
 // The breaks of games that can no longer be played are lost.
-pub fn Plan.set_endings(edit self, latest: Endings) {
+fn Plan.set_endings(edit self, latest: Endings) {
   check_none_aired(@breaks, lane => lane.stage.games_needed() > latest.fewest)
   for edit lane in @breaks {
     if lane.stage.games_needed() > latest.most { lane.status = :lost }
   }
 
   @endings = latest
+}
+
+pub fn Plan.set_chances(edit self, chances: Chances) {
+  @set_endings(@endings.with_chances(chances))
 }
 
 pub fn Plan.set_length(edit self, fewest: Int, most: Int) {

@@ -122,6 +122,21 @@ test "an early ending takes the later games' breaks, but not those after the mat
   expect plan.add_break("Extra", :game(4), 30, near: 0) fails :no_such_game(4)
 }
 
+test "new chances don't bring back an ending that was ruled out" {
+  var plan = Plan.new()
+  plan.set_length(4, 5)
+  plan.set_chances([1000, 3000, 6000])
+  expect plan.endings == Endings { chances: [1000, 3000, 6000], fewest: 4, most: 5 }
+}
+
+test "another kind of match starts with all its lengths, and loses the games that it can't have" {
+  var plan = plan_with([[], [], [], []])
+  plan.set_length(4, 5)
+  plan.set_chances([4000, 6000])
+  expect plan.endings == Endings { chances: [4000, 6000], fewest: 2, most: 3 }
+  expect plan.breaks.map(lane => lane.status) == [:open, :lost, :lost, :open]
+}
+
 test "a spot can leave a lost break, but can't enter one" {
   var plan = plan_with([[volt], [fizz], [], []])
   plan.lose(1)
