@@ -47,7 +47,7 @@ spec fn times_seen(lanes: [Break], advertiser: Str, games: Int) -> Int {
   })
 }
 
-spec fn is_always_kept(plan: Plan, deal: Deal) -> Bool {
+pub spec fn is_always_kept(plan: Plan, deal: Deal) -> Bool {
   every games in plan.endings.fewest..=plan.endings.most {
     times_seen(plan.breaks, deal.spot.advertiser, games) >= deal.promised
   }

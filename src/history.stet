@@ -1,7 +1,8 @@
 // The plan in use, and the earlier ones that undo goes back to.
-import ./breaks { Stage }
+import ./breaks { Break, Stage, Status }
 import ./deals { Deal }
 import ./endings { Chances }
+import ./forecast { is_always_kept }
 import ./plans { Lineups, Plan, keeps_aired }
 import ./refusals { Refusal }
 import ./spots { Name, Seconds }
@@ -41,6 +42,21 @@ spec fn is_possible_after(plan: Plan, change: Change, games: Int) -> Bool {
   }
 }
 
+// These say how the event is going, where the other changes edit the schedule.
+spec fn is_news(change: Change) -> Bool {
+  change is :air(_) | :lose(_) | :reopen(_) | :set_chances(_) | :set_length(_, _)
+}
+
+// The status that news gives a break, when the match can then last at most `most` games.
+spec fn status_after(lane: Break, at: Int, news: Change, most: Int) -> Status {
+  match news {
+    :air(marked) if marked == at => :aired
+    :lose(marked) if marked == at => :lost
+    :reopen(marked) if marked == at => :open
+    else => if lane.stage is :game(number) and number > most { :lost } else { lane.status }
+  }
+}
+
 pub fn History.apply(edit self, change: Change) {
   claim if fails { @plan == old @plan }
 
@@ -54,6 +70,28 @@ pub fn History.apply(edit self, change: Change) {
   claim if succeeds {
     @plan.endings.chances
       == if change is :set_chances(chances) { chances } else { (old @plan).endings.chances }
+  }
+
+  // News marks just the breaks that it's about, and moves no spot.
+  claim if succeeds and is_news(change) {
+    @plan.deals == (old @plan).deals
+      and @plan.breaks.size == (old @plan).breaks.size
+      and every at, lane in (old @plan).breaks {
+        @plan.breaks[at].status == status_after(lane, at, change, @plan.endings.most)
+          and @plan.breaks[at].stage == lane.stage
+          and @plan.breaks[at].lineup == lane.lineup
+      }
+  }
+
+  // **Safe stays safe,** however the match goes, unless a break is marked lost or an ending is
+  // brought back.
+  claim if is_news(change)
+      and change is not :lose(_)
+      and (old @plan).endings.fewest <= @plan.endings.fewest
+      and @plan.endings.most <= (old @plan).endings.most {
+    every deal in @plan.deals {
+      if is_always_kept(old @plan, deal) { is_always_kept(@plan, deal) }
+    }
   }
 
   claim @past == if @plan == old @plan { old @past } else { old @past + [Frozen.of(old @plan)] }

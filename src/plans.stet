@@ -197,6 +197,9 @@ pub fn Plan.remove_deal(edit self, at: Size) {
 pub fn Plan.air(edit self, at: Size) {
   require at < @breaks.size
 
+  claim succeeds
+    == ((old @breaks)[at].status is :open
+      and every lane in (old @breaks)[..at] { lane.status is not :open })
   claim if succeeds {
     @breaks[at].status is :aired and @breaks[at].lineup == (old @breaks)[at].lineup
   }
@@ -217,6 +220,10 @@ pub fn Plan.air(edit self, at: Size) {
 
 // This says nothing about the ending, since a break can also be lost to an overrun or a fault.
 pub fn Plan.lose(edit self, at: Size) {
+  require at < @breaks.size
+
+  claim succeeds == ((old @breaks)[at].status is not :aired)
+
   if @breaks[at].status is :aired { fail Refusal.has_aired(@breaks[at].name) }
   @breaks[at].status = :lost
 }
