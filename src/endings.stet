@@ -36,10 +36,36 @@ pub fn Endings.between(self, fewest: Int, most: Int) -> Endings? {
 // An ending's probability is its share of all the possible endings' weights.
 pub data Ending { games: Int, weight: Chance }
 
+spec fn Endings.given_chance(self, games: Int) -> Int { @chances.get(games - @chances.size) else 0 }
+
 // If everything that's left was given no chance, those endings count as equally likely.
+spec fn Endings.weight(self, games: Int) -> Int {
+  if every left in @fewest..=@most { @given_chance(left) == 0 } { 1 } else { @given_chance(games) }
+}
+
+// Whether the odds are those of the endings in which something holds.
+pub spec fn is_share(odds: Odds, possible: [Ending], holds_after: fn(Int) -> Bool) -> Bool {
+  match odds {
+    :in_every_ending => every ending in possible { holds_after(ending.games) }
+    :in_no_ending => every ending in possible { not holds_after(ending.games) }
+    :share(weight, total) => weight
+        == possible.sum(ending => if holds_after(ending.games) { ending.weight } else { 0 })
+      and total == possible.sum(ending => ending.weight)
+  }
+}
+
+// Whether a whole number is the weighted average of an amount, rounded half up.
+pub spec fn is_average(rounded: Int, possible: [Ending], amount_after: fn(Int) -> Int) -> Bool {
+  total = possible.sum(ending => ending.weight)
+  weighted = possible.sum(ending => amount_after(ending.games) * ending.weight)
+  (2 * rounded - 1) * total <= 2 * weighted < (2 * rounded + 1) * total
+}
+
 pub fn Endings.possible(self) -> List<Ending> {
   claim result.size == @most - @fewest + 1
   claim every at, ending in result { ending.games == @fewest + at }
+  claim every ending in result { ending.weight == @weight(ending.games) }
+  claim result.sum(ending => ending.weight) > 0
 
   left = @chances[@fewest - @shortest()..@most - @shortest() + 1]
   is_upset = left.sum() == 0
@@ -54,6 +80,10 @@ pub fn Endings.possible(self) -> List<Ending> {
 pub type Odds = in_every_ending | in_no_ending | share(weight: Int, total: Int)
 
 pub fn Endings.odds(self, holds_after: fn(Int) -> Bool) -> Odds {
+  claim (result is :in_every_ending) == every games in @fewest..=@most { holds_after(games) }
+  claim (result is :in_no_ending) == every games in @fewest..=@most { not holds_after(games) }
+  claim is_share(result, @possible(), holds_after)
+
   possible = @possible()
   good = possible.filter(ending => holds_after(ending.games))
   if good.is_empty() { return :in_no_ending }
@@ -63,6 +93,9 @@ pub fn Endings.odds(self, holds_after: fn(Int) -> Bool) -> Odds {
 
 // Rounds to a tenth of a percent, but never so that something doubtful looks settled.
 pub fn Odds.percent(self) -> Text {
+  claim (result == "100%") == (self is :in_every_ending)
+  claim (result == "0%") == (self is :in_no_ending)
+
   :share(weight, total) = self else return if self is :in_every_ending { "100%" } else { "0%" }
   match (weight * 1000 + total / 2) / total {
     0 => "<0.1%"
@@ -75,6 +108,10 @@ pub fn Odds.percent(self) -> Text {
 // The expected value of an amount that depends on the number of games and is never negative,
 // rounded half up.
 pub fn Endings.expected(self, amount_after: fn(Int) -> Int) -> Int {
+  claim if every games in @fewest..=@most { amount_after(games) >= 0 } {
+    is_average(result, @possible(), amount_after)
+  }
+
   possible = @possible()
   total = possible.sum(ending => ending.weight)
   weighted = possible.sum(ending => i128(amount_after(ending.games)) * ending.weight)

@@ -36,3 +36,19 @@ test "an expected amount is weighted by chance, and rounded" {
   expect even_best_of_five.expected(games => games * 100) == 413
   expect even_best_of_five.expected(_ => Int.max_value()) == Int.max_value()
 }
+
+test "odds are written to the nearest tenth of a percent, and a half is rounded up" {
+  total = each(1, 3, 7, 2000, 9999)
+  for weight in 0..=total {
+    shown = Odds.share(weight, total).percent()
+    if 2000 * weight < total {
+      expect shown == "<0.1%"
+    } else if 2000 * weight >= 1999 * total {
+      expect shown == ">99.9%"
+    } else {
+      (whole, tenth) = shown.strip_suffix("%")?.cut('.') else panic("{shown} has no % sign")
+      tenths = "{whole}{tenth else "0"}".to_int() else panic("{shown} isn't a number")
+      expect (2 * tenths - 1) * total <= 2000 * weight < (2 * tenths + 1) * total
+    }
+  }
+}

@@ -1,7 +1,7 @@
 // What a plan delivers and earns under each ending that's still possible.
 import ./breaks { Break, Game }
 import ./deals { Deal }
-import ./endings { Odds }
+import ./endings { Odds, is_average, is_share }
 import ./plans { Plan }
 
 // Whether the break airs in a match of that many games.
@@ -47,9 +47,21 @@ spec fn times_seen(lanes: [Break], advertiser: Str, games: Int) -> Int {
   })
 }
 
+pub spec fn times_aired(lanes: [Break], advertiser: Str) -> Int {
+  lanes.sum(lane => {
+    if lane.status is :aired { lane.lineup.count(spot => spot.advertiser == advertiser) } else { 0 }
+  })
+}
+
 pub spec fn is_always_kept(plan: Plan, deal: Deal) -> Bool {
   every games in plan.endings.fewest..=plan.endings.most {
     times_seen(plan.breaks, deal.spot.advertiser, games) >= deal.promised
+  }
+}
+
+spec fn is_never_kept(plan: Plan, deal: Deal) -> Bool {
+  every games in plan.endings.fewest..=plan.endings.most {
+    times_seen(plan.breaks, deal.spot.advertiser, games) < deal.promised
   }
 }
 
@@ -63,6 +75,8 @@ pub table Verdict | title: Str {
 pub fn verdict(plan: Plan, deal: Deal) -> Verdict {
   // **Safe means safe.** Chances play no part in it.
   claim (result is :kept | :safe) == is_always_kept(plan, deal)
+  claim (result is :kept) == (times_aired(plan.breaks, deal.spot.advertiser) >= deal.promised)
+  claim (result is :short) == is_never_kept(plan, deal)
 
   endings = plan.endings
   var is_ever_kept = false, is_ever_broken = false
@@ -82,6 +96,15 @@ fn is_kept(plan: Plan, deal: Deal, games: Game) -> Bool {
 }
 
 pub fn odds_of_keeping(plan: Plan, deal: Deal) -> Odds {
+  // **100% means safe,** and 0% that no ending is enough.
+  claim (result.percent() == "100%") == is_always_kept(plan, deal)
+  claim (result.percent() == "0%") == is_never_kept(plan, deal)
+  claim is_share(
+    result,
+    plan.endings.possible(),
+    games => times_seen(plan.breaks, deal.spot.advertiser, games) >= deal.promised,
+  )
+
   plan.endings.odds(games => is_kept(plan, deal, games))
 }
 
