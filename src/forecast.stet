@@ -108,22 +108,83 @@ pub fn odds_of_keeping(plan: Plan, deal: Deal) -> Odds {
   plan.endings.odds(games => is_kept(plan, deal, games))
 }
 
-pub fn refund(plan: Plan, deal: Deal, games: Game) -> Int {
+// The price of each showing that's missed, and the penalty once. This is stated apart from
+// `Deal.refund`, in order to check it.
+pub spec fn owed(deal: Deal, seen: Int) -> Int {
+  claim result >= 0
+  claim (result == 0) == (seen >= deal.promised or deal.price + deal.penalty == 0)
+
+  missed = max(deal.promised - seen, 0)
+  missed * deal.price + min(missed, 1) * deal.penalty
+}
+
+spec fn owed_after(plan: Plan, deal: Deal, games: Int) -> Int {
+  owed(deal, times_seen(plan.breaks, deal.spot.advertiser, games))
+}
+
+spec fn all_owed_after(plan: Plan, games: Int) -> Int {
+  plan.deals.sum(deal => owed_after(plan, deal, games))
+}
+
+pub spec fn all_paid(plan: Plan) -> Int { plan.deals.sum(deal => deal.promised * deal.price) }
+
+fn refund(plan: Plan, deal: Deal, games: Game) -> Int {
+  claim result == owed_after(plan, deal, games)
+
   deal.refund(showings(plan, deal, games))
 }
 
-pub fn refunds(plan: Plan, games: Game) -> Int { plan.deals.sum(deal => refund(plan, deal, games)) }
+pub fn expected_refund(plan: Plan, deal: Deal) -> Int {
+  claim is_average(result, plan.endings.possible(), games => owed_after(plan, deal, games))
+  claim if is_always_kept(plan, deal) { result == 0 }
+
+  plan.endings.expected(games => refund(plan, deal, games))
+}
+
+pub fn refunds(plan: Plan, games: Game) -> Int {
+  claim result == all_owed_after(plan, games)
+
+  plan.deals.sum(deal => refund(plan, deal, games))
+}
 
 // What the advertisers pay if every promise is kept.
 pub fn sold(plan: Plan) -> Int { plan.deals.sum(deal => deal.value()) }
 
+pub fn earnings(plan: Plan, games: Game) -> Int {
+  claim result == all_paid(plan) - all_owed_after(plan, games)
+
+  sold(plan) - refunds(plan, games)
+}
+
 pub data Outlook { expected_earnings: Int, expected_refunds: Int, refund_risk: Odds }
 
 pub fn outlook(plan: Plan) -> Outlook {
+  spec possible = plan.endings.possible()
+  claim is_average(result.expected_refunds, possible, games => all_owed_after(plan, games))
+  claim result.expected_earnings == all_paid(plan) - result.expected_refunds
+  claim is_share(result.refund_risk, possible, games => all_owed_after(plan, games) > 0)
+
+  // **No risk means safe,** for every promise that would cost anything to break.
+  claim (result.refund_risk.percent() == "0%")
+    == every deal in plan.deals { is_always_kept(plan, deal) or deal.price + deal.penalty == 0 }
+  claim if result.refund_risk is :in_no_ending { result.expected_earnings == all_paid(plan) }
+
+  proof nothing_is_owed_when_safe(plan)
   expected_refunds = plan.endings.expected(games => refunds(plan, games))
   Outlook {
     expected_earnings: sold(plan) - expected_refunds,
     expected_refunds,
     refund_risk: plan.endings.odds(games => refunds(plan, games) > 0),
+  }
+}
+
+proof fn nothing_is_owed_when_safe(plan: Plan) {
+  claim (every games in plan.endings.fewest..=plan.endings.most {
+    all_owed_after(plan, games) == 0
+  }) == every deal in plan.deals { is_always_kept(plan, deal) or deal.price + deal.penalty == 0 }
+
+  prove every games in plan.endings.fewest..=plan.endings.most {
+    (all_owed_after(plan, games) == 0)
+      == every deal in plan.deals { owed_after(plan, deal, games) == 0 }
   }
 }

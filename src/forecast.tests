@@ -41,3 +41,13 @@ test "showings beyond the promise earn nothing" {
   expect outlook(plan)
     == Outlook { expected_earnings: 2800, expected_refunds: 0, refund_risk: :in_no_ending }
 }
+
+test "a promise that costs nothing to break is no refund risk, but isn't safe" {
+  var plan = plan_with([[fizz, fizz], [pop], [], [volt]])
+  plan.edit_deal(1, Deal { spot: pop, promised: 1, price: 0 })
+  expect outlook(plan).refund_risk.percent() == "0%" and verdicts(plan)[1] is :at_risk
+
+  // A dollar at stake is a risk, though it's less than a dollar on average.
+  plan.edit_deal(1, Deal { spot: pop, promised: 1, price: 0, penalty: 1 })
+  expect outlook(plan).refund_risk.percent() == "25%" and outlook(plan).expected_refunds == 0
+}

@@ -38,7 +38,7 @@ fn titles(plan: Plan) -> List<Text> {
 fn cells(plan: Plan, deal: Deal, is_selected: Bool, columns: Size) -> List<Run> {
   verdict = forecast.verdict(plan, deal)
   waiting = forecast.waiting(plan, deal)
-  refund = plan.endings.expected(games => forecast.refund(plan, deal, games))
+  refund = forecast.expected_refund(plan, deal)
   color = styles.advertiser_color(plan, deal.spot.advertiser)
   name_style = if is_selected { styles.selected } else { styles.label(color) }
   fixed: List<Run> = [

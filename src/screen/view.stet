@@ -42,7 +42,7 @@ fn summary(plan: Plan) {
   var runs = List<Run>()
   for at, ending in plan.endings.possible() {
     odds = plan.endings.odds(games => games == ending.games)
-    earnings = forecast.sold(plan) - forecast.refunds(plan, ending.games)
+    earnings = forecast.earnings(plan, ending.games)
     if at > 0 { runs.push(Run { text: " │ ", style: muted }) }
     runs.push(Run { text: "{ending.games.with_noun("game", "games")} ", style: muted })
     runs.push(Run { text: odds.percent(), style: strong })
