@@ -24,6 +24,8 @@ pub fn showings(plan: Plan, deal: Deal, games: Game) -> Size {
 }
 
 pub fn aired(plan: Plan, deal: Deal) -> Size {
+  claim result == times_aired(plan.breaks, deal.spot.advertiser)
+
   plan.breaks.sum(lane => if lane.status is :aired { spots_in(lane, deal) } else { 0 })
 }
 
@@ -118,7 +120,7 @@ pub spec fn owed(deal: Deal, seen: Int) -> Int {
   missed * deal.price + min(missed, 1) * deal.penalty
 }
 
-spec fn owed_after(plan: Plan, deal: Deal, games: Int) -> Int {
+pub spec fn owed_after(plan: Plan, deal: Deal, games: Int) -> Int {
   owed(deal, times_seen(plan.breaks, deal.spot.advertiser, games))
 }
 

@@ -1,11 +1,15 @@
 // The record of what aired, and of what each advertiser is refunded.
 import unicode
 import ./breaks { Break }
-import ./deals { dollars }
-import ./forecast
+import ./deals { Deal, dollars }
+import ./forecast { all_paid, is_always_kept, owed, owed_after, times_aired }
 import ./plans { Plan }
 
-pub fn open_breaks(plan: Plan) -> Size { plan.breaks.count(lane => lane.status is :open) }
+pub fn open_breaks(plan: Plan) -> Size {
+  claim (result == 0) == every lane in plan.breaks { lane.status is :aired | :lost }
+
+  plan.breaks.count(lane => lane.status is :open)
+}
 
 pub fn text(plan: Plan) -> Text {
   var parts: List<Text> = [heading(plan)]
@@ -36,21 +40,51 @@ fn entry(lane: Break) -> Text {
   lines
 }
 
+// What one advertiser, or all of them, paid and gets back.
+data Amounts { sold: Int, refund: Int, earned: Int }
+data Bill { aired: Size, amounts: Amounts }
+
+fn bill(plan: Plan, deal: Deal) -> Bill {
+  claim result.aired == times_aired(plan.breaks, deal.spot.advertiser)
+  claim result.amounts.sold == deal.promised * deal.price
+  claim result.amounts.refund == owed(deal, result.aired)
+  claim result.amounts.earned == result.amounts.sold - result.amounts.refund
+
+  // **The final log bears out the forecast,** so a promise that's safe is refunded nothing.
+  claim if open_breaks(plan) == 0 {
+    every games in plan.endings.fewest..=plan.endings.most {
+      result.amounts.refund == owed_after(plan, deal, games)
+    }
+  }
+
+  claim if open_breaks(plan) == 0 and is_always_kept(plan, deal) { result.amounts.refund == 0 }
+
+  aired = forecast.aired(plan, deal)
+  refund = deal.refund(aired)
+  Bill { aired, amounts: Amounts { sold: deal.value(), refund, earned: deal.value() - refund } }
+}
+
+fn totals(plan: Plan) -> Amounts {
+  claim result.sold == all_paid(plan) and result.earned == result.sold - result.refund
+  claim result.refund
+    == plan.deals.sum(deal => owed(deal, times_aired(plan.breaks, deal.spot.advertiser)))
+
+  sold = forecast.sold(plan)
+  refund = plan.deals.sum(deal => deal.refund(forecast.aired(plan, deal)))
+  Amounts { sold, refund, earned: sold - refund }
+}
+
 fn settlement(plan: Plan) -> Text {
   var rows: List<List<Text>> = [["Advertiser", "Promised", "Aired", "Sold", "Refund", "Earned"]]
-  var refunds = 0
   for deal in plan.deals {
-    aired = forecast.aired(plan, deal)
-    refunds += deal.refund(aired)
+    Bill { aired, amounts } = bill(plan, deal)
     counts: List<Text> = [deal.spot.advertiser, "{deal.promised}", "{aired}"]
-    rows.push(counts + amounts(deal.value(), deal.refund(aired)))
+    rows.push(counts + amounts.cells())
   }
 
   total: List<Text> = ["Total", "", ""]
-  rows.push(total + amounts(forecast.sold(plan), refunds))
+  rows.push(total + totals(plan).cells())
   unicode.format_table(rows, [:left, :right, :right, :right, :right, :right])
 }
 
-fn amounts(sold: Int, refund: Int) -> List<Text> {
-  [dollars(sold), dollars(refund), dollars(sold - refund)]
-}
+fn Amounts.cells(self) -> List<Text> { [dollars(@sold), dollars(@refund), dollars(@earned)] }

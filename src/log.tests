@@ -34,3 +34,16 @@ test "the final log has every break, and what each advertiser is owed" {
 test "a log isn't final while a break is open" {
   expect text(plan_with([[], [], [], []])).starts_with("PROVISIONAL LOG: 4 breaks are still open")
 }
+
+test "a provisional log counts only what has aired" {
+  var plan = plan_with([[fizz], [], [], [fizz, volt]])
+  plan.air(0)
+  expect text(plan).ends_with("""
+    Advertiser  Promised  Aired    Sold  Refund  Earned
+    Fizz               2      1  $2,000  $1,400    $600
+    Pop                1      0    $600    $600      $0
+    Volt               1      0    $200    $200      $0
+    Total                        $2,800  $2,200    $600
+
+    """)
+}
