@@ -4,7 +4,7 @@ import ./breaks { Break }
 import ./forecast
 import ./forms { Form }
 import ./history { Change, History }
-import ./plans { Lineups, Plan }
+import ./plans { Lineups, Plan, keeps_aired }
 import ./proposals { Proposal }
 import ./refusals { Refusal }
 import ./spots { Spot }
@@ -22,20 +22,35 @@ pub type Mode =
 
 pub type Notice = news(Text) | warning(Text)
 
-pub data App {
-  history: History,
-  mode: Mode = :browsing,
-  notice: Notice? = none,
+pub type App {
+  pub readonly history: History,
+  pub mode: Mode = :browsing,
+  pub notice: Notice? = none,
   // Why the latest changes aren't on the disk. It's shown until they are.
-  save_problem: Text? = none,
+  pub save_problem: Text? = none,
   // Set by a key, and cleared by main, which writes the files.
-  is_log_wanted: Bool = false,
-  pane: Pane = :lanes,
+  pub is_log_wanted: Bool = false,
+  pub pane: Pane = :lanes,
   // The selected break, the position in it, and the selected deal. Each is 0 if there are none.
-  lane: Size = 0,
-  position: Size = 0,
-  deal: Size = 0,
+  pub lane: Size = 0,
+  pub position: Size = 0,
+  pub deal: Size = 0,
 }
+  // **Aired spots never move,** whatever the scheduler does.
+  claim every method {
+    keeps_aired((old @history).plan.breaks, @history.plan.breaks)
+  }
+  // **A proposal changes nothing until it's accepted,** and nor does a spot that's being carried.
+  claim every method except [
+    accept,
+    air,
+    attempt,
+    delete_selection,
+    submit,
+    take_out,
+    toggle_lost,
+    undo,
+  ] { @history == old @history }
 
 pub fn App.new(plan: Plan) -> App { App { history: History.new(plan) } }
 
@@ -129,7 +144,15 @@ pub fn App.pick_up(edit self) {
 }
 
 // Drops the carried spot, or takes the proposal that's shown.
-pub fn App.accept(edit self) { @attempt(:rearrange(@shown_lineups())) }
+pub fn App.accept(edit self) {
+  claim if (old self).mode is :choosing(offered, shown)
+      and offered.get(shown) is some(proposal)
+      and (old self).history.plan.allows(proposal.lineups) {
+    @history.plan.lineups() == proposal.lineups
+  }
+
+  @attempt(:rearrange(@shown_lineups()))
+}
 
 pub fn App.take_out(edit self) {
   if @pane is :promises or @selected_spot() is none { return }

@@ -6,7 +6,7 @@ import ./breaks { Break, Stage }
 import ./deals { Deal }
 import ./endings { Chances, Endings, even_best_of_five }
 import ./refusals { Refusal }
-import ./spots { Name, Seconds, Spot }
+import ./spots { Name, Seconds, Spot, keeps_rivals_apart }
 
 pub type Plan {
   pub readonly endings: Endings = even_best_of_five,
@@ -77,10 +77,27 @@ pub type Lineups = List<List<Spot>>
 
 pub fn Plan.lineups(self) -> Lineups { @breaks.map(lane => lane.lineup) }
 
+// Whether the rules let the breaks hold these spots in place of their own.
+pub spec fn Plan.allows(self, lineups: Lineups) -> Bool {
+  lineups.size == @breaks.size and every at, lane in @breaks {
+    lineups[at].sum(spot => spot.seconds) <= lane.seconds
+      and keeps_rivals_apart(lineups[at])
+      and (every spot in lineups[at] {
+        any deal in @deals { deal.spot == spot }
+      })
+      and match lane.status {
+        :open => true
+        :aired => lineups[at] == lane.lineup
+        :lost => lineups[at].size <= lane.lineup.size
+      }
+  }
+}
+
 // Moves any number of spots at once. Moves by hand and proposals both come through here.
 pub fn Plan.rearrange(edit self, lineups: Lineups) {
   require lineups.size == @breaks.size
 
+  claim succeeds == (old self).allows(lineups)
   claim if succeeds {
     every at, lane in @breaks { lane.lineup == lineups[at] }
   }

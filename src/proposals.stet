@@ -7,18 +7,30 @@ pub data Proposal { aim: Aim, lineups: Lineups }
 // These are alternatives, and the one that disturbs the least comes first. Each beats the one
 // before it at its own aim.
 pub fn find(plan: Plan) -> List<Proposal> {
+  // **A proposal obeys the rules,** whatever the search does.
+  claim every proposal in result { plan.allows(proposal.lineups) }
+
   problem = Problem(plan)
   var found = List<Proposal>()
   for aim in Aim.all {
     start = found.last()?.lineups else plan.lineups()
-    if problem.improve(start, aim) is some(lineups) and lineups != plan.lineups() {
-      if not found.any(earlier => earlier.lineups == lineups) {
-        found.push(Proposal { aim, lineups })
-      }
-    }
+    lineups = problem.improve(start, aim) else continue
+    is_new = lineups != plan.lineups() and not found.any(earlier => earlier.lineups == lineups)
+    if is_new and is_allowed(plan, lineups) { found.push(Proposal { aim, lineups }) }
   }
 
   found
+}
+
+// Only a bug in the search could make this false. In the middle of the event, the scheduler is
+// better off with one proposal fewer than with a screen that panics.
+fn is_allowed(plan: Plan, lineups: Lineups) -> Bool {
+  claim result == plan.allows(lineups)
+
+  if lineups.size != plan.breaks.size { return false }
+  var trial = copy plan
+  trial.rearrange(lineups) catch _ { return false }
+  true
 }
 
 // Says what each break gains and loses, as in "Trophy +Fizz -2×Pop".

@@ -1,4 +1,5 @@
 import ./fixtures { fizz, plan_with, pop, volt }
+import ./spots { Spot }
 
 test "when money and promises pull apart, there's a proposal for each" {
   // The 30 seconds that are left can save Fizz's $1,400, or the other two promises.
@@ -14,4 +15,22 @@ test "there's nothing to propose without an open break" {
   var plan = plan_with([[fizz], [], [], []])
   for at in 0..4 { plan.lose(at) }
   expect find(plan).is_empty() and find(Plan.new()).is_empty()
+}
+
+test "an answer that breaks a rule isn't offered" {
+  var plan = plan_with([[fizz], [pop], [], []])
+  plan.air(0)
+  plan.lose(1)
+  expect is_allowed(plan, [[fizz], [pop], [], [fizz, volt, pop]])
+
+  wrong = each<Lineups>(
+    [[], [pop], [], [fizz]],
+    [[fizz], [pop, volt], [], []],
+    [[fizz], [pop], [], [fizz, pop]],
+    [[fizz], [pop], [], [fizz, fizz, volt]],
+    [[fizz], [pop], [], [Spot { ..fizz, seconds: 1 }]],
+    [[fizz], [pop], []],
+  )
+
+  expect not is_allowed(plan, wrong)
 }
