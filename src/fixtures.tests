@@ -1,5 +1,8 @@
 // Values that several modules' tests share.
+import random { Rng }
+import ./breaks { Stage }
 import ./deals { Deal }
+import ./endings { Chance, Chances, certain }
 import ./plans { Lineups, Plan }
 import ./spots { Spot }
 
@@ -19,4 +22,54 @@ pub fn plan_with(lineups: Lineups) -> Plan {
   plan.add_break("Trophy", :after, 60, near: 3)
   plan.rearrange(lineups)
   plan
+}
+
+// A made-up event at some point in its course. It has up to eight advertisers, many of them rivals,
+// and often more has been sold than its breaks can hold.
+pub fn drawn_plan(seed: Int) -> Plan {
+  var plan = Plan.new(), rng = random.new(seed)
+  plan.set_chances(drawn_chances(rng.between(1, 4), edit rng))
+  for number in 0..rng.between(2, 8) { plan.add_deal(drawn_deal("Ad{number}", edit rng)) }
+
+  var stages: List<Stage> = [:before, :after, :after]
+  for game in 1..=plan.endings.most { stages.push(:game(game)) }
+  for number in 0..rng.between(2, 8) {
+    plan.add_break("Break{number}", stages[rng.below(stages.size)], rng.between(20, 100), near: 9)
+  }
+
+  for _ in 0..rng.below(40) {
+    var lineups = plan.lineups()
+    lineups[rng.below(lineups.size)].push(plan.deals[rng.below(plan.deals.size)].spot)
+    plan.rearrange(lineups) catch _ {}
+  }
+
+  for at in 0..rng.below(plan.breaks.size) {
+    if rng.chance(0.7) { plan.air(at) } else { plan.lose(at) }
+  }
+
+  fewest = rng.between(plan.endings.fewest, plan.endings.most)
+  if rng.chance(0.3) {
+    plan.set_length(fewest, rng.between(fewest, plan.endings.most))
+  }
+
+  plan
+}
+
+// Some of them are 0%.
+pub fn drawn_chances(lengths: Size, edit rng: Rng) -> Chances {
+  var chances = List<Chance>()
+  for _ in 1..lengths {
+    chances.push(if rng.chance(0.25) { 0 } else { rng.between(0, certain - chances.sum()) })
+  }
+
+  chances.push(certain - chances.sum())
+  rng.shuffle(edit chances)
+  chances
+}
+
+// Some have no sector, no price or no penalty.
+fn drawn_deal(advertiser: Str, edit rng: Rng) -> Deal {
+  sectors: List<Text> = ["drinks", "drinks", "drinks", "cars", "cars", ""]
+  spot = Spot { advertiser, sector: sectors[rng.below(sectors.size)], seconds: rng.between(5, 40) }
+  Deal { spot, promised: rng.between(1, 4), price: rng.below(9) * 333, penalty: rng.below(3) * 701 }
 }

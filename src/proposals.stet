@@ -1,12 +1,12 @@
 // The arrangements that the scheduler is offered.
 import ./plans { Lineups, Plan }
-import ./search { Aim, Problem }
+import ./search { Aim, Problem, most_rounds }
 
 pub data Proposal { aim: Aim, lineups: Lineups }
 
-// These are alternatives, and the one that disturbs the least comes first. Each beats the one
-// before it at its own aim.
-pub fn find(plan: Plan) -> List<Proposal> {
+// These are alternatives, and the one that disturbs the least comes first. At its own aim, each
+// beats both the plan and the one before it.
+pub fn find(plan: Plan, rounds: Size = most_rounds) -> List<Proposal> {
   // **A proposal obeys the rules,** whatever the search does.
   claim every proposal in result { plan.allows(proposal.lineups) }
 
@@ -14,8 +14,8 @@ pub fn find(plan: Plan) -> List<Proposal> {
   var found = List<Proposal>()
   for aim in Aim.all {
     start = found.last()?.lineups else plan.lineups()
-    lineups = problem.improve(start, aim) else continue
-    is_new = lineups != plan.lineups() and not found.any(earlier => earlier.lineups == lineups)
+    lineups = problem.improve(start, aim, rounds) else continue
+    is_new = not found.any(earlier => earlier.lineups == lineups)
     if is_new and is_allowed(plan, lineups) { found.push(Proposal { aim, lineups }) }
   }
 

@@ -1,4 +1,5 @@
-import ./fixtures { fizz, plan_with, pop, volt }
+import ./forecast
+import ./fixtures { drawn_plan, fizz, plan_with, pop, volt }
 import ./spots { Spot }
 
 test "when money and promises pull apart, there's a proposal for each" {
@@ -33,4 +34,76 @@ test "an answer that breaks a rule isn't offered" {
   )
 
   expect not is_allowed(plan, wrong)
+}
+
+// What the scheduler stands to lose, over all the endings. The first two are weighted by chance.
+data Losses { broken_promises: Int = 0, refunds: Int = 0, missed_showings: Int = 0 }
+
+fn losses(plan: Plan, lineups: Lineups) -> Losses {
+  var after = plan, total = Losses {}
+  after.rearrange(lineups)
+  for ending in after.endings.possible() {
+    total.refunds += ending.weight * forecast.refunds(after, ending.games)
+    for deal in after.deals {
+      missed = max(deal.promised - forecast.showings(after, deal, ending.games), 0)
+      total.missed_showings += missed
+      if missed > 0 { total.broken_promises += ending.weight }
+    }
+  }
+
+  total
+}
+
+// A tie on the aim is settled by the refunds, and then by the showings.
+fn is_better(then: Losses, now: Losses, aim: Aim) -> Bool {
+  if aim is :keep_promises and then.broken_promises != now.broken_promises {
+    return then.broken_promises < now.broken_promises
+  }
+
+  (then.refunds, then.missed_showings) < (now.refunds, now.missed_showings)
+}
+
+// A large plan gets few rounds, as these do.
+test "each proposal serves its aim better than the plan as it stands, and the one before it" {
+  (plan, rounds) = (drawn_plan(each(0..300)), each(10, 100))
+  now = losses(plan, plan.lineups())
+  var previous = copy now
+  for proposal in find(plan, rounds) {
+    then = losses(plan, proposal.lineups)
+    expect is_better(then, now, proposal.aim) and is_better(then, previous, proposal.aim)
+    previous = then
+  }
+}
+
+// Starting from "earn more", the search once offered these a way to keep fewer promises, or no
+// more.
+test "keeping more promises isn't measured only against earning more" {
+  (seed, rounds) = each((462, 400), (773, 100), (812, 100))
+  plan = drawn_plan(seed)
+  for proposal in find(plan, rounds) {
+    expect is_better(losses(plan, proposal.lineups), losses(plan, plan.lineups()), proposal.aim)
+  }
+}
+
+test "a proposal leaves lost breaks as they are, and filling the gaps only adds spots" {
+  plan = drawn_plan(each(0..300))
+  for proposal in find(plan, rounds: 30) {
+    for at, lane in plan.breaks {
+      if lane.status is :lost { expect proposal.lineups[at] == lane.lineup }
+      if proposal.aim is not :fill_gaps { continue }
+      var found = 0
+      for spot in proposal.lineups[at] {
+        if lane.lineup.get(found) == spot { found += 1 }
+      }
+
+      expect found == lane.lineup.size
+    }
+  }
+}
+
+test "the drawn plans call for every kind of proposal" {
+  aims = List
+    .filled_by(100, seed => find(drawn_plan(seed), rounds: 100))
+    .flat_map(offered => offered.map(proposal => proposal.aim))
+  for wanted in Aim.all { expect aims.count(aim => aim == wanted) >= 5 }
 }

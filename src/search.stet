@@ -15,7 +15,7 @@ pub table Aim   | title: Str           | moves_others: Bool {
 
 // A larger plan gets fewer rounds, so that the scheduler isn't kept waiting during the event.
 const work_budget = 50_000_000
-const most_rounds = 10_000
+pub const most_rounds = 10_000
 
 // A real break has fewer gaps than this. Trying all of a huge one's would take quadratic time.
 const most_gaps = 50
@@ -71,17 +71,20 @@ Cost is Ordered
 data Score { cost: Cost, changes: Int = 0, repeats: Int = 0 }
 Score is Ordered
 
-// Returns lineups that serve the aim better than `start` does, if it finds any. The same question
-// always gets the same answer.
-pub fn Problem.improve(self, start: Lineups, aim: Aim) -> Lineups? {
+// Returns lineups that serve the aim better than both `start` and the plan do, if it finds any. The
+// same question always gets the same answer.
+pub fn Problem.improve(self, start: Lineups, aim: Aim, rounds: Size = most_rounds) -> Lineups? {
   if @slots.is_empty() or @accounts.is_empty() { return none }
 
-  var best = @rows_of(start, is_pinned: not aim.moves_others)
+  // What was found for one aim may be worse at the next than doing nothing is.
+  given = @rows_of(start, is_pinned: not aim.moves_others)
+  standing = @rows_of(@current, is_pinned: not aim.moves_others)
+  var best = if @score(standing, aim).cost < @score(given, aim).cost { standing } else { given }
   var best_score = @score(best, aim), rng = random.new(1)
   first_cost = copy best_score.cost
   size = @slots.size * @accounts.size * @endings.size
     + most_gaps * @accounts.sum(account => account.deal.promised)
-  for _ in 0..min(work_budget / size + 1, most_rounds) {
+  for _ in 0..min(work_budget / size + 1, rounds) {
     var rows = copy best
     @take_some_out(edit rows, edit rng)
     @place_waiting(edit rows, edit rng, account => account.needed)

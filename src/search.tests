@@ -1,4 +1,4 @@
-import ./fixtures { fizz, plan_with, pop, volt }
+import ./fixtures { drawn_plan, fizz, plan_with, pop, volt }
 
 // The plan would refuse an answer that broke a rule, and that would fail the test.
 fn improved(plan: Plan, aim: Aim) -> Plan {
@@ -50,25 +50,34 @@ fn small_plan(seed: Int) -> Plan {
   plan
 }
 
+// The expected earnings, or the promises that are kept, weighted by chance.
+fn worth(plan: Plan, aim: Aim) -> Int {
+  if aim is :earn_more { return forecast.outlook(plan).expected_earnings }
+  plan.endings.possible().sum(
+    ending => ending.weight
+      * plan.deals.count(deal => { forecast.showings(plan, deal, ending.games) >= deal.promised })
+  )
+}
+
 // Tries every lineup that the plan allows, in the open breaks from `lane` on.
-fn most_earnings(plan: Plan, lane: Size, lineup: List<Spot> = []) -> Int? {
-  if lane == plan.breaks.size { return forecast.outlook(plan).expected_earnings }
-  if plan.breaks[lane].status is not :open { return most_earnings(plan, lane + 1) }
+fn most_worth(plan: Plan, aim: Aim, lane: Size, lineup: List<Spot> = []) -> Int? {
+  if lane == plan.breaks.size { return worth(plan, aim) }
+  if plan.breaks[lane].status is not :open { return most_worth(plan, aim, lane + 1) }
 
   var trial = copy plan, lineups = plan.lineups()
   lineups[lane] = lineup
   trial.rearrange(lineups) catch _ { return none }
-  var best = try most_earnings(trial, lane + 1)
+  var best = try most_worth(trial, aim, lane + 1)
   for deal in plan.deals {
-    if most_earnings(plan, lane, lineup + [deal.spot]) is some(more) { best = max(best, more) }
+    if most_worth(plan, aim, lane, lineup + [deal.spot]) is some(more) { best = max(best, more) }
   }
 
   best
 }
 
-test "on small plans it earns as much as trying everything" {
-  plan = small_plan(each(0..60))
-  expect forecast.outlook(improved(plan, :earn_more)).expected_earnings == most_earnings(plan, 0)
+test "on small plans it earns as much, or keeps as many promises, as trying everything" {
+  (plan, aim) = (small_plan(each(0..60)), each(Aim.earn_more, Aim.keep_promises))
+  expect worth(improved(plan, aim), aim) == most_worth(plan, aim, 0)
 }
 
 test "filling the gaps keeps the other spots in their breaks and their order" {
@@ -80,5 +89,18 @@ test "filling the gaps keeps the other spots in their breaks and their order" {
     }
 
     expect found == plan.breaks[at].lineup.size
+  }
+}
+
+// Proposals leave out an answer that breaks a rule, so only this test would show it. A search
+// that's cut short returns arrangements that a longer one would have passed over.
+test "on crowded plans the search breaks no rule, for any aim" {
+  plan = drawn_plan(each(0..300))
+  for aim in Aim.all {
+    for rounds in [1, 3, 30] {
+      lineups = Problem(plan).improve(plan.lineups(), aim, rounds) else continue
+      var after = copy plan
+      expect after.rearrange(lineups) succeeds
+    }
   }
 }
