@@ -1,7 +1,8 @@
 // A Session runs the view with no terminal.
 import random
 import /src/deals { Deal }
-import /src/fixtures { fizz, plan_with, pop, volt }
+import /src/fixtures { drawn_chances, drawn_plan, fizz, plan_with, pop, volt }
+import /src/log
 import /src/sample
 import /src/spots { Spot }
 
@@ -133,6 +134,17 @@ test "a form with a mistake stays open, at the field to mend" {
   expect desk.state.mode is :browsing and desk.state.plan().breaks[0].seconds == 60
 }
 
+test "e on an advertiser changes its spots in the breaks too" {
+  var desk = Desk(plan_with([[fizz, volt, pop], [volt], [], []]))
+  screen = desk.press("\t" + down.repeat(2) + "e\r" + clear + "Drinks" + "\r".repeat(5))
+  expect screen.contains("Rivals Fizz and Volt would play back to back.")
+
+  _ = desk.press(escape)
+  _ = desk.press("e\r\r" + clear + "10" + "\r".repeat(4))
+  shorter = Spot { ..volt, seconds: 10 }
+  expect desk.state.plan().lineups() == [[fizz, shorter, pop], [shorter], [], []]
+}
+
 test "D deletes the selected break or advertiser" {
   var desk = Desk(plan_with([[volt], [], [], [fizz]]))
   _ = desk.press(down.repeat(3) + "D\t" + down.repeat(2) + "D")
@@ -214,4 +226,121 @@ test "the last break brings a reminder to save the log" {
   var desk = Desk(plan_with([[], [], [], []]))
   expect not desk.press("ayayay").contains("final log")
   expect desk.press("ay").contains("Press w to save the final log.")
+}
+
+// The words of the first line that starts with this one.
+fn row_of(text: Str, first_word: Str) -> List<Text> {
+  rows = text.lines().map(line => line.trim_prefix("▶").words().map(word => "{word}"))
+  rows.first_where(row => row.first() == first_word) else panic("no {first_word} in {text}")
+}
+
+// The match lengths on the screen's second line, each with its earnings.
+fn endings_on(screen: Str) -> List<(Int, Text)> {
+  screen.lines()[1].split_text("│").map(part => {
+    [games, _, _, earnings] = part.words().list() else panic("{part} isn't an ending")
+    (games.to_int() else panic("{games} isn't a number"), "{earnings}")
+  })
+}
+
+fn Desk.go_to(edit self, lane: Size) { _ = @press(up.repeat(9) + down.repeat(lane)) }
+
+test "the endings on the screen are those that the keys have left possible" {
+  seed = each(0..40)
+  start = drawn_plan(seed)
+  var desk = Desk(start, (160, 30)), rng = random.new(seed)
+  wins = start.endings.chances.size
+  var possible = List
+    .filled_by(2 * wins, games => games)
+    .filter(games => start.endings.fewest <= games <= start.endings.most)
+  for at, lane in start.breaks {
+    if desk.state.plan().breaks[at].status is not :open { continue }
+    desk.go_to(at)
+    if rng.chance(0.5) {
+      _ = desk.press("l")
+    } else {
+      _ = desk.press("ay")
+      if lane.stage is :game(number) { possible.retain(games => games >= number) }
+    }
+
+    expect endings_on(desk.press("")).map(ending => ending.0) == possible
+
+    chosen = possible[rng.below(possible.size)]
+    percents =
+      drawn_chances(wins, edit rng).map(chance => "{chance / 100}.{(chance % 100).zero_pad(2)}")
+    match rng.below(6) {
+      0 if possible.has(2 * wins - 1) => {
+        _ = desk.press("g{clear}{chosen}\r")
+        possible.retain(games => games >= chosen)
+      }
+      1 => {
+        _ = desk.press("o{clear}{chosen}\r")
+        possible = [chosen]
+      }
+      else => _ = desk.press("c\r{clear}{percents.join(" ")}\r")
+    }
+
+    expect desk.state.mode is :browsing
+    expect endings_on(desk.press("")).map(ending => ending.0) == possible
+  }
+}
+
+test "however the match ends, the final log bears out what the screen foretold" {
+  start = drawn_plan(each(0..40))
+  foretold = Desk(start, (160, 30)).press("")
+  endings = endings_on(foretold)
+  var is_ever_refunded = false
+  for column, (games, earnings) in endings {
+    var desk = Desk(start, (160, 30))
+    _ = desk.press("o{clear}{games}\r")
+    while desk.state.plan().breaks.find_where(lane => lane.status is :open) is some(at) {
+      desk.go_to(at)
+      _ = desk.press("ay")
+    }
+
+    record = log.text(desk.state.plan())
+    expect record.starts_with("FINAL LOG") and row_of(record, "Total").last() == earnings
+    for deal in start.deals {
+      name = deal.spot.advertiser
+      seen = record.lines().count(line => line.contains(" {name} (") and not line.contains("-"))
+      refund = if seen < deal.promised {
+        (deal.promised - seen) * deal.price + deal.penalty
+      } else {
+        0
+      }
+
+      expect row_of(record, name)[2] == "{seen}"
+      expect row_of(record, name)[4] == "${refund.with_commas()}"
+      if refund > 0 { is_ever_refunded = true }
+
+      row = row_of(foretold, name)
+      expect row.last_items(endings.size)[column] == "{seen}"
+      expect row.has("100%") == (row.has("safe") or row.has("kept"))
+      if row.has("100%") { expect seen >= deal.promised }
+      if row.has("0%") { expect seen < deal.promised and row.has("short") }
+    }
+  }
+
+  expect foretold.contains("Refund risk 0%") == not is_ever_refunded
+}
+
+test "on crowded plans, p shows each proposal, and Enter makes the one that's shown" {
+  start = drawn_plan(each(0..12))
+  var desk = Desk(start, (160, 30))
+  _ = desk.press("p")
+  :choosing(offered, _) = copy desk.state.mode else {
+    expect desk.state.notice is not none and desk.state.plan() == start
+    return
+  }
+
+  for at, proposal in offered {
+    var trial = Desk { state: desk.state, session: ui.Session.new((160, 30)) }
+    shown = trial.press("p".repeat(at) + down + right + "\t")
+    expect shown.contains("Proposal {at + 1} of {offered.size}, to {proposal.aim.title}")
+    expect trial.state.plan() == start
+
+    accepted = trial.press("\r")
+    expect trial.state.plan().lineups() == proposal.lineups
+    expect accepted.lines()[..2] == shown.lines()[..2]
+    expect trial.press("u").contains("Undone") and trial.state.plan() == start
+  }
 }
