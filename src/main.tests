@@ -111,3 +111,43 @@ test "a failed save is tried again, without another key" {
     }
   })
 }
+
+test "a change made just before a signal is saved" {
+  run_as_written()
+  Stdin.after(1s, "ay")
+  Signals.after(1010ms, each(:term, :hup, :int))
+  _ = main()
+  expect storage.load_plan("final") is some(plan) and plan.breaks[0].status is :aired
+}
+
+test "a plan that can't be saved after a signal is printed" {
+  run_as_written()
+  Fs.free_bytes = 0
+  Stdin.after(1s, "ay")
+  Signals.after(2s, :term)
+  expect main() == 1 and Stdout.out.contains(`"status": "aired"`)
+}
+
+test "each change is on the disk within a fifth of a second, even while keys keep coming" {
+  run_as_written()
+  for step in 0..9 { Stdin.after(1s + 70ms * step, "ay") }
+  Stdin.after(5s, "q")
+  _ = tasks.map([true, false], is_program => {
+    if is_program {
+      expect main() == 0
+    } else {
+      _ = tasks.sleep(1205ms)
+      for step in 0..9 {
+        expect storage.load_plan("final") is some(plan) and plan.breaks[step].status is :aired
+        _ = tasks.sleep(70ms)
+      }
+    }
+  })
+}
+
+test "undoing a change that was saved is saved too" {
+  run_as_written()
+  Stdin.after(1s, "l")
+  Stdin.after(2s, "uq")
+  expect main() == 0 and storage.load_plan("final") == sample.plan()
+}

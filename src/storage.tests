@@ -1,6 +1,7 @@
 import sim
 import system { FakeDisk }
-import ./fixtures { fizz, plan_with, pop, volt }
+import ./spots { Name, Sector }
+import ./fixtures { drawn_plan, fizz, plan_with, pop, volt }
 
 fn under_way() -> Plan {
   var plan = plan_with([[fizz, volt, pop], [fizz], [], []])
@@ -10,6 +11,21 @@ fn under_way() -> Plan {
 }
 
 test "a plan reads back as it was saved" { expect decode(encode(under_way())) == under_way() }
+
+test "a plan reads back at any point in an event" {
+  plan = drawn_plan(each(0..100))
+  expect decode(encode(plan)) == plan
+}
+
+test "any name that the plan takes reads back" (name: Name, typed_sector: Text) {
+  var plan = under_way()
+  sector = Sector.of(unicode.name_key(typed_sector)) else ""
+  spot = Spot { advertiser: name, sector, seconds: 5 }
+  plan.add_deal(Deal { spot, promised: 1, price: 1 }) catch :name_taken(_) { return }
+  plan.edit_break(3, name, 60)
+  plan.rearrange(plan.lineups()[..3] + [[spot]])
+  expect decode(encode(plan)) == plan
+}
 
 test "a file that was edited to break a rule is refused" {
   (from, to) = each(
