@@ -184,9 +184,4 @@ proof fn nothing_is_owed_when_safe(plan: Plan) {
   claim (every games in plan.endings.fewest..=plan.endings.most {
     all_owed_after(plan, games) == 0
   }) == every deal in plan.deals { is_always_kept(plan, deal) or deal.price + deal.penalty == 0 }
-
-  prove every games in plan.endings.fewest..=plan.endings.most {
-    (all_owed_after(plan, games) == 0)
-      == every deal in plan.deals { owed_after(plan, deal, games) == 0 }
-  }
 }
