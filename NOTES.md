@@ -13,6 +13,8 @@
 4. A promise is called safe only if it's kept under every ending still possible.
 5. A proposal obeys the same rules as a move by hand, and changes nothing until it's accepted.
 6. The scheduler's work is never lost without her being told.
+7. An ending is ruled out only by a break that airs or by the scheduler's word, and never by its chance.
+8. Every spot in a break is its advertiser's current one, and no two advertisers share a name.
 
 ## Other rules
 - A break belongs to a game, and comes only if that game is played. One that's before or after the match always comes.
@@ -20,14 +22,16 @@
 - Airing asks for confirmation, and can't be undone. Undo doesn't outlast the program.
 - Losing a break rules out no ending. "Safe" is about endings, so a safe promise can still be broken by losing a break.
 - Ending the match loses the later games' breaks. The others count as coming until they're marked. After a mistaken ending, `u` puts everything back, while `g` reopens only the endings.
+- Chances for another best-of start afresh with all its lengths, and lose the breaks of games that it can't have. They're refused once a break has aired in a game that its shortest match doesn't have.
 - If every ending that's left was given 0%, they count as equally likely.
 - Odds read 100% or 0% only if that's so under every possible ending. Otherwise they stop at >99.9% and <0.1%.
-- The refund risk is the chance of refunding anything to anyone. Showings beyond a promise earn nothing.
+- The refund risk is the chance of refunding anything to anyone, so it ignores a promise with no price and no penalty. Showings beyond a promise earn nothing.
 - An advertiser has one commercial, which may play twice in a row. Once it has aired, its name, sector and length are fixed, but its promise, price and penalty can still change.
-- Advertisers' names and sectors are compared without regard to case.
+- Advertisers' names and sectors are compared without regard to case, on the screen and in plan.json.
 - A spot can't be taken out if that would bring two rivals together.
 - A lost break keeps its spots as a record. They can be moved out, and none can be moved in.
 - "Fill the gaps" only adds spots. The other proposals may move or bump any spot that hasn't aired, even for a promise that was safe.
+- Each proposal beats the plan, and the proposal before it, at its own aim. A tie is settled by fewer refunds, and then by fewer missed showings.
 - The log is headed provisional while any break is open, and each `w` replaces the last.
 - Money is in whole dollars, and chances have up to two decimals and add up to 100. To keep sums exact, a price or penalty is at most $1,000,000,000, a promise 10,000 showings, and a length 86,400 seconds.
 - A change is saved within a fifth of a second. If the plan still can't be saved at the end, it's printed, and the exit code is 1. Edits to plan.json while the event is open are overwritten.

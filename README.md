@@ -40,14 +40,31 @@ To see a sweep in the demo, press `a` `y` five times to air the first five break
 
 ## What's proved
 
-- The spots in a break never add up to more than its length, and two advertisers of one sector are never next to each other in it. A plan.json that breaks either rule is refused when it's read.
+The breaks
+- The spots in a break never add up to more than its length, and two advertisers of one sector are never next to each other in it. Every spot has its advertiser's current sector and length. No change gives two advertisers the same name, whatever its capitals.
 - No change to the plan, undo included, alters or moves a break that has aired, or the spots in it.
-- A promise is judged safe (or already kept) exactly when enough of its spots are in aired breaks or open ones that will come, for every match length that the plan holds possible. Which lengths your keys rule out is only tested.
-- A change that's refused leaves the plan as it was.
+- A move is accepted exactly when it keeps those rules and doesn't add to the number of spots in a lost break. A change that's refused leaves the plan as it was, and undo brings back the plan from before the last change.
+
+The endings
+- Airing a game's break rules out just the matches that are too short to have that game. `g` and `o` leave just the lengths that they name. New chances rule nothing in or out, unless they're for another best-of, which starts with all its lengths. No other change touches the endings, not even losing a break.
+- A promise is judged safe (or already kept) exactly when enough of its spots are in aired breaks or open ones that will come, under every ending that's left. It's short exactly when that's so under none.
+- A safe promise stays safe as breaks air and the endings narrow. Marking a break lost, bringing an ending back or editing the plan can still put it at risk.
+
+The figures
+- A promise's odds come to "100%" exactly when it's safe or kept, and "0%" exactly when it's short. The refund risk comes to "0%" exactly when every promise is safe or kept, apart from any with no price and no penalty. Otherwise each is its endings' exact share of the chances that are left.
+- A refund is the price of each missed showing, plus the penalty once. The expected refunds are the average over the endings that are left, by their chances and to the nearest dollar. The earnings, expected or under one ending, are what was sold less the refunds.
+- The log's refunds follow the same rule, counting the spots that aired. Once no break is open they equal the forecast's, so a promise that's still safe is refunded nothing.
+
+The proofs stop at the keys and at the screen. Which change a key makes, reading the numbers that you type, the digits of a percentage or an amount, and putting each figure in its place on the screen or in the log are only tested.
+
+## What's checked as it runs
+
+- Each proposal is tried against the rules of a move before it's offered, and is left out if it breaks one. It's proved that none skips that check, that getting or stepping through proposals changes nothing, and that accepting one makes the arrangement that was offered.
+- plan.json is tested as it's read. It's refused if a break overruns or has rivals together, a spot matches no deal, two advertisers share a name, or its endings disagree with its breaks.
 
 ## What's only tested
 
-- The odds, the money and the log, against cases worked by hand.
-- Proposals. They pass through the same checks as your own moves, each time. The search matches trying every arrangement on 60 small plans, but may miss the best one for a larger plan.
-- The screen, the keys and the forms, including that a proposal changes nothing until it's accepted.
-- Saving: a crash leaves the old plan or the new one, a failed save is shown and retried, and a second copy of the program is kept out of the folder.
+- The search behind proposals. On 300 drawn plans, of up to eight advertisers, it breaks no rule, each proposal serves its aim better than the plan does, and "fill the gaps" only adds spots. For earnings and for promises, it matches trying every arrangement on 60 small plans, but may miss the best one for a larger plan.
+- The screen, the keys and the forms. Drawn events are played through the keys to each of their endings, and the final log is held against what the screen foretold.
+- The chance shown beside each break and each ending, and the count of spots that are waiting.
+- Saving: a plan reads back as it was, a change is saved within a fifth of a second and after a signal, a crash leaves the old plan or the new one, a failed save is shown and retried, and a second copy of the program is kept out of the folder.
