@@ -151,3 +151,19 @@ test "undoing a change that was saved is saved too" {
   Stdin.after(2s, "uq")
   expect main() == 0 and storage.load_plan("final") == sample.plan()
 }
+
+test "a plan.json that's removed while the event is open is put back at the end" {
+  run_as_written()
+  Stdin.after(1s, "ay")
+  Stdin.after(3s, "q")
+  (exit_code, _) = tasks.all(
+    () => main(),
+    () => {
+      _ = tasks.sleep(2s)
+      io.remove("final/plan.json")
+    },
+  )
+
+  expect exit_code == 0
+  expect storage.load_plan("final") is some(plan) and plan.breaks[0].status is :aired
+}
