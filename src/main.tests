@@ -1,4 +1,5 @@
 // These tests run the real main on a fake terminal. Time is simulated, so waiting takes no time.
+import random { Rng }
 import sockets { FakeSignals }
 import system { FakeDisk, FakeEnv, FakeLog, FakeStdin, FakeStdout }
 import tasks
@@ -166,4 +167,58 @@ test "a plan.json that's removed while the event is open is put back at the end"
 
   expect exit_code == 0
   expect storage.load_plan("final") is some(plan) and plan.breaks[0].status is :aired
+}
+
+// Keys that change the demo's plan, undo a change, or move the selection.
+fn drawn_keys(count: Size, edit rng: Rng) -> List<Text> {
+  choices: List<Text> = ["l", "x", "D", "ay", "u", "u", "u", "\x1b[B"]
+  List.filled_by(count, _ => copy choices[rng.below(choices.size)])
+}
+
+// The plan that the scheduler sees after these keys, worked out with no disk.
+fn plan_after(keys: [Text]) -> Plan {
+  var state = App.new(sample.plan()), session = ui.Session.new((80, 24))
+  session.send_keys(keys.join(""), uses_alt: false)
+  _ = session.render((edit provider) => with ui.View = edit provider { view.show(edit state) })
+  copy state.plan()
+}
+
+type Mishap = file_removed | folder_removed | cut_short | replaced | disk_filled
+
+fn Mishap.happen(self) {
+  match self {
+    :file_removed => io.remove("final/plan.json")
+    :folder_removed => io.remove_tree("final")
+    :cut_short => io.save("final/plan.json", io.read("final/plan.json").first_items(900))
+    :replaced => storage.save_plan("final", Plan.new())
+    :disk_filled => Fs.free_bytes = 0
+  }
+}
+
+test "whatever befalls the folder, the program ends with the plan either saved or printed" {
+  run_as_written()
+  var rng = random.new(each(0..6))
+  keys = drawn_keys(rng.below(5), edit rng)
+  for step, key in keys { Stdin.after(1s + 1s * step, key) }
+  match each("quit", "interrupt", "hang up") {
+    "quit" => Stdin.after(6s, "q")
+    "interrupt" => Stdin.after(6s, "\x03")
+    else => Signals.after(6s, :hup)
+  }
+
+  (mishap, delay) = (each(Mishap.all), 500ms + 1s * rng.below(6))
+  (exit_code, _) = tasks.all(
+    () => main(),
+    () => {
+      _ = tasks.sleep(delay)
+      mishap.happen()
+    },
+  )
+
+  if exit_code == 1 {
+    expect mishap is :folder_removed | :disk_filled
+    expect Stdout.out.contains(storage.encode(plan_after(keys)))
+  } else {
+    expect storage.load_plan("final") == plan_after(keys)
+  }
 }
