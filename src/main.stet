@@ -28,7 +28,7 @@ const save_delay = 200ms
 
 type Failure { message: LogLine }
 
-// `saved` is the plan that the folder holds.
+// `saved` is the plan that was last loaded or saved.
 type State { app: App, saved: Plan? }
 
 fn State.is_saved(self) -> Bool { @saved is some(plan) and plan == @app.plan() }
@@ -102,8 +102,9 @@ fn run_on_screen(folder: Path, edit state: State) -> ui.Ending {
   ending
 }
 
+// The file may have been removed or replaced since it was saved, and this is the last chance.
 fn save_or_print(folder: Path, state: State) {
-  if state.is_saved() { return }
+  if state.is_saved() and storage.holds_plan(folder, state.app.plan()) { return }
   storage.save_plan(folder, state.app.plan()) catch e {
     Console.print(storage.encode(state.app.plan()))
     fail Failure { message: "can't save the plan, so it's printed above: {e}" }

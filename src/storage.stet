@@ -17,6 +17,12 @@ pub fn load_plan(folder: Path) -> Plan? {
   decode(saved)
 }
 
+// A file that can't be read holds no plan that the scheduler could get back.
+pub fn holds_plan(folder: Path, plan: Plan) -> Bool {
+  saved = load_plan(folder) catch _ { return false }
+  saved == plan
+}
+
 // The file may have been edited by hand. Reading it tests the claims on Plan and Break.
 fn decode(saved: [u8]) -> Plan {
   claim if succeeds { names_differ(result.deals) }
