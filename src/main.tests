@@ -222,3 +222,19 @@ test "whatever befalls the folder, the program ends with the plan either saved o
     expect storage.load_plan("final") == plan_after(keys)
   }
 }
+
+test "undoing a change is saved, even if saving that change failed at its last step" {
+  run_as_written()
+  Stdin.after(1s, "\tD")
+  Stdin.after(1300ms, "u")
+  Stdin.after(4s, "q")
+  _ = tasks.all(
+    () => main(),
+    () => {
+      _ = tasks.sleep(900ms)
+      Fs.failing_changes = [5]  // This is the folder's sync, when the new file is already in place.
+      _ = tasks.sleep(2s)
+      expect storage.load_plan("final") == sample.plan()
+    },
+  )
+}
