@@ -238,3 +238,27 @@ test "undoing a change is saved, even if saving that change failed at its last s
     },
   )
 }
+
+test "wherever saves fail, plan.json catches up with the screen once the disk works" {
+  run_as_written()
+  var rng = random.new(each(0..20)), now = 1s
+  keys = drawn_keys(rng.between(2, 6), edit rng)
+  for key in keys {
+    Stdin.after(now, key)
+    now += if rng.chance(0.5) { 50ms } else { 250ms }
+  }
+
+  Stdin.after(5s, "q")
+  changes_that_work = each(0..7)
+  _ = tasks.all(
+    () => main(),
+    () => {
+      _ = tasks.sleep(900ms)
+      Fs.failing_changes = List.filled(20, changes_that_work)
+      _ = tasks.sleep(2s)
+      Fs.failing_changes = []
+      _ = tasks.sleep(1s)
+      expect storage.load_plan("final") == plan_after(keys)
+    },
+  )
+}
