@@ -28,7 +28,8 @@ const save_delay = 200ms
 
 type Failure { message: LogLine }
 
-// `saved` is the plan that was last loaded or saved.
+// `saved` is the plan that was last loaded or saved. It's none after a failed save, which may have
+// left either the old plan or the new one.
 type State { app: App, saved: Plan? }
 
 fn State.is_saved(self) -> Bool { @saved is some(plan) and plan == @app.plan() }
@@ -65,6 +66,7 @@ fn load(folder: Path) -> Plan? {
 fn autosave(folder: Path, edit state: State) {
   if not state.is_saved() and ui.every("save", save_delay) {
     storage.save_plan(folder, state.app.plan()) catch e {
+      state.saved = none
       state.app.save_problem = "{e}"
       return
     }
