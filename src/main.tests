@@ -262,3 +262,31 @@ test "wherever saves fail, plan.json catches up with the screen once the disk wo
     },
   )
 }
+
+// A terminal that notes the plan on the disk when Ctrl-Z stops the program, since that's all there
+// would be if it were never resumed.
+shared type Shell { mode: unix.InputMode = :normal, plan_when_stopped: Text = "" }
+
+Shell is Terminal {
+  fn is_terminal(self, _of: unix.Stream) -> Bool { true }
+  fn size(self, _of: unix.Stream) -> Terminal.size { :ok(80, 24) }
+  fn set_exit_sequence(edit self, _bytes: [u8]) {}
+  fn redirect_output(edit self) -> Terminal.redirect_output { :done }
+  fn restore_output(edit self) {}
+
+  fn set_input_mode(edit self, mode: unix.InputMode) -> Terminal.set_input_mode {
+    if mode is :stopped {
+      @plan_when_stopped = Fs.files["final/plan.json"].utf8_lossy()
+    }
+
+    :done(replace(edit @mode, if mode is :stopped { :normal } else { mode }))
+  }
+}
+
+test "a change made just before Ctrl-Z is saved before the program stops" with Terminal = Shell {} {
+  run_as_written()
+  Stdin.after(1s, "ay")
+  Stdin.after(1100ms, "\x1a")
+  Stdin.after(2s, "q")
+  expect main() == 0 and Terminal.plan_when_stopped == storage.encode(plan_after(["ay"]))
+}
