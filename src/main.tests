@@ -129,23 +129,6 @@ test "a plan that can't be saved after a signal is printed" {
   expect main() == 1 and Stdout.out.contains(`"status": "aired"`)
 }
 
-test "each change is on the disk within a fifth of a second, even while keys keep coming" {
-  run_as_written()
-  for step in 0..9 { Stdin.after(1s + 70ms * step, "ay") }
-  Stdin.after(5s, "q")
-  _ = tasks.map([true, false], is_program => {
-    if is_program {
-      expect main() == 0
-    } else {
-      _ = tasks.sleep(1205ms)
-      for step in 0..9 {
-        expect storage.load_plan("final") is some(plan) and plan.breaks[step].status is :aired
-        _ = tasks.sleep(70ms)
-      }
-    }
-  })
-}
-
 test "undoing a change that was saved is saved too" {
   run_as_written()
   Stdin.after(1s, "l")
@@ -289,4 +272,26 @@ test "a change made just before Ctrl-Z is saved before the program stops" with T
   Stdin.after(1100ms, "\x1a")
   Stdin.after(2s, "q")
   expect main() == 0 and Terminal.plan_when_stopped == storage.encode(plan_after(["ay"]))
+}
+
+// So nothing that comes after it can hold its save up.
+test "each change is on the disk as soon as it's made, even while keys keep coming" {
+  run_as_written()
+  seed = each(0..10)
+  var rng = random.new(seed)
+  keys: List<Text> = if seed == 0 { List.filled(9, "ay") } else { drawn_keys(9, edit rng) }
+  for step, key in keys { Stdin.after(1s + 70ms * step, key) }
+  Stdin.after(5s, "q")
+  (exit_code, _) = tasks.all(
+    () => main(),
+    () => {
+      _ = tasks.sleep(1001ms)
+      for step in 0..keys.size {
+        expect storage.load_plan("final") == plan_after(keys[..step + 1])
+        _ = tasks.sleep(70ms)
+      }
+    },
+  )
+
+  expect exit_code == 0
 }
