@@ -34,5 +34,5 @@
 - Each proposal beats the plan, and the proposal before it, at its own aim. A tie is settled by fewer refunds, and then by fewer missed showings.
 - The log is headed provisional while any break is open, and each `w` replaces the last.
 - Money is in whole dollars, and chances have up to two decimals and add up to 100. To keep sums exact, a price or penalty is at most $1,000,000,000, a promise 10,000 showings, and a length 86,400 seconds.
-- A change is saved within a fifth of a second. If the plan still can't be saved at the end, it's printed, and the exit code is 1. A plan.json that's edited, replaced or removed while the event is open is written afresh at the next change, or at the end.
+- A change is saved before the next key is handled, and a save that fails is tried again five times a second. If the plan still can't be saved at the end, it's printed, and the exit code is 1. A plan.json that's edited, replaced or removed while the event is open is written afresh at the next change, or at the end.
 - `--demo` has no effect on a folder that already has a plan.

@@ -24,7 +24,7 @@ Options is cli.Cli { folder as "FOLDER" }
 
 // How long the program has to finish after a signal such as SIGTERM.
 const time_to_stop = 5s
-const save_delay = 200ms
+const retry_delay = 200ms
 
 type Failure { message: LogLine }
 
@@ -61,20 +61,24 @@ fn load(folder: Path) -> Plan? {
   }
 }
 
-// The event won't wait for a full disk, so work goes on after a failure, and the save is tried
-// again.
+// A change is saved at once, since the next key may suspend the program or start a long search. The
+// event won't wait for a full disk, so work goes on after a failure, and the save is tried again.
 fn autosave(folder: Path, edit state: State) {
-  if not state.is_saved() and ui.every("save", save_delay) {
-    storage.save_plan(folder, state.app.plan()) catch e {
-      state.saved = none
-      state.app.save_problem = "{e}"
-      return
-    }
+  if state.app.save_problem is none and not state.is_saved() { save(folder, edit state) }
+  if state.app.save_problem is not none and ui.every("retry", retry_delay) {
+    save(folder, edit state)
+  }
+}
 
-    state.saved = copy state.app.plan()
+fn save(folder: Path, edit state: State) {
+  storage.save_plan(folder, state.app.plan()) catch e {
+    state.saved = none
+    state.app.save_problem = "{e}"
+    return
   }
 
-  if state.is_saved() { state.app.save_problem = none }
+  state.saved = copy state.app.plan()
+  state.app.save_problem = none
 }
 
 fn write_log(folder: Path, edit state: App) {

@@ -1,5 +1,6 @@
 // These tests run the real main on a fake terminal. Time is simulated, so waiting takes no time.
 import random { Rng }
+import sim
 import sockets { FakeSignals }
 import system { FakeDisk, FakeEnv, FakeLog, FakeStdin, FakeStdout }
 import tasks
@@ -209,7 +210,7 @@ test "whatever befalls the folder, the program ends with the plan either saved o
 test "undoing a change is saved, even if saving that change failed at its last step" {
   run_as_written()
   Stdin.after(1s, "\tD")
-  Stdin.after(1300ms, "u")
+  Stdin.after(1100ms, "u")
   Stdin.after(4s, "q")
   _ = tasks.all(
     () => main(),
@@ -277,6 +278,7 @@ test "a change made just before Ctrl-Z is saved before the program stops" with T
 // So nothing that comes after it can hold its save up.
 test "each change is on the disk as soon as it's made, even while keys keep coming" {
   run_as_written()
+  sim.set_max_delay(0ms)  // The disk takes no time, so any delay is the program's.
   seed = each(0..10)
   var rng = random.new(seed)
   keys: List<Text> = if seed == 0 { List.filled(9, "ay") } else { drawn_keys(9, edit rng) }
