@@ -107,3 +107,10 @@ test "the drawn plans call for every kind of proposal" {
     .flat_map(offered => offered.map(proposal => proposal.aim))
   for wanted in Aim.all { expect aims.count(aim => aim == wanted) >= 5 }
 }
+
+test "two displaced rivals share the last break, if a spare showing of another spot can part them" {
+  var plan = plan_with([[fizz, volt], [fizz], [pop], []])
+  plan.air(0)
+  plan.set_length(3, 3)
+  expect find(plan).map(proposal => proposal.describe(plan)) == ["Trophy +Fizz +Pop +Volt"]
+}
