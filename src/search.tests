@@ -80,6 +80,23 @@ test "on small plans it earns as much, or keeps as many promises, as trying ever
   expect worth(improved(plan, aim), aim) == most_worth(plan, aim, 0)
 }
 
+// Two breaks are open, and most have room for two rivals with another spot between them.
+fn roomy_plan(seed: Int) -> Plan {
+  var plan = small_plan(seed)
+  if plan.breaks[0].status is :open { plan.air(0) }
+  for at, lane in copy plan.breaks {
+    if lane.status is :open { plan.edit_break(at, lane.name, lane.seconds + 30) }
+  }
+
+  plan
+}
+
+test "where rivals could share a break, it still does as well as trying everything" {
+  set_time_limit(120s)
+  (plan, aim) = (roomy_plan(each(0..60)), each(Aim.earn_more, Aim.keep_promises))
+  expect worth(improved(plan, aim), aim) == most_worth(plan, aim, 0)
+}
+
 test "filling the gaps keeps the other spots in their breaks and their order" {
   plan = small_plan(each(0..60))
   for at, lane in improved(plan, :fill_gaps).breaks {
