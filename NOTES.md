@@ -31,6 +31,7 @@
 - A spot can't be taken out if that would bring two rivals together.
 - A lost break keeps its spots as a record. They can be moved out, and none can be moved in.
 - "Fill the gaps" only adds spots. The other proposals may move or bump any spot that hasn't aired, even for a promise that was safe.
+- A proposal may add a showing beyond a promise, which earns nothing, to part two rivals.
 - Each proposal beats the plan, and the proposal before it, at its own aim. A tie is settled by fewer refunds, and then by fewer missed showings.
 - The log is headed provisional while any break is open, and each `w` replaces the last.
 - Money is in whole dollars, and chances have up to two decimals and add up to 100. To keep sums exact, a price or penalty is at most $1,000,000,000, a promise 10,000 showings, and a length 86,400 seconds.

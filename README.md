@@ -64,7 +64,7 @@ The proofs stop at the keys and at the screen. Which change a key makes, reading
 
 ## What's only tested
 
-- The search behind proposals. On 300 drawn plans, of up to eight advertisers, it breaks no rule, each proposal serves its aim better than the plan does, and "fill the gaps" only adds spots. For earnings and for promises, it matches trying every arrangement on 60 small plans, but may miss the best one for a larger plan.
+- The search behind proposals. On 300 drawn plans, of up to eight advertisers, it breaks no rule, each proposal serves its aim better than the plan does, and "fill the gaps" only adds spots. For earnings and for promises, it matches trying every arrangement on 120 plans of three advertisers, but it can miss the best one.
 - The screen, the keys and the forms. Drawn events are played through the keys to each of their endings, and the final log is held against what the screen foretold.
 - The chance shown beside each break and each ending, and the count of spots that are waiting.
 - Saving: a plan reads back as it was, a change is saved at once, a crash leaves the old plan or the new one, a failed save is shown and retried, and a second copy of the program is kept out of the folder. When you quit, or a signal stops the program, the plan ends up saved or printed, even if plan.json was removed or replaced meanwhile.

@@ -114,3 +114,26 @@ test "two displaced rivals share the last break, if a spare showing of another s
   plan.set_length(3, 3)
   expect find(plan).map(proposal => proposal.describe(plan)) == ["Trophy +Fizz +Pop +Volt"]
 }
+
+test "a proposal adds no showing beyond a promise that it could do without" {
+  plan = drawn_plan(each(0..300))
+  for proposal in find(plan, rounds: each(10, 100)) {
+    var after = copy plan
+    after.rearrange(proposal.lineups)
+    for deal in plan.deals {
+      booked = max(forecast.showings(plan, deal, plan.endings.most), deal.promised)
+      if forecast.showings(after, deal, plan.endings.most) <= booked { continue }
+      for lane, lineup in proposal.lineups {
+        for at, spot in lineup {
+          // "Fill the gaps" has to leave the plan's own spots where they are.
+          if spot != deal.spot or plan.breaks[lane].lineup.has(spot) { continue }
+          var fewer = copy proposal.lineups
+          fewer[lane].remove(at)
+          if is_allowed(plan, fewer) {
+            expect losses(plan, fewer) != losses(plan, proposal.lineups)
+          }
+        }
+      }
+    }
+  }
+}

@@ -24,7 +24,8 @@ const most_gaps = 50
 data Slot { lane: Size, games_needed: Int, seconds: Int, booked: List<Size> }
 
 // `needed` and `booked` count spots in open breaks: enough for the promise, and in the plan now.
-data Account { deal: Deal, aired: Size, needed: Int, booked: Int }
+// `spacer` is the shortest spot of another sector, which can part this one from a rival.
+data Account { deal: Deal, aired: Size, needed: Int, booked: Int, spacer: Size? }
 
 pub type Problem {
   slots: List<Slot>,
@@ -50,7 +51,11 @@ pub fn Problem.new(plan: Plan) -> Problem {
   for at, deal in plan.deals {
     aired = forecast.aired(plan, deal)
     booked = slots.sum(slot => slot.booked[at])
-    accounts.push(Account { deal, aired, needed: deal.promised - aired, booked })
+    spacer = List
+      .filled_by(plan.deals.size, other => other)
+      .filter(other => plan.deals[other].spot.sector != deal.spot.sector)
+      .min_by(other => plan.deals[other].spot.seconds)
+    accounts.push(Account { deal, aired, needed: deal.promised - aired, booked, spacer })
   }
 
   Problem { slots, accounts, endings: plan.endings.possible(), current: plan.lineups() }
@@ -84,11 +89,15 @@ pub fn Problem.improve(self, start: Lineups, aim: Aim, rounds: Size = most_round
   first_cost = copy best_score.cost
   size = @slots.size * @accounts.size * @endings.size
     + most_gaps * @accounts.sum(account => account.deal.promised)
-  for _ in 0..min(work_budget / size + 1, rounds) {
+  all_rounds = min(work_budget / size + 1, rounds)
+  for round in 0..all_rounds {
+    // A spacer may be a showing that nobody pays for, so the first half of the rounds do without.
+    uses_spacers = 2 * round > all_rounds and rng.chance(0.5)
     var rows = copy best
     @take_some_out(edit rows, edit rng)
-    @place_waiting(edit rows, edit rng, account => account.needed)
-    @place_waiting(edit rows, edit rng, account => account.booked)
+    @place_waiting(edit rows, edit rng, uses_spacers, account => account.needed)
+    @place_waiting(edit rows, edit rng, uses_spacers: false, account => account.booked)
+    @take_spares_out(edit rows)
     score = @score(rows, aim)
     if score <= best_score { (best, best_score) = (rows, score) }
   }
@@ -121,15 +130,23 @@ fn Problem.lineups_of(self, rows: [Row]) -> Lineups {
   lineups
 }
 
+fn Problem.showings(self, rows: [Row], deal: Size, games: Int) -> Size {
+  var shown = @accounts[deal].aired
+  for at, slot in @slots {
+    if slot.games_needed <= games { shown += rows[at].counts[deal] }
+  }
+
+  shown
+}
+
+// The shortest match that's still possible and has the break.
+fn Problem.games_for(self, slot: Slot) -> Int { max(slot.games_needed, @endings[0].games) }
+
 fn Problem.score(self, rows: [Row], aim: Aim) -> Score {
   var score = Score { cost: Cost {} }
   for deal, account in @accounts {
     for ending in @endings {
-      var shown = account.aired
-      for at, slot in @slots {
-        if slot.games_needed <= ending.games { shown += rows[at].counts[deal] }
-      }
-
+      shown = @showings(rows, deal, ending.games)
       if shown >= account.deal.promised { continue }
       if aim is :keep_promises { score.cost.broken_promises += ending.weight }
       score.cost.refunds += i128(account.deal.refund(shown)) * ending.weight
@@ -161,14 +178,34 @@ fn Problem.take_some_out(self, edit rows: List<Row>, edit rng: Rng) {
   }
 }
 
-fn Problem.remove_where(self, edit row: Row, is_chosen: fn(Size) -> Bool) {
+// Takes back the added showings that neither count toward a promise nor part two rivals.
+fn Problem.take_spares_out(self, edit rows: List<Row>) {
+  for deal, account in @accounts {
+    for at, slot in reverse @slots {
+      spares = rows.sum(row => row.counts[deal]) - max(account.needed, account.booked)
+      if spares <= 0 { break }
+      surplus = @showings(rows, deal, @games_for(slot)) - account.deal.promised
+      @remove_where(edit rows[at], limit: min(spares, surplus), other => other == deal)
+    }
+  }
+}
+
+fn Problem.remove_where(
+  self,
+  edit row: Row,
+  limit: Int = Int.max_value(),
+  is_chosen: fn(Size) -> Bool,
+) {
+  var removed = 0
   for at in reverse 0..row.entries.size {
+    if removed >= limit { return }
     entry = copy row.entries[at]
     if entry.is_pinned or not is_chosen(entry.deal) { continue }
     if at > 0 and @has_rival_at(row, at + 1, row.entries[at - 1].deal) { continue }
     row.entries.remove(at)
     row.counts[entry.deal] -= 1
     row.free += @spot(entry.deal).seconds
+    removed += 1
   }
 }
 
@@ -176,7 +213,13 @@ data Turn { deal: Size, waiting: Int }
 
 // The advertisers take turns in a random order, for either one spot each or all that they want. One
 // that finds no place tries again, since another's spot may have opened a gap beside its rival.
-fn Problem.place_waiting(self, edit rows: List<Row>, edit rng: Rng, wanted: fn(Account) -> Int) {
+fn Problem.place_waiting(
+  self,
+  edit rows: List<Row>,
+  edit rng: Rng,
+  uses_spacers: Bool,
+  wanted: fn(Account) -> Int,
+) {
   var queue = List.filled_by(@accounts.size, deal => {
     Turn { deal, waiting: wanted(@accounts[deal]) - rows.sum(row => row.counts[deal]) }
   })
@@ -187,7 +230,7 @@ fn Problem.place_waiting(self, edit rows: List<Row>, edit rng: Rng, wanted: fn(A
   while has_placed {
     has_placed = false
     for edit turn in queue {
-      while turn.waiting > 0 and @place(edit rows, turn.deal, edit rng) {
+      while turn.waiting > 0 and @place(edit rows, turn.deal, uses_spacers, edit rng) {
         turn.waiting -= 1
         has_placed = true
         if is_one_each { break }
@@ -196,23 +239,40 @@ fn Problem.place_waiting(self, edit rows: List<Row>, edit rng: Rng, wanted: fn(A
   }
 }
 
-data Place { rank: (Int, Int, Int), slot: Size, gap: Size }
+data Place { rank: (Int, Int, Int), slot: Size, gap: Size, spacer: Size? = none }
 
 // Puts one spot in the surest break that can take it, and returns false if none can.
-fn Problem.place(self, edit rows: List<Row>, deal: Size, edit rng: Rng) -> Bool {
+fn Problem.place(
+  self,
+  edit rows: List<Row>,
+  deal: Size,
+  uses_spacers: Bool,
+  edit rng: Rng,
+) -> Bool {
   var best: Place? = none
   for at, slot in @slots {
     if rows[at].free < @spot(deal).seconds { continue }
 
     // Among equally sure breaks it leans toward the one that the spot came from.
     is_home = rows[at].counts[deal] < slot.booked[deal] and rng.chance(0.75)
-    rank = (max(slot.games_needed, @endings[0].games), if is_home { 0 } else { 1 }, rng.below(1000))
+    rank = (@games_for(slot), if is_home { 0 } else { 1 }, rng.below(1000))
     if best is some(found) and found.rank <= rank { continue }
-    if @find_gap(rows[at], deal) is some(gap) { best = Place { rank, slot: at, gap } }
+    if @find_gap(rows[at], deal) is some(gap) {
+      best = Place { rank, slot: at, gap }
+    } else if uses_spacers
+        and @accounts[deal].spacer is some(spacer)
+        and rows[at].free >= @spot(spacer).seconds + @spot(deal).seconds {
+      // With no gap, the break ends in one of this spot's rivals, so the spacer can follow that.
+      best = Place { rank, slot: at, gap: rows[at].entries.size, spacer }
+    }
   }
 
   chosen = best else return false
   @insert(edit rows[chosen.slot], chosen.gap, Entry { deal })
+  if chosen.spacer is some(spacer) {
+    @insert(edit rows[chosen.slot], chosen.gap, Entry { deal: spacer })
+  }
+
   true
 }
 
