@@ -43,7 +43,8 @@ To see a sweep in the demo, press `a` `y` five times to air the first five break
 The breaks
 - The spots in a break never add up to more than its length, and two advertisers of one sector are never next to each other in it. Every spot has its advertiser's current sector and length. No change gives two advertisers the same name, whatever its capitals.
 - No change to the plan, undo included, alters or moves a break that has aired, or the spots in it.
-- A move is accepted exactly when it keeps those rules and doesn't add to the number of spots in a lost break. A change that's refused leaves the plan as it was, and undo brings back the plan from before the last change.
+- A move is accepted exactly when it keeps those rules and doesn't add to the number of spots in a lost break. A change that's refused leaves the plan as it was.
+- Undo brings back the plan from before the last change, and is refused only if there's none, or if that would alter an aired break.
 
 The endings
 - Airing a game's break rules out just the matches that are too short to have that game. `g` and `o` leave just the lengths that they name. New chances rule nothing in or out, unless they're for another best-of, which starts with all its lengths. No other change touches the endings, not even losing a break.

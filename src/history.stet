@@ -120,6 +120,10 @@ pub fn History.undo(edit self) {
   claim if succeeds { old @past == @past + [Frozen.of(@plan)] }
   claim if fails { self == old self }
 
+  // If there's a change to undo, only an aired break can stand in its way.
+  claim succeeds
+    == ((old @past).last() is some(before) and keeps_aired((old @plan).breaks, before.breaks))
+
   previous = @past.last() else fail Refusal.nothing_to_undo
   for at, lane in @plan.breaks {
     if lane.status is :aired and previous.breaks.get(at) != lane { fail Refusal.airing_is_final }
