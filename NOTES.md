@@ -3,8 +3,15 @@
 ## Open questions
 - **Is an ending with a chance of 0% still possible?** Here it is, since a chance is only a guess. An ending is ruled out only by what happens: a later game's break airs, or the scheduler says that a game is certain or that the match is over.
 - **What is refunded?** The spec doesn't say. Here an advertiser pays for each promised showing, and gets that price back for each one that's missed, plus a single penalty (which may be 0) if any is.
-- **Who are rivals?** Here, two different advertisers in the same sector. One with no sector has no rivals.
+- **Who are rivals?** Here, two different advertisers in the same sector. One with no sector has no rivals. Sectors are matched by their spelling, so "drink" and "drinks" aren't rivals, nor are two that differ in the spaces between their words, and nothing warns of it. Should a sector be picked from a list?
 - **Are the last spot of a break and the first of the next back to back?** Here they aren't, since the broadcast comes between them.
+- **May an advertiser's sector be corrected once one of its spots has aired?** Here it can't, so a misspelled one leaves its rivals free to play beside it for the rest of the event.
+- **May the past be corrected?** Here, a break that was marked lost by mistake can't be marked aired once a later one has, so the final log refunds spots that did air. Nor can a best-of-five become a best-of-seven once a game 5 break has aired.
+- **Should correcting an ending or a best-of bring back the breaks that it lost?** Here only `u` does. After `o` 3 and then `o` 4 or `g`, game 4's breaks stay lost until each is brought back with `l`.
+- **Do the rules apply in a lost break?** Here they do, as it may be brought back. So a spot that parts two rivals there can't be moved out, though a new one can be taken from its advertiser's row, and a lost break that's full keeps its advertisers' spots from being lengthened.
+- **May a proposal give a showing away?** Here it may add one beyond a promise, which earns nothing, to part two rivals.
+- **Should a promise with no price and no penalty count in the refund risk?** Here it doesn't, so the risk can read 0% while that promise is at risk.
+- **Should a final log follow later edits?** Here log.txt changes only at `w`, so it keeps the old figures if a price is corrected afterward.
 
 ## Rules that must always hold
 1. The spots in a break never add up to more than its length, in whole seconds.
@@ -31,7 +38,6 @@
 - A spot can't be taken out if that would bring two rivals together.
 - A lost break keeps its spots as a record. They can be moved out, and none can be moved in.
 - "Fill the gaps" only adds spots. The other proposals may move or bump any spot that hasn't aired, even for a promise that was safe.
-- A proposal may add a showing beyond a promise, which earns nothing, to part two rivals.
 - Each proposal beats the plan, and the proposal before it, at its own aim. A tie is settled by fewer refunds, and then by fewer missed showings.
 - The log is headed provisional while any break is open, and each `w` replaces the last.
 - Money is in whole dollars, and chances have up to two decimals and add up to 100. To keep sums exact, a price or penalty is at most $1,000,000,000, a promise 10,000 showings, and a length 86,400 seconds.

@@ -56,6 +56,8 @@ The figures
 - A refund is the price of each missed showing, plus the penalty once. The expected refunds are the average over the endings that are left, by their chances and to the nearest dollar. The earnings, expected or under one ending, are what was sold less the refunds.
 - The log's refunds follow the same rule, counting the spots that aired. Once no break is open they equal the forecast's, so a promise that's still safe is refunded nothing.
 
+Adding, editing or deleting a break or an advertiser, bringing a break back, and `c`, `g` and `o` are proved to break none of these rules. That they're accepted when they should be, and that an addition, edit or deletion does what you asked, is only tested.
+
 The proofs stop at the keys and at the screen. Which change a key makes, reading the numbers that you type, the digits of a percentage or an amount, and putting each figure in its place on the screen or in the log are only tested.
 
 ## What's checked as it runs
