@@ -1,17 +1,10 @@
 # Notes
 
 ## Open questions
-- **Is an ending with a chance of 0% still possible?** Here it is, since a chance is only a guess. An ending is ruled out only by what happens: a later game's break airs, or the scheduler says that a game is certain or that the match is over.
-- **What is refunded?** The spec doesn't say. Here an advertiser pays for each promised showing, and gets that price back for each one that's missed, plus a single penalty (which may be 0) if any is.
-- **Who are rivals?** Here, two different advertisers in the same sector. One with no sector has no rivals. Sectors are matched by their spelling, so "drink" and "drinks" aren't rivals, nor are two that differ in the spaces between their words, and nothing warns of it. Should a sector be picked from a list?
-- **Are the last spot of a break and the first of the next back to back?** Here they aren't, since the broadcast comes between them.
+- **What about a misspelled sector?** Sectors are matched by their spelling, so "drink" and "drinks" aren't rivals, nor are two that differ in the spaces between their words, and nothing warns of it. Should a sector be picked from a list?
 - **May an advertiser's sector be corrected once one of its spots has aired?** Here it can't, so a misspelled one leaves its rivals free to play beside it for the rest of the event.
-- **May the past be corrected?** Here, a break that was marked lost by mistake can't be marked aired once a later one has, so the final log refunds spots that did air. Nor can a best-of-five become a best-of-seven once a game 5 break has aired.
+- **May the past be corrected?** Here, a break that was marked lost by mistake can't be marked aired once a later one has, so the final log refunds spots that did air.
 - **Should correcting an ending or a best-of bring back the breaks that it lost?** Here only `u` does. After `o` 3 and then `o` 4 or `g`, game 4's breaks stay lost until each is brought back with `l`.
-- **Do the rules apply in a lost break?** Here they do, as it may be brought back. So a spot that parts two rivals there can't be moved out, though a new one can be taken from its advertiser's row, and a lost break that's full keeps its advertisers' spots from being lengthened.
-- **May a proposal give a showing away?** Here it may add one beyond a promise, which earns nothing, to part two rivals.
-- **Should a promise with no price and no penalty count in the refund risk?** Here it doesn't, so the risk can read 0% while that promise is at risk.
-- **Should a final log follow later edits?** Here log.txt changes only at `w`, so it keeps the old figures if a price is corrected afterward.
 
 ## Rules that must always hold
 1. The spots in a break never add up to more than its length, in whole seconds.
@@ -20,16 +13,18 @@
 4. A promise is called safe only if it's kept under every ending still possible.
 5. A proposal obeys the same rules as a move by hand, and changes nothing until it's accepted.
 6. The scheduler's work is never lost without her being told.
-7. An ending is ruled out only by a break that airs or by the scheduler's word, and never by its chance.
+7. An ending is ruled out only by a break that airs or by the scheduler's word, and never by its chance. An ending of 0% is still possible.
 8. Every spot in a break is its advertiser's current one, and no two advertisers share a name.
 
 ## Other rules
+- Rivals are different advertisers in one sector, and one with no sector has none. Spots in neighboring breaks aren't back to back.
+- A refund is the price of each missed showing, plus one penalty, which may be 0.
 - A break belongs to a game, and comes only if that game is played. One that's before or after the match always comes.
 - Breaks air in order: each earlier one has to be marked aired or lost first. Ahead of an aired break, none can be added, deleted or brought back.
 - Airing asks for confirmation, and can't be undone. Undo doesn't outlast the program.
 - Losing a break rules out no ending. "Safe" is about endings, so a safe promise can still be broken by losing a break.
 - Ending the match loses the later games' breaks. The others count as coming until they're marked. After a mistaken ending, `u` puts everything back, while `g` reopens only the endings.
-- Chances for another best-of start afresh with all its lengths, and lose the breaks of games that it can't have. They're refused once a break has aired in a game that its shortest match doesn't have.
+- Chances for another best-of start afresh with all its lengths, and lose the breaks of games that it can't have. A best-of can't be changed once a break has aired in a game that the new one's shortest match lacks.
 - If every ending that's left was given 0%, they count as equally likely.
 - Odds read 100% or 0% only if that's so under every possible ending. Otherwise they stop at >99.9% and <0.1%.
 - The refund risk is the chance of refunding anything to anyone, so it ignores a promise with no price and no penalty. Showings beyond a promise earn nothing.
@@ -37,9 +32,11 @@
 - Advertisers' names and sectors are compared without regard to case, on the screen and in plan.json.
 - A spot can't be taken out if that would bring two rivals together.
 - A lost break keeps its spots as a record. They can be moved out, and none can be moved in.
+- The rules apply in a lost break. So a spot that parts two rivals there can't be moved out, and a lost break that's full keeps its advertisers' spots from being lengthened.
 - "Fill the gaps" only adds spots. The other proposals may move or bump any spot that hasn't aired, even for a promise that was safe.
+- A proposal may give a showing away, beyond its promise, to part two rivals.
 - Each proposal beats the plan, and the proposal before it, at its own aim. A tie is settled by fewer refunds, and then by fewer missed showings.
-- The log is headed provisional while any break is open, and each `w` replaces the last.
+- The log is headed provisional while any break is open, and changes only at `w`, which replaces the last.
 - Money is in whole dollars, and chances have up to two decimals and add up to 100. To keep sums exact, a price or penalty is at most $1,000,000,000, a promise 10,000 showings, and a length 86,400 seconds.
 - A change is saved before the next key is handled, and a save that fails is tried again five times a second. If the plan still can't be saved at the end, it's printed, and the exit code is 1. A plan.json that's edited, replaced or removed while the event is open is written afresh at the next change, or at the end.
 - `--demo` has no effect on a folder that already has a plan.
