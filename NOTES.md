@@ -33,6 +33,7 @@
 - A spot can't be taken out if that would bring two rivals together.
 - A lost break keeps its spots as a record. They can be moved out, and none can be moved in.
 - The rules apply in a lost break. So a spot that parts two rivals there can't be moved out, and a lost break that's full keeps its advertisers' spots from being lengthened.
+- A refusal for rivals names them, and the break where they'd meet.
 - "Fill the gaps" only adds spots. The other proposals may move or bump any spot that hasn't aired, even for a promise that was safe.
 - A proposal may give a showing away, beyond its promise, to part two rivals.
 - Each proposal beats the plan, and the proposal before it, at its own aim. A tie is settled by fewer refunds, and then by fewer missed showings.

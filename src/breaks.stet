@@ -68,7 +68,7 @@ pub fn Break.revised(self, name: Name, seconds: Seconds, lineup: [Spot]) -> Brea
   needed = lineup.sum(spot => spot.seconds)
   if needed > seconds { fail Refusal.too_long(name, needed - seconds) }
   if find_clash(lineup) is some(at) {
-    fail Refusal.rivals_meet(lineup[at - 1].advertiser, lineup[at].advertiser)
+    fail Refusal.rivals_meet(lineup[at - 1].advertiser, lineup[at].advertiser, name)
   }
 
   Break { name, stage: @stage, seconds, lineup, status: @status }

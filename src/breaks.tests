@@ -10,7 +10,7 @@ test "a break can be filled to the second, and no further" {
 }
 
 test "rivals need another spot between them" {
-  expect minute.with_lineup([volt, fizz, pop]) fails :rivals_meet("Fizz", "Pop")
+  expect minute.with_lineup([volt, fizz, pop]) fails :rivals_meet("Fizz", "Pop", "Opener")
 }
 
 test "an advertiser isn't its own rival, and one with no sector has none" {

@@ -2,7 +2,7 @@ import ./fixtures { fizz, plan_with, pop, volt }
 
 test "a move that's refused in one break changes none" {
   var plan = plan_with([[fizz], [], [pop], []])
-  expect plan.rearrange([[], [], [pop, fizz], []]) fails :rivals_meet("Pop", "Fizz")
+  expect plan.rearrange([[], [], [pop, fizz], []]) fails :rivals_meet("Pop", "Fizz", "Decider")
   expect plan.lineups() == [[fizz], [], [pop], []]
 }
 
@@ -51,7 +51,7 @@ test "editing an advertiser changes its spots, unless that would break a rule" {
   expect plan.edit_deal(2, Deal {
     ..deal,
     spot: Spot { ..volt, sector: "drinks" },
-  }) fails :rivals_meet("Fizz", "Volt")
+  }) fails :rivals_meet("Fizz", "Volt", "Opener")
 
   renamed = Spot { ..volt, advertiser: "Amp" }
   plan.edit_deal(2, Deal { ..deal, spot: renamed })
@@ -68,9 +68,15 @@ test "an advertiser's spots follow its deal in a lost break too" {
   expect plan.lineups() == [[], [shorter], [], []]
 }
 
+test "rivals can't meet in a lost break either, and the refusal names it" {
+  var plan = plan_with([[], [fizz, volt, pop], [], []])
+  plan.lose(1)
+  expect plan.rearrange([[volt], [fizz, pop], [], []]) fails :rivals_meet("Fizz", "Pop", "Fourth")
+}
+
 test "an advertiser leaves with its spots, unless one is keeping rivals apart" {
   var plan = plan_with([[fizz, volt, pop], [fizz], [], []])
-  expect plan.remove_deal(2) fails :rivals_meet("Fizz", "Pop")
+  expect plan.remove_deal(2) fails :rivals_meet("Fizz", "Pop", "Opener")
   plan.remove_deal(0)
   expect plan.lineups() == [[volt, pop], [], [], []] and plan.deals.size == 2
 }

@@ -2,7 +2,7 @@
 
 pub type Refusal =
   | too_long(break_name: Text, extra_seconds: Int)
-  | rivals_meet(first: Text, second: Text)
+  | rivals_meet(first: Text, second: Text, break_name: Text)
   | has_aired(break_name: Text)
   | name_taken(advertiser: Text)
   | no_deal(advertiser: Text)
@@ -19,7 +19,8 @@ pub type Refusal =
 pub fn Refusal.message(self) -> Text {
   match self {
     :too_long(name, extra) => "{name} would run {extra}s over."
-    :rivals_meet(first, second) => "Rivals {first} and {second} would play back to back."
+    :rivals_meet(first, second, name) =>
+      "Rivals {first} and {second} would play back to back in {name}."
     :has_aired(name) => "{name} has aired, so it can't change."
     :name_taken(name) => "There's already an advertiser called {name}."
     :no_deal(name) => "A spot for {name} matches no deal."

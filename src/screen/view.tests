@@ -97,7 +97,8 @@ test "a carried spot shows what it would earn, and moves only when it's dropped"
 test "a spot can't be dropped beside a rival or where it doesn't fit, and Esc puts it back" {
   start = plan_with([[pop], [fizz], [fizz, fizz], []])
   var desk = Desk(start)
-  expect desk.press(" " + down + " ").contains("Rivals Pop and Fizz would play back to back.")
+  expect desk.press(" " + down + " ")
+    .contains("Rivals Pop and Fizz would play back to back in Fourth.")
   expect desk.press(down + " ").contains("Decider would run 15s over.")
   _ = desk.press(escape)
   expect desk.state.plan() == start and desk.state.mode is :browsing
@@ -137,7 +138,7 @@ test "a form with a mistake stays open, at the field to mend" {
 test "e on an advertiser changes its spots in the breaks too" {
   var desk = Desk(plan_with([[fizz, volt, pop], [volt], [], []]))
   screen = desk.press("\t" + down.repeat(2) + "e\r" + clear + "Drinks" + "\r".repeat(5))
-  expect screen.contains("Rivals Fizz and Volt would play back to back.")
+  expect screen.contains("Rivals Fizz and Volt would play back to back in Opener.")
 
   _ = desk.press(escape)
   _ = desk.press("e\r\r" + clear + "10" + "\r".repeat(4))
