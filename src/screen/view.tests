@@ -345,3 +345,22 @@ test "on crowded plans, p shows each proposal, and Enter makes the one that's sh
     expect trial.press("u").contains("Undone") and trial.state.plan() == start
   }
 }
+
+// Adds an advertiser with one spot of 15 seconds, and selects it.
+fn Desk.add_advertiser(edit self, name: Str, sector: Str) -> Text {
+  @press("n{name}\r{sector}\r15\r1\r1000\r\r")
+}
+
+// Takes a new spot from the selected advertiser, and drops it last in the last break.
+fn Desk.drop_last(edit self) -> Text { @press(" " + down.repeat(9) + right.repeat(9) + " ") }
+
+test "a doubled space in a sector doesn't let rivals play back to back" {
+  var desk = Desk(sample.plan())
+  _ = desk.add_advertiser("Cola", "soft drinks")
+  _ = desk.add_advertiser("Lemo", "soft  drinks")
+  _ = desk.press(up)
+  _ = desk.drop_last()
+  _ = desk.press("\t" + down)
+  expect desk.drop_last().contains("Rivals Cola and Lemo would play back to back in Trophy.")
+  expect desk.state.plan().breaks[8].lineup.map(spot => spot.advertiser) == ["Acorn", "Pop", "Cola"]
+}
