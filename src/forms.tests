@@ -14,6 +14,27 @@ test "an advertiser's details are tidied as they're read" {
     == :add_deal(Deal { spot: fizz, promised: 2, price: 1500 })
 }
 
+type Word = soft | drinks | cars
+type Gap = Int where 0 <= it <= 3
+
+test "a sector is its words, however they're spaced or capitalized, in either form" (
+  words: List<(Word, Gap, Bool)>,
+  margin: Gap,
+) {
+  space = each(" ", "\u{a0}")
+  var typed = space.repeat(margin)
+  for (word, gap, is_capital) in words {
+    typed.add(if is_capital { unicode.upper(word.name) } else { word.name })
+    typed.add(" " + space.repeat(gap))
+  }
+
+  plan = plan_with([[], [], [], []])
+  form = each(new_deal(), existing_deal(plan, 0))
+  :add_deal(deal) | :edit_deal(_, deal) =
+    submit(form, ["Cola", typed, "15", "1", "1"], plan) else panic("the form is about a deal")
+  expect deal.spot.sector == words.map(((word, _, _)) => word.name).join(" ")
+}
+
 test "a form that's left as it was changes nothing" {
   plan = plan_with([[], [], [], []])
   expect existing_deal(plan, 0).change(plan) == :edit_deal(0, plan.deals[0])
