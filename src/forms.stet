@@ -119,18 +119,18 @@ pub fn Form.change(self, plan: Plan) -> Change {
     }
     :existing_break(at) => :edit_break(at, @fields[0].name(), @fields[1].seconds())
     :new_deal => :add_deal(read_deal(@fields))
-    :existing_deal(at) => :edit_deal(at, read_deal(@fields))
+    :existing_deal(at) => :edit_deal(at, read_deal(@fields, plan.deals[at].spot.sector))
     :chances => :set_chances(read_chances(@fields[0], @fields[1]))
     :going_on => :set_length(@fields[0].number(), plan.endings.best_of())
     :over => :set_length(@fields[0].number(), @fields[0].number())
   }
 }
 
-fn read_deal(fields: [Field]) -> Deal {
+fn read_deal(fields: [Field], saved_sector: Sector = "") -> Deal {
   Deal {
     spot: Spot {
       advertiser: fields[0].name(),
-      sector: fields[1].sector(),
+      sector: fields[1].sector(saved_sector),
       seconds: fields[2].seconds(),
     },
     promised: Showings.of(fields[3].number()) else fail fields[3].out_of_range(1, max_showings),
@@ -170,8 +170,12 @@ fn Field.name(self) -> Name {
   Name.of(unicode.trim(@value)) else fail @mistake("must be filled in, with printable text")
 }
 
-fn Field.sector(self) -> Sector {
-  Sector.of(unicode.name_key(@value)) else fail @mistake("must be printable text")
+// A run of spaces counts as one. A saved sector may still have such a run, and keeps it unless the
+// field is changed, or editing a price could take an advertiser out of its rivals' sector.
+fn Field.sector(self, saved: Sector) -> Sector {
+  if @value == saved { return saved }
+  Sector.of(unicode.name_key(unicode.words(@value).join(" ")))
+    else fail @mistake("must be printable text")
 }
 
 // Commas count only between thousands, so that 12,50 isn't taken for 1,250.

@@ -42,6 +42,16 @@ test "a form that's left as it was changes nothing" {
   expect chances(plan.endings).change(plan) == :set_chances(plan.endings.chances)
 }
 
+test "a sector that was saved with a run of spaces stays as it is until it's retyped" {
+  var plan = Plan.new()
+  plan.add_deal(Deal { spot: Spot { ..fizz, sector: "soft  drinks" }, promised: 1, price: 1 })
+  form = existing_deal(plan, 0)
+  expect submit(form, ["Fizz", "soft  drinks", "30", "1", "9"], plan)
+    == :edit_deal(0, Deal { ..plan.deals[0], price: 9 })
+  expect submit(form, ["Fizz", each("soft drinks", "soft   drinks")], plan) is :edit_deal(_, deal)
+    and deal.spot.sector == "soft drinks"
+}
+
 test "numbers are whole, and within their ranges" {
   expect complaint(new_break(0), ["A", "7.5", "1"]) == "Length must be a whole number."
   expect complaint(new_break(0), ["A", "0", "1"]) == "Length must be from 1 to 86,400."

@@ -52,6 +52,12 @@ test "two advertisers whose names differ only in how they're typed are refused" 
   expect decode(saved.replace(`"Volt"`, twin)) fails SharedName { .. }
 }
 
+test "sectors that differ only in their spaces open as they were saved" {
+  saved = encode(under_way()).replace(`"drinks"`, `"soft drinks"`).replace("cars", "soft  drinks")
+  expect decode(saved).breaks[0].lineup.map(spot => spot.sector)
+    == ["soft drinks", "soft  drinks", "soft drinks"]
+}
+
 test "a spot that no advertiser has bought is refused" {
   plan = plan_with([[], [], [], []])
   stray = `"lineup": [{"advertiser": "Fizz", "sector": "cars", "seconds": 30}]`
