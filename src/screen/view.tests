@@ -364,3 +364,18 @@ test "a doubled space in a sector doesn't let rivals play back to back" {
   expect desk.drop_last().contains("Rivals Cola and Lemo would play back to back in Trophy.")
   expect desk.state.plan().breaks[8].lineup.map(spot => spot.advertiser) == ["Acorn", "Pop", "Cola"]
 }
+
+// Types over one field of the selected advertiser's form, and saves it.
+fn Desk.retype(edit self, field: Size, value: Str) -> Text {
+  @press("e" + down.repeat(field) + clear + value + "\r".repeat(6 - field))
+}
+
+test "a sector that no other advertiser has is saved, with a notice that lists theirs" {
+  var desk = Desk(sample.plan())
+  expect line_with(desk.add_advertiser("Tonic", "drink"), "No other")
+    == `No other advertiser is in "drink". Other sectors: banks, cars, drinks, snacks.`
+  expect desk.state.plan().deals[7].spot.sector == "drink"
+
+  expect not desk.retype(1, "Drinks").contains("No other")
+  expect desk.state.plan().deals[7].spot.sector == "drinks"
+}
