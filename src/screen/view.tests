@@ -379,3 +379,44 @@ test "a sector that no other advertiser has is saved, with a notice that lists t
   expect not desk.retype(1, "Drinks").contains("No other")
   expect desk.state.plan().deals[7].spot.sector == "drinks"
 }
+
+// In alphabetical order, which for an accented letter isn't the order of the bytes.
+const sectors: List<Text> = ["", "banks", "électronique", "energy", "soft drinks"]
+type SectorIndex = Int where 0 <= it < 5
+type Advertiser = Int where 0 <= it < 5
+
+test "there's a notice exactly when an advertiser enters a sector that no other is in" (
+  steps: List<(Advertiser, SectorIndex)>,
+) {
+  var desk = Desk(Plan.new(), (120, 24)), chosen = List<SectorIndex>()
+  for (wanted, sector) in steps.first_items(12) {
+    at = min(wanted, chosen.size)
+    is_entered = chosen.get(at) != sector
+    screen = if at == chosen.size {
+      chosen.push(sector)
+      desk.add_advertiser("Ad{at}", sectors[sector])
+    } else {
+      chosen[at] = sector
+      _ = desk.press(up.repeat(5) + down.repeat(at))
+      desk.retype(1, sectors[sector])
+    }
+
+    expect desk.state.plan().deals[at].spot.sector == sectors[sector]
+    if is_entered and sector != 0 and chosen.count(other => other == sector) == 1 {
+      others = [1, 2, 3, 4].filter(other => other != sector and chosen.has(other))
+      listed = others.map(other => copy sectors[other]).join(", ")
+      ending = if others.is_empty() { "" } else { " Other sectors: {listed}." }
+      expect line_with(screen, "No other")
+        == "No other advertiser is in \"{sectors[sector]}\".{ending}"
+    } else {
+      expect desk.state.notice is none
+    }
+  }
+}
+
+test "the notice lists every other sector, even when there are dozens" {
+  var desk = Desk(Plan.new())
+  for number in 10..50 { _ = desk.add_advertiser("Ad{number}", "business{number}") }
+  screen = desk.add_advertiser("Tonic", "drink")
+  for number in 10..50 { expect screen.contains("business{number}") }
+}
