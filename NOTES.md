@@ -1,7 +1,6 @@
 # Notes
 
 ## Open questions
-- **What about a misspelled sector?** Sectors are matched by their spelling, so "drink" and "drinks" aren't rivals, and nothing warns of it. Should a sector be picked from a list?
 - **May an advertiser's sector be corrected once one of its spots has aired?** Here it can't, so a misspelled one leaves its rivals free to play beside it for the rest of the event.
 - **May the past be corrected?** Here, a break that was marked lost by mistake can't be marked aired once a later one has, so the final log refunds spots that did air.
 - **Should correcting an ending or a best-of bring back the breaks that it lost?** Here only `u` does. After `o` 3 and then `o` 4 or `g`, game 4's breaks stay lost until each is brought back with `l`.
@@ -31,6 +30,7 @@
 - An advertiser has one commercial, which may play twice in a row. Once it has aired, its name, sector and length are fixed, but its promise, price and penalty can still change.
 - Advertisers' names and sectors are compared without regard to case, on the screen and in plan.json.
 - In a sector that's typed, a run of spaces counts as one. A sector that's already saved opens as it is, and stays so until its field is changed.
+- When an advertiser is added with a sector, or its sector is changed, and no other advertiser has that sector, it's saved and a notice says so. The notice lists the other advertisers' sectors, once each, alphabetically. A blank sector gets no notice, and isn't listed.
 - A spot can't be taken out if that would bring two rivals together.
 - A lost break keeps its spots as a record. They can be moved out, and none can be moved in.
 - The rules apply in a lost break. So a spot that parts two rivals there can't be moved out, and a lost break that's full keeps its advertisers' spots from being lengthened.

@@ -1,5 +1,6 @@
 // The state of the interface, and what the scheduler can do to it. This knows nothing about the
 // screen or the keys.
+import text_search
 import ./breaks { Break }
 import ./forecast
 import ./forms { Form }
@@ -194,15 +195,30 @@ pub fn App.submit(edit self) -> Text? {
     else => (@pane, @lane, @deal)
   }
 
+  notice = lone_sector_notice(@plan(), change)
   @history.apply(change) catch refusal {
     @open(Form { ..form, problem: refusal.message() })
     return none
   }
 
-  (@pane, @lane, @deal) = (pane, lane, deal)
+  (@pane, @lane, @deal, @notice) = (pane, lane, deal, notice)
   @browse()
   if form.subject is :over { @report_ending() }
   none
+}
+
+// Sectors are matched by their spelling, so one that's new to the plan may be a slip of the hand.
+fn lone_sector_notice(before: Plan, change: Change) -> Notice? {
+  :add_deal(entered) | :edit_deal(_, entered) = change else return none
+  sector = entered.spot.sector
+  var others = before.deals.map(deal => copy deal.spot.sector)
+  if sector.is_empty() or others.has(sector) { return none }
+
+  if change is :edit_deal(at, _) { others.remove(at) }
+  others.retain(other => not other.is_empty())
+  listed = Set.of(others).keys().sorted_by(other => text_search.fold(other))
+  choices = if listed.is_empty() { "" } else { " Other sectors: {listed.join(", ")}." }
+  :warning("No other advertiser is in \"{sector}\".{choices}")
 }
 
 // Airing can't be undone, so it has to be confirmed.

@@ -18,7 +18,9 @@ pub fn show(edit state: App) {
   summary(plan)
   panes(state, plan)
   ui.column(padding: (1, 0), () => {
-    ui.column(height: :at_most(4), () => ui.styled_text([status.line(state)]))
+    // A notice is gone at the next key, so it may take all the rows that it needs.
+    height: ui.Length = if state.notice is none { :at_most(4) } else { :fit }
+    ui.column(height: height, () => ui.styled_text([status.line(state)]))
     if state.save_problem is some(problem) { ui.label("Not saved: {problem}", style: bad) }
     ui.key_help()
   })
