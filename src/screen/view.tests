@@ -1,10 +1,15 @@
 // A Session runs the view with no terminal.
+import io
 import random
+import system { FakeDisk }
 import /src/deals { Deal }
 import /src/fixtures { drawn_chances, drawn_plan, fizz, plan_with, pop, volt }
 import /src/log
 import /src/sample
 import /src/spots { Spot }
+import /src/storage
+
+with Fs, Disk, FileInfo, FileControl = FakeDisk.new()
 
 const up = "\x1b[A"
 const down = "\x1b[B"
@@ -419,4 +424,35 @@ test "the notice lists every other sector, even when there are dozens" {
   for number in 10..50 { _ = desk.add_advertiser("Ad{number}", "business{number}") }
   screen = desk.add_advertiser("Tonic", "drink")
   for number in 10..50 { expect screen.contains("business{number}") }
+}
+
+// Leaves only what plan.json holds, as quitting and starting again does.
+fn Desk.restart(edit self) {
+  io.make_folders("final")
+  storage.save_plan("final", @state.plan())
+  @state = App.new(storage.load_plan("final") else panic("it was just saved"))
+}
+
+test "a sector can be corrected after a spot has aired, and nothing else about the spot can" {
+  var desk = Desk(sample.plan())
+  _ = desk.press("ay\t" + down.repeat(6))
+  walk_on = copy desk.state.plan().breaks[0]
+  expect desk.retype(1, "cars")
+    .contains("Rivals Volt and Chip would play back to back in Timeout 1.")
+  _ = desk.press(escape)
+  _ = desk.retype(1, "drinks")
+
+  desk.restart()
+  corrected = copy desk.state.plan()
+  expect corrected.breaks[0] == walk_on
+  expect walk_on.lineup.map(spot => spot.advertiser) == ["Fizz", "Acorn", "Pop", "Chip"]
+  expect line_with(desk.press("\t" + down.repeat(6)), "▶Chip")
+    == "▶Chip drinks 15s 4 1 0 100% safe $0 4 4 4"
+
+  expect desk.drop_last().contains("Rivals Pop and Chip would play back to back in Trophy.")
+  _ = desk.press(escape)
+  expect desk.press("\tD").contains("Walk-on has aired")
+  (field, value) = each((0, "Crisp"), (2, "10"))
+  expect desk.retype(field, value).contains("Walk-on has aired")
+  expect desk.state.plan() == corrected
 }
