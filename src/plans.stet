@@ -194,8 +194,32 @@ pub fn Plan.add_deal(edit self, deal: Deal) {
   @deals.push(deal)
 }
 
+// Whether one of the advertiser's spots would be next to a rival, if it were in that sector.
+spec fn meets_rival(lineup: [Spot], advertiser: Str, sector: Str) -> Bool {
+  sector != "" and any at in 1..lineup.size {
+    (first, second) = (lineup[at - 1], lineup[at])
+    (first.advertiser == advertiser and second.advertiser != advertiser and second.sector == sector)
+      or (second.advertiser == advertiser
+        and first.advertiser != advertiser
+        and first.sector == sector)
+  }
+}
+
 // A new name, sector or length also applies to the spots that are already in breaks.
 pub fn Plan.edit_deal(edit self, at: Size, deal: Deal) {
+  require at < @deals.size
+
+  // **A sector can be corrected,** unless rivals would then meet in a break that hasn't aired.
+  claim if names_differ(old @deals)
+      and deal.spot.advertiser == (old @deals)[at].spot.advertiser
+      and deal.spot.seconds == (old @deals)[at].spot.seconds {
+    succeeds == every lane in old @breaks {
+      lane.status is :aired or not meets_rival(lane.lineup, deal.spot.advertiser, deal.spot.sector)
+    }
+  }
+
+  claim if succeeds { @deals[at] == deal }
+
   check_name_is_free(@deals, deal.spot.advertiser, except: at)
   former = @deals[at].spot
   lineups =
