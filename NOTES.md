@@ -1,19 +1,18 @@
 # Notes
 
 ## Open questions
-- **May an advertiser's sector be corrected once one of its spots has aired?** Here it can't, so a misspelled one leaves its rivals free to play beside it for the rest of the event.
 - **May the past be corrected?** Here, a break that was marked lost by mistake can't be marked aired once a later one has, so the final log refunds spots that did air.
 - **Should correcting an ending or a best-of bring back the breaks that it lost?** Here only `u` does. After `o` 3 and then `o` 4 or `g`, game 4's breaks stay lost until each is brought back with `l`.
 
 ## Rules that must always hold
 1. The spots in a break never add up to more than its length, in whole seconds.
-2. Rivals never play back to back.
-3. A spot that has aired never moves.
+2. Rivals never play back to back. An aired break is judged by the sectors that it aired with.
+3. A spot that has aired never moves, and no correction alters it.
 4. A promise is called safe only if it's kept under every ending still possible.
 5. A proposal obeys the same rules as a move by hand, and changes nothing until it's accepted.
 6. The scheduler's work is never lost without her being told.
 7. An ending is ruled out only by a break that airs or by the scheduler's word, and never by its chance. An ending of 0% is still possible.
-8. Every spot in a break is its advertiser's current one, and no two advertisers share a name.
+8. Every spot in a break has its advertiser's current name and length, and until it airs its current sector. No two advertisers share a name.
 
 ## Other rules
 - Rivals are different advertisers in one sector, and one with no sector has none. Spots in neighboring breaks aren't back to back.
@@ -27,7 +26,8 @@
 - If every ending that's left was given 0%, they count as equally likely.
 - Odds read 100% or 0% only if that's so under every possible ending. Otherwise they stop at >99.9% and <0.1%.
 - The refund risk is the chance of refunding anything to anyone, so it ignores a promise with no price and no penalty. Showings beyond a promise earn nothing.
-- An advertiser has one commercial, which may play twice in a row. Once it has aired, its name, sector and length are fixed, but its promise, price and penalty can still change.
+- An advertiser has one commercial, which may play twice in a row. Once it has aired, its name and length are fixed and the advertiser can't be deleted, but its promise, price and penalty can still change.
+- A sector can be corrected even after a spot has aired. That's refused only if it would put rivals together in a break that hasn't aired, open or lost. The aired spots keep their old sector, and still count toward the promise.
 - Advertisers' names and sectors are compared without regard to case, on the screen and in plan.json.
 - In a sector that's typed, a run of spaces counts as one. A sector that's already saved opens as it is, and stays so until its field is changed.
 - When an advertiser is added with a sector, or its sector is changed, and no other advertiser has that sector, it's saved and a notice says so. The notice lists the other advertisers' sectors, once each, alphabetically. A blank sector gets no notice, and isn't listed.

@@ -43,9 +43,10 @@ Rivals are advertisers in one sector, and sectors are matched by their spelling,
 ## What's proved
 
 The breaks
-- The spots in a break never add up to more than its length, and two advertisers of one sector are never next to each other in it. Every spot has its advertiser's current sector and length. No change gives two advertisers the same name, whatever its capitals.
+- The spots in a break never add up to more than its length, and two advertisers of one sector are never next to each other in it. Every spot has its advertiser's current name and length, and until it airs its current sector. An aired break is judged by the sectors that it aired with. No change gives two advertisers the same name, whatever its capitals.
 - No change to the plan, undo included, alters or moves a break that has aired, or the spots in it.
 - A move is accepted exactly when it keeps those rules and doesn't add to the number of spots in a lost break. A change that's refused leaves the plan as it was.
+- A change of sector is accepted, even after a spot has aired, exactly when it puts no rivals together in a break that hasn't aired.
 - Undo brings back the plan from before the last change, and is refused only if there's none, or if that would alter an aired break.
 
 The endings
@@ -58,7 +59,7 @@ The figures
 - A refund is the price of each missed showing, plus the penalty once. The expected refunds are the average over the endings that are left, by their chances and to the nearest dollar. The earnings, expected or under one ending, are what was sold less the refunds.
 - The log's refunds follow the same rule, counting the spots that aired. Once no break is open they equal the forecast's, so a promise that's still safe is refunded nothing.
 
-Adding, editing or deleting a break or an advertiser, bringing a break back, and `c`, `g` and `o` are proved to break none of these rules. That they're accepted when they should be, and that an addition, edit or deletion does what you asked, is only tested.
+Adding, editing or deleting a break or an advertiser, bringing a break back, and `c`, `g` and `o` are proved to break none of these rules. Apart from a change of sector, it's only tested that they're accepted when they should be, and that an addition, edit or deletion does what you asked.
 
 The proofs stop at the keys and at the screen. Which change a key makes, reading the numbers that you type, the digits of a percentage or an amount, and putting each figure in its place on the screen or in the log are only tested.
 
@@ -70,6 +71,7 @@ The proofs stop at the keys and at the screen. Which change a key makes, reading
 ## What's only tested
 
 - The search behind proposals. On 300 drawn plans, of up to eight advertisers, it breaks no rule, each proposal serves its aim better than the plan does, and "fill the gaps" only adds spots. For earnings and for promises, it matches trying every arrangement on 120 plans of three advertisers, but it can miss the best one.
+- Tidying a typed sector, and the notice about one that no other advertiser has.
 - The screen, the keys and the forms. Drawn events are played through the keys to each of their endings, and the final log is held against what the screen foretold.
 - The chance shown beside each break and each ending, and the count of spots that are waiting.
 - Saving: a plan reads back as it was, a change is saved at once, a crash leaves the old plan or the new one, a failed save is shown and retried, and a second copy of the program is kept out of the folder. When you quit, or a signal stops the program, the plan ends up saved or printed, even if plan.json was removed or replaced meanwhile.

@@ -11,6 +11,13 @@ pub type Showings = Int where 1 <= it <= max_showings
 // `price` is for each showing. `penalty` is owed once, if any showing is missed.
 pub data Deal { spot: Spot, promised: Showings, price: Dollars, penalty: Dollars = 0 }
 
+// Whether a spot is this deal's. One that has aired keeps the sector that it aired with.
+pub fn Deal.covers(self, spot: Spot, has_aired: Bool) -> Bool {
+  spot.advertiser == @spot.advertiser
+    and spot.seconds == @spot.seconds
+    and (has_aired or spot.sector == @spot.sector)
+}
+
 pub fn Deal.value(self) -> Int { @promised * @price }
 
 pub fn Deal.refund(self, shown: Size) -> Int {

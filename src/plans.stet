@@ -25,12 +25,12 @@ pub type Plan {
       @deals[later].spot.advertiser != @deals[earlier].spot.advertiser
     }
   }
-  // Every spot is its advertiser's current one, so a break's rules go by the true sector and
-  // length.
+  // Every spot has its advertiser's name and length, and until it airs its sector too, so a break's
+  // rules go by the true ones.
   // allow(slow-guard): an event has dozens of advertisers.
   claim every lane in @breaks {
     every spot in lane.lineup {
-      any deal in @deals { deal.spot == spot }
+      any deal in @deals { deal.covers(spot, lane.status is :aired) }
     }
   }
   // A break whose time has passed is never left open, where a promise could still count on it.
@@ -83,7 +83,7 @@ pub spec fn Plan.allows(self, lineups: Lineups) -> Bool {
     lineups[at].sum(spot => spot.seconds) <= lane.seconds
       and keeps_rivals_apart(lineups[at])
       and (every spot in lineups[at] {
-        any deal in @deals { deal.spot == spot }
+        lane.status is :aired or any deal in @deals { deal.spot == spot }
       })
       and match lane.status {
         :open => true
@@ -104,21 +104,23 @@ pub fn Plan.rearrange(edit self, lineups: Lineups) {
 
   claim if fails { self == old self }
 
-  if find_stray(@deals, lineups) is some(stray) { fail Refusal.no_deal(stray.advertiser) }
+  if find_stray(@deals, @breaks, lineups) is some(stray) { fail Refusal.no_deal(stray.advertiser) }
   @breaks = with_lineups(@breaks, lineups)
 }
 
-// Returns a spot that isn't any advertiser's current one.
-pub fn find_stray(signed: [Deal], lineups: Lineups) -> Spot? {
-  claim (result is none) == every lineup in lineups {
-    every spot in lineup {
-      any deal in signed { deal.spot == spot }
+// Returns a spot that no deal would cover, if the breaks held these lineups.
+pub fn find_stray(signed: [Deal], lanes: [Break], lineups: Lineups) -> Spot? {
+  require lineups.size == lanes.size
+
+  claim (result is none) == every at, lane in lanes {
+    every spot in lineups[at] {
+      any deal in signed { deal.covers(spot, lane.status is :aired) }
     }
   }
 
-  for lineup in lineups {
-    for spot in lineup {
-      if not signed.any(deal => deal.spot == spot) { return spot }
+  for at, lane in lanes {
+    for spot in lineups[at] {
+      if not signed.any(deal => deal.covers(spot, lane.status is :aired)) { return spot }
     }
   }
 
@@ -205,7 +207,8 @@ spec fn meets_rival(lineup: [Spot], advertiser: Str, sector: Str) -> Bool {
   }
 }
 
-// A new name, sector or length also applies to the spots that are already in breaks.
+// A new name, sector or length also applies to the spots that are already in breaks. A spot that
+// has aired keeps its sector, and stands in the way of a new name or length.
 pub fn Plan.edit_deal(edit self, at: Size, deal: Deal) {
   require at < @deals.size
 
@@ -221,16 +224,40 @@ pub fn Plan.edit_deal(edit self, at: Size, deal: Deal) {
   claim if succeeds { @deals[at] == deal }
 
   check_name_is_free(@deals, deal.spot.advertiser, except: at)
-  former = @deals[at].spot
-  lineups =
-    @breaks.map(lane => lane.lineup.map(spot => if spot == former { deal.spot } else { spot }))
+  former = @deals[at].spot.advertiser
+  lineups = @breaks.map(lane => lane.lineup.map(spot => {
+    if spot.advertiser != former { return spot }
+    if lane.status is :aired { Spot { ..deal.spot, sector: spot.sector } } else { deal.spot }
+  }))
+
+  prove if deal.spot.advertiser == former and deal.spot.seconds == @deals[at].spot.seconds {
+    every index, lane in @breaks {
+      lineups[index].sum(spot => spot.seconds) == lane.lineup.sum(spot => spot.seconds)
+    }
+  }
+
+  prove if deal.spot.advertiser == former and deal.spot.seconds == @deals[at].spot.seconds {
+    every index, lane in @breaks {
+      if lane.status is :aired { lineups[index] == lane.lineup }
+    }
+  }
+
+  prove if deal.spot.advertiser == former {
+    every index, lane in @breaks {
+      lane.status is :aired
+        or keeps_rivals_apart(lineups[index])
+          == not meets_rival(lane.lineup, former, deal.spot.sector)
+    }
+  }
+
   @breaks = with_lineups(@breaks, lineups)
   @deals[at] = deal
 }
 
 pub fn Plan.remove_deal(edit self, at: Size) {
-  former = @deals[at].spot
-  @breaks = with_lineups(@breaks, @breaks.map(lane => lane.lineup.filter(spot => spot != former)))
+  former = @deals[at].spot.advertiser
+  lineups = @breaks.map(lane => lane.lineup.filter(spot => spot.advertiser != former))
+  @breaks = with_lineups(@breaks, lineups)
   @deals.remove(at)
 }
 
@@ -296,7 +323,8 @@ pub fn Plan.set_length(edit self, fewest: Int, most: Int) {
   @set_endings(narrowed)
 }
 
-// **Rivals apart** and **No overrun,** going by what the table of advertisers says of each.
+// **Rivals apart** and **No overrun,** going by what the table of advertisers says of each. An
+// aired break is judged by the sectors that it aired with, which is the claim on Break.
 pub proof fn breaks_agree_with_deals(plan: Plan, lane: Break, first: Deal, second: Deal) {
   require plan.breaks.has(lane) and plan.deals.has(first) and plan.deals.has(second)
 
@@ -304,7 +332,10 @@ pub proof fn breaks_agree_with_deals(plan: Plan, lane: Break, first: Deal, secon
     if spot.advertiser == first.spot.advertiser { spot.seconds == first.spot.seconds }
   }
 
-  claim if first != second and first.spot.sector == second.spot.sector and first.spot.sector != "" {
+  claim if lane.status is not :aired
+      and first != second
+      and first.spot.sector == second.spot.sector
+      and first.spot.sector != "" {
     every at in 1..lane.lineup.size {
       lane.lineup[at - 1].advertiser != first.spot.advertiser
         or lane.lineup[at].advertiser != second.spot.advertiser

@@ -97,6 +97,23 @@ test "nothing changes a break that has aired" {
   plan.edit_deal(0, Deal { ..deal, promised: 1 })
 }
 
+test "a corrected sector reaches open and lost breaks, and leaves aired ones as they were" {
+  var plan = plan_with([[fizz, volt], [volt], [pop, volt], [volt]])
+  plan.air(0)
+  plan.lose(2)
+  corrected = Deal { ..plan.deals[2], spot: Spot { ..volt, sector: "drinks" } }
+  expect plan.edit_deal(2, corrected) fails :rivals_meet("Pop", "Volt", "Decider")
+
+  plan.rearrange([[fizz, volt], [volt], [volt], [volt]])
+  plan.edit_deal(2, corrected)
+  expect plan.lineups() == [[fizz, volt], [corrected.spot], [corrected.spot], [corrected.spot]]
+
+  // Other spots can still move, but the old sector can't come back with them.
+  plan.rearrange([[fizz, volt], [pop], [], []])
+  expect plan.rearrange([[fizz, volt], [pop, volt], [], []]) fails :no_deal("Volt")
+  expect plan.remove_deal(2) fails :has_aired("Opener")
+}
+
 test "breaks air in order" {
   var plan = plan_with([[], [], [], []])
   expect plan.air(1) fails :earlier_is_open("Opener")

@@ -42,7 +42,7 @@ Unchecked is Json
 
 fn stray_in(saved: [u8]) -> Spot? {
   parts = json.decode<Unchecked>(saved) catch _ { return none }
-  find_stray(parts.deals, parts.breaks.map(lane => lane.lineup))
+  find_stray(parts.deals, parts.breaks, parts.breaks.map(lane => lane.lineup))
 }
 
 fn check_names_differ(signed: [Deal]) {

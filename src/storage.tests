@@ -64,6 +64,17 @@ test "a spot that no advertiser has bought is refused" {
   expect decode(encode(plan).replace(`"lineup": []`, stray)) fails StraySpot { advertiser: "Fizz" }
 }
 
+test "an aired spot may differ from its deal in its sector, and in nothing else" {
+  var plan = plan_with([[], [], [], []])
+  plan.air(0)
+  aired = `"lineup": [{"advertiser": "Fizz", "sector": "cars", "seconds": 30}]`
+  (before, some(after)) = encode(plan).cut_text(`"lineup": []`) else panic("it has a break")
+  expect decode(before + aired + after).breaks[0].lineup == [Spot { ..fizz, sector: "cars" }]
+
+  (from, to) = each(("30", "29"), ("Fizz", "Fuzz"))
+  expect decode(before + aired.replace(from, to) + after) fails StraySpot { .. }
+}
+
 test "a crash or a failing disk leaves the old plan or the new one"
     with Fs, Disk, FileInfo, FileControl = FakeDisk.new() {
   io.make_folders("final")
