@@ -456,3 +456,14 @@ test "a sector can be corrected after a spot has aired, and nothing else about t
   expect desk.retype(field, value).contains("Walk-on has aired")
   expect desk.state.plan() == corrected
 }
+
+test "a break that was marked lost by mistake can be aired after a later one" {
+  var desk = Desk(sample.plan())
+  expect desk.press("ayl" + down + "ay").contains("Expected earnings $516,875")
+  desk.go_to(1)
+  expect desk.press("a").contains("Has Timeout 1 aired?")
+  expect desk.press("y").contains("Expected earnings $623,875")
+  expect log.text(desk.state.plan())
+    .contains("Timeout 1 (60s): aired\n   0:00  Volt (45s)\n   0:45  Chip (15s)\n")
+  expect desk.press("u").contains("A break that has aired can't be undone.")
+}
