@@ -265,8 +265,10 @@ pub fn Plan.remove_deal(edit self, at: Size) {
 pub fn Plan.air(edit self, at: Size) {
   require at < @breaks.size
 
+  // **What aired can be recorded,** even if it was marked lost and later breaks have aired.
   claim succeeds
-    == ((old @breaks)[at].status is :open
+    == ((old @breaks)[at].status is not :aired
+      and (old @breaks)[at].stage.games_needed() <= (old @endings).most
       and every lane in (old @breaks)[..at] { lane.status is not :open })
   claim if succeeds {
     @breaks[at].status is :aired and @breaks[at].lineup == (old @breaks)[at].lineup
