@@ -1,7 +1,6 @@
 # Notes
 
 ## Open questions
-- **May the past be corrected?** Here, a break that was marked lost by mistake can't be marked aired once a later one has, so the final log refunds spots that did air.
 - **Should correcting an ending or a best-of bring back the breaks that it lost?** Here only `u` does. After `o` 3 and then `o` 4 or `g`, game 4's breaks stay lost until each is brought back with `l`.
 
 ## Rules that must always hold
@@ -19,6 +18,7 @@
 - A refund is the price of each missed showing, plus one penalty, which may be 0.
 - A break belongs to a game, and comes only if that game is played. One that's before or after the match always comes.
 - Breaks air in order: each earlier one has to be marked aired or lost first. Ahead of an aired break, none can be added, deleted or brought back.
+- A lost break can be marked aired like an open one, even if later breaks have aired, and airs with the spots that it now holds. That's refused if no ending that's left has its game.
 - Airing asks for confirmation, and can't be undone. Undo doesn't outlast the program.
 - Losing a break rules out no ending. "Safe" is about endings, so a safe promise can still be broken by losing a break.
 - Ending the match loses the later games' breaks. The others count as coming until they're marked. After a mistaken ending, `u` puts everything back, while `g` reopens only the endings.

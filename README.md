@@ -32,7 +32,7 @@ To see a sweep in the demo, press `a` `y` five times to air the first five break
 | `b`, `n` | Add a break, or an advertiser |
 | `e`, `D` | Edit or delete the selected break or advertiser |
 | `c` | Enter the chance of each match length, for a best-of-five or any other odd number |
-| `a`, `l` | Mark a break aired, or lost. `l` again brings it back |
+| `a`, `l` | Mark a break aired, or lost. `l` again brings it back, and `a` works on a lost break too, even after later ones have aired |
 | `g`, `o` | Say that the match goes on to another game (as at 1–1), or is over |
 | `p` | Get proposals: to fill the gaps, to earn more, or to keep more promises. `p` again shows the next |
 | `w` | Write the log |
@@ -47,6 +47,7 @@ The breaks
 - No change to the plan, undo included, alters or moves a break that has aired, or the spots in it.
 - A move is accepted exactly when it keeps those rules and doesn't add to the number of spots in a lost break. A change that's refused leaves the plan as it was.
 - A change of sector is accepted, even after a spot has aired, exactly when it puts no rivals together in a break that hasn't aired.
+- A break that hasn't aired, open or lost, can be aired exactly when every earlier one is marked and an ending that's left has its game. It airs with the spots that it holds.
 - Undo brings back the plan from before the last change, and is refused only if there's none, or if that would alter an aired break.
 
 The endings

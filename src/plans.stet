@@ -274,17 +274,14 @@ pub fn Plan.air(edit self, at: Size) {
     @breaks[at].status is :aired and @breaks[at].lineup == (old @breaks)[at].lineup
   }
 
-  match @breaks[at].status {
-    :aired => fail Refusal.has_aired(@breaks[at].name)
-    :lost => fail Refusal.is_lost(@breaks[at].name)
-    :open => {}
-  }
-
+  if @breaks[at].status is :aired { fail Refusal.has_aired(@breaks[at].name) }
+  games = @breaks[at].stage.games_needed()
+  if games > @endings.most { fail Refusal.no_such_game(games) }
   if @breaks[..at].first_where(lane => lane.status is :open) is some(earlier) {
     fail Refusal.earlier_is_open(earlier.name)
   }
 
-  @endings = Endings { ..@endings, fewest: max(@endings.fewest, @breaks[at].stage.games_needed()) }
+  @endings = Endings { ..@endings, fewest: max(@endings.fewest, games) }
   @breaks[at].status = :aired
 }
 

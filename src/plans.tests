@@ -118,12 +118,28 @@ test "breaks air in order" {
   var plan = plan_with([[], [], [], []])
   expect plan.air(1) fails :earlier_is_open("Opener")
   plan.lose(0)
-  expect plan.air(0) fails :is_lost("Opener")
   plan.air(1)
   expect plan.reopen(0) fails :time_has_passed("Fourth")
   expect plan.add_break("Late", :game(3), 30, near: 0) fails :time_has_passed("Fourth")
   plan.add_break("Timeout", :game(4), 30, near: 0)
   expect plan.breaks[2].name == "Timeout"
+}
+
+test "a lost break airs as an open one does, with the spots that it now holds" {
+  var plan = plan_with([[], [fizz, volt], [], []])
+  plan.lose(1)
+  plan.rearrange([[], [fizz], [], [volt]])
+  expect plan.air(1) fails :earlier_is_open("Opener")
+
+  plan.air(0)
+  plan.lose(2)
+  plan.air(3)
+  plan.air(1)
+  expect plan.breaks[1].status is :aired and plan.breaks[1].lineup == [fizz]
+  expect (plan.endings.fewest, plan.endings.most) == (4, 5)
+
+  plan.set_length(4, 4)
+  expect plan.air(2) fails :no_such_game(5)
 }
 
 test "a break that airs rules out shorter matches, and a lost one rules out nothing" {
