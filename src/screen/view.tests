@@ -467,3 +467,62 @@ test "a break that was marked lost by mistake can be aired after a later one" {
     .contains("Timeout 1 (60s): aired\n   0:00  Volt (45s)\n   0:45  Chip (15s)\n")
   expect desk.press("u").contains("A break that has aired can't be undone.")
 }
+
+fn Desk.end_match(edit self, games: Int) -> Text { @press("o{clear}{games}\r") }
+
+// The breaks that the screen shows as lost.
+fn Desk.lost_breaks(edit self) -> List<Text> {
+  lines = @press("").lines().map(line => "{line}")
+  names = @state.plan().breaks.map(lane => copy lane.name)
+  names.filter(name => lines.any(line => line.contains(name) and line.contains(" lost ")))
+}
+
+// The demo after its first five breaks, with room on the screen for all nine.
+fn after_three_games() -> Desk {
+  var desk = Desk(sample.plan(), (100, 30))
+  _ = desk.press("ay".repeat(5))
+  desk
+}
+
+test "correcting the ending brings back the breaks that it lost, even after a restart" {
+  var desk = after_three_games()
+  _ = desk.end_match(3)
+  expect desk.press("a").contains("There will be no game 4.")
+  expect desk.lost_breaks() == ["Comeback", "Timeout 4", "Decider"]
+
+  desk.restart()
+  screen = desk.end_match(4)
+  expect screen.contains("Expected earnings $634,000")
+  expect screen.contains("2 breaks are back. Comeback is still open.")
+  expect desk.lost_breaks() == ["Decider"]
+}
+
+test "a break that was marked lost stays lost when the match goes on, and one u takes it all back" {
+  var desk = after_three_games()
+  _ = desk.press(down + "l")
+  _ = desk.end_match(3)
+  expect desk.press("g{clear}4\r").contains("Expected earnings $627,500")
+  expect desk.lost_breaks() == ["Timeout 4"]
+  expect desk.press("u").contains("Expected earnings $427,000")
+  expect desk.lost_breaks() == ["Comeback", "Timeout 4", "Decider"]
+}
+
+test "correcting the best-of brings back the breaks that it lost" {
+  var desk = Desk(sample.plan(), (100, 30))
+  _ = desk.press("c{clear}3\r{clear}50 50\r")
+  screen = desk.press("c{clear}5\r{clear}25 37.5 37.5\r")
+  expect screen.contains("Expected earnings $623,875") and screen.contains("3 breaks are back.")
+  expect desk.state.plan() == sample.plan()
+}
+
+test "a break ahead of an aired one isn't brought back, but can still be marked aired" {
+  var desk = after_three_games()
+  _ = desk.end_match(3)
+  desk.go_to(8)
+  _ = desk.press("ay")
+  screen = desk.end_match(4)
+  expect screen.contains("Expected earnings $427,000") and not screen.contains(" back.")
+  expect desk.lost_breaks() == ["Comeback", "Timeout 4", "Decider"]
+  desk.go_to(5)
+  expect desk.press("ay").contains("Expected earnings $572,000")
+}
