@@ -526,3 +526,53 @@ test "a break ahead of an aired one isn't brought back, but can still be marked 
   desk.go_to(5)
   expect desk.press("ay").contains("Expected earnings $572,000")
 }
+
+// What the scheduler has said of each break with `a` and `l`.
+type Mark = unmarked | aired | lost
+
+test "whatever is corrected, a break is open exactly when it's unmarked and can still come" {
+  var desk = Desk(sample.plan(), (100, 30)), rng = random.new(each(0..60))
+  var marks = List.filled(9, Mark.unmarked), earlier_marks = List<List<Mark>>()
+  for _ in 0..30 {
+    before = copy desk.state.plan()
+    (at, games, wins) = (rng.below(9), rng.between(2, 6), rng.between(2, 4))
+    first_open = before.breaks.find_where(lane => lane.status is :open) else at
+    key = "aalloogcur".char_list()[rng.below(10)]
+    desk.go_to(if key == 'a' and rng.chance(0.6) { first_open } else { at })
+    selected = copy desk.state.lane
+    if key == 'r' { desk.restart() }
+    screen = desk.press(match key {
+      'a' => "ay"
+      'o' | 'g' => "{key}{clear}{games}\r"
+      'c' => "c{clear}{2 * wins - 1}\r{clear}100{" 0".repeat(wins - 1)}\r"
+      else => "{key}"
+    })
+
+    _ = desk.press(escape)
+    plan = copy desk.state.plan()
+    if plan == before { continue }
+    if key != 'u' { earlier_marks.push(marks) }
+    match key {
+      'a' => marks[selected] = :aired
+      'l' => marks[selected] = if marks[selected] is :lost { :unmarked } else { :lost }
+      'u' => marks = earlier_marks.pop() else panic("something was undone")
+      else => {}
+    }
+
+    var back = 0
+    for index, lane in plan.breaks {
+      can_come = lane.stage.games_needed() <= plan.endings.most and not marks[index..].has(:aired)
+      expect (lane.status is :open) == (marks[index] is :unmarked and can_come)
+      expect (lane.status is :aired) == (marks[index] is :aired)
+      if lane.status is :open and before.breaks[index].status is not :open { back += 1 }
+    }
+
+    if key is 'o' | 'g' | 'c' and back > 0 {
+      expect screen.contains(
+        if back == 1 { " 1 break is back." } else { " {back} breaks are back." }
+      )
+    } else {
+      expect not screen.contains(" back.")
+    }
+  }
+}
