@@ -1,7 +1,7 @@
 # Notes
 
 ## Open questions
-- **Should correcting an ending or a best-of bring back the breaks that it lost?** Here only `u` does. After `o` 3 and then `o` 4 or `g`, game 4's breaks stay lost until each is brought back with `l`.
+None.
 
 ## Rules that must always hold
 1. The spots in a break never add up to more than its length, in whole seconds.
@@ -12,6 +12,8 @@
 6. The scheduler's work is never lost without her being told.
 7. An ending is ruled out only by a break that airs or by the scheduler's word, and never by its chance. An ending of 0% is still possible.
 8. Every spot in a break has its advertiser's current name and length, and until it airs its current sector. No two advertisers share a name.
+9. No break is open if a later one has aired, or if its game can't be played.
+10. Correcting an ending never brings back a break that the scheduler marked lost herself.
 
 ## Other rules
 - Rivals are different advertisers in one sector, and one with no sector has none. Spots in neighboring breaks aren't back to back.
@@ -21,7 +23,9 @@
 - A lost break can be marked aired like an open one, even if later breaks have aired, and airs with the spots that it now holds. That's refused if no ending that's left has its game.
 - Airing asks for confirmation, and can't be undone. Undo doesn't outlast the program.
 - Losing a break rules out no ending. "Safe" is about endings, so a safe promise can still be broken by losing a break.
-- Ending the match loses the later games' breaks. The others count as coming until they're marked. After a mistaken ending, `u` puts everything back, while `g` reopens only the endings.
+- Ending the match loses the later games' breaks. The others count as coming until they're marked.
+- When `o`, `g` or `c` makes a game possible again, the breaks that were lost only because it was ruled out are open again, with the spots that they now hold, and a notice says how many. That works after a restart too, and one `u` takes it all back.
+- A break stays lost if it was marked with `l`, if it's ahead of an aired break, or if it was lost in a plan from a version that didn't record why. In plan.json, one that an ending took is `ruled_out`. The screen and the log call it lost.
 - Chances for another best-of start afresh with all its lengths, and lose the breaks of games that it can't have. A best-of can't be changed once a break has aired in a game that the new one's shortest match lacks.
 - If every ending that's left was given 0%, they count as equally likely.
 - Odds read 100% or 0% only if that's so under every possible ending. Otherwise they stop at >99.9% and <0.1%.

@@ -33,7 +33,7 @@ To see a sweep in the demo, press `a` `y` five times to air the first five break
 | `e`, `D` | Edit or delete the selected break or advertiser |
 | `c` | Enter the chance of each match length, for a best-of-five or any other odd number |
 | `a`, `l` | Mark a break aired, or lost. `l` again brings it back, and `a` works on a lost break too, even after later ones have aired |
-| `g`, `o` | Say that the match goes on to another game (as at 1–1), or is over |
+| `g`, `o` | Say that the match goes on to another game (as at 1–1), or is over. Correcting that, or the best-of, brings back the breaks that it lost |
 | `p` | Get proposals: to fill the gaps, to earn more, or to keep more promises. `p` again shows the next |
 | `w` | Write the log |
 | `u`, `?`, `q` | Undo, explain the keys and columns, quit |
@@ -52,6 +52,7 @@ The breaks
 
 The endings
 - Airing a game's break rules out just the matches that are too short to have that game. `g` and `o` leave just the lengths that they name. New chances rule nothing in or out, unless they're for another best-of, which starts with all its lengths. No other change touches the endings, not even losing a break.
+- No break is open if a later one has aired, or if its game can't be played. `g`, `o` and `c` bring back exactly the breaks that were lost only because their game was ruled out, if it's possible again and no later break has aired. They move no spot, and never bring back a break that was marked lost with `l`.
 - A promise is judged safe (or already kept) exactly when enough of its spots are in aired breaks or open ones that will come, under every ending that's left. It's short exactly when that's so under none.
 - A safe promise stays safe as breaks air and the endings narrow. Marking a break lost, bringing an ending back or editing the plan can still put it at risk.
 
@@ -72,7 +73,7 @@ The proofs stop at the keys and at the screen. Which change a key makes, reading
 ## What's only tested
 
 - The search behind proposals. On 300 drawn plans, of up to eight advertisers, it breaks no rule, each proposal serves its aim better than the plan does, and "fill the gaps" only adds spots. For earnings and for promises, it matches trying every arrangement on 120 plans of three advertisers, but it can miss the best one.
-- Tidying a typed sector, and the notice about one that no other advertiser has.
+- Tidying a typed sector, the notice about one that no other advertiser has, and the notice of how many breaks are back.
 - The screen, the keys and the forms. Drawn events are played through the keys to each of their endings, and the final log is held against what the screen foretold.
 - The chance shown beside each break and each ending, and the count of spots that are waiting.
 - Saving: a plan reads back as it was, a change is saved at once, a crash leaves the old plan or the new one, a failed save is shown and retried, and a second copy of the program is kept out of the folder. When you quit, or a signal stops the program, the plan ends up saved or printed, even if plan.json was removed or replaced meanwhile.

@@ -196,6 +196,7 @@ pub fn App.submit(edit self) -> Text? {
   }
 
   notice = lone_sector_notice(@plan(), change)
+  ruled_out = @ruled_out_breaks()
   @history.apply(change) catch refusal {
     @open(Form { ..form, problem: refusal.message() })
     return none
@@ -204,6 +205,7 @@ pub fn App.submit(edit self) -> Text? {
   (@pane, @lane, @deal, @notice) = (pane, lane, deal, notice)
   @browse()
   if form.subject is :over { @report_ending() }
+  @report_brought_back(ruled_out - @ruled_out_breaks())
   none
 }
 
@@ -239,7 +241,7 @@ pub fn App.air(edit self) {
 
 pub fn App.toggle_lost(edit self) {
   lane = @selected_break() else return @refuse(:no_break_selected)
-  @attempt(if lane.status is :lost { :reopen(@lane) } else { :lose(@lane) })
+  @attempt(if lane.status.is_lost() { :reopen(@lane) } else { :lose(@lane) })
   if lane.status is :open { @report_waiting() }
 }
 
@@ -249,6 +251,15 @@ fn App.report_ending(edit self) {
     else return @report_waiting()
   @notice =
     :warning("{unmarked.name} is still open. If its time has passed, mark it aired or lost.")
+}
+
+fn App.ruled_out_breaks(self) -> Size { @plan().breaks.count(lane => lane.status is :ruled_out) }
+
+// This goes ahead of any warning about the same change.
+fn App.report_brought_back(edit self, count: Int) {
+  if count <= 0 { return }
+  back = "{count.with_noun("break is", "breaks are")} back."
+  @notice = if @notice is some(:warning(text)) { :warning("{back} {text}") } else { :news(back) }
 }
 
 fn App.report_waiting(edit self) {

@@ -28,7 +28,12 @@ pub fn Stage.title(self) -> Text {
   }
 }
 
-pub type Status = open | aired | lost
+// A break is `lost` by the scheduler's own mark, and `ruled_out` if it was lost only because its
+// game couldn't be played. She sees both as lost, but a corrected ending brings back only the
+// second.
+pub type Status = open | aired | lost | ruled_out
+
+pub fn Status.is_lost(self) -> Bool { self is :lost | :ruled_out }
 
 // A lost break keeps its spots, as a record of what was displaced.
 pub type Break {

@@ -41,7 +41,7 @@ spec fn times_seen(lanes: [Break], advertiser: Str, games: Int) -> Int {
   lanes.sum(lane => {
     is_seen = match lane.status {
       :aired => true
-      :lost => false
+      :lost | :ruled_out => false
       :open => if lane.stage is :game(number) { number <= games } else { true }
     }
 

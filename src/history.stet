@@ -48,12 +48,22 @@ spec fn is_news(change: Change) -> Bool {
 }
 
 // The status that news gives a break, when the match can then last at most `most` games.
-spec fn status_after(lane: Break, at: Int, news: Change, most: Int) -> Status {
+spec fn status_after(lanes: [Break], at: Int, news: Change, most: Int) -> Status {
+  require 0 <= at < lanes.size
+
+  lane = lanes[at]
+  is_unplayable = lane.stage is :game(number) and number > most
+  is_past = any later in at + 1..lanes.size { lanes[later].status is :aired }
   match news {
     :air(marked) if marked == at => :aired
     :lose(marked) if marked == at => :lost
     :reopen(marked) if marked == at => :open
-    else => if lane.stage is :game(number) and number > most { :lost } else { lane.status }
+    :set_chances(_) | :set_length(_, _) => match lane.status {
+      :open if is_unplayable => :ruled_out
+      :ruled_out if not is_unplayable and not is_past => :open
+      else => lane.status
+    }
+    else => lane.status
   }
 }
 
@@ -77,10 +87,20 @@ pub fn History.apply(edit self, change: Change) {
     @plan.deals == (old @plan).deals
       and @plan.breaks.size == (old @plan).breaks.size
       and every at, lane in (old @plan).breaks {
-        @plan.breaks[at].status == status_after(lane, at, change, @plan.endings.most)
+        @plan.breaks[at].status == status_after((old @plan).breaks, at, change, @plan.endings.most)
           and @plan.breaks[at].stage == lane.stage
           and @plan.breaks[at].lineup == lane.lineup
       }
+  }
+
+  // **Lost by hand stays lost,** until the scheduler marks that break again. Adding or deleting a
+  // break is left out because it shifts the others.
+  claim if change is not :add_break(_, _, _, _) | :remove_break(_) {
+    every at, lane in (old @plan).breaks {
+      if lane.status is :lost and change != :air(at) and change != :reopen(at) {
+        @plan.breaks.get(at)?.status == :lost
+      }
+    }
   }
 
   // **Safe stays safe,** however the match goes, unless a break is marked lost or an ending is

@@ -5,7 +5,7 @@ test "undo goes back a change at a time, and skips what changed nothing" {
   start = plan_with([[fizz], [pop], [], []])
   var history = History.new(start)
   history.apply(:set_length(3, 3))
-  history.apply(:lose(1))
+  history.apply(:set_length(3, 3))
   history.undo()
   expect history.plan == start
   expect history.undo() fails :nothing_to_undo

@@ -6,7 +6,7 @@ import ./forecast { all_paid, is_always_kept, owed, owed_after, times_aired }
 import ./plans { Plan }
 
 pub fn open_breaks(plan: Plan) -> Size {
-  claim (result == 0) == every lane in plan.breaks { lane.status is :aired | :lost }
+  claim (result == 0) == every lane in plan.breaks { lane.status is :aired | :lost | :ruled_out }
 
   plan.breaks.count(lane => lane.status is :open)
 }
@@ -30,7 +30,8 @@ fn heading(plan: Plan) -> Text {
 
 // Each spot has its start, counted from the start of the break.
 fn entry(lane: Break) -> Text {
-  var lines = "{lane.stage.title()}, {lane.name} ({lane.seconds}s): {lane.status.name}\n", start = 0
+  status = if lane.status.is_lost() { "lost" } else { lane.status.name }
+  var lines = "{lane.stage.title()}, {lane.name} ({lane.seconds}s): {status}\n", start = 0
   for spot in lane.lineup {
     clock = if lane.status is :aired { "{start / 60}:{(start % 60).zero_pad(2)}" } else { "-" }
     lines.add("{clock.pad_start(7)}  {spot.advertiser} ({spot.seconds}s)\n")

@@ -88,7 +88,7 @@ pub spec fn Plan.allows(self, lineups: Lineups) -> Bool {
       and match lane.status {
         :open => true
         :aired => lineups[at] == lane.lineup
-        :lost => lineups[at].size <= lane.lineup.size
+        :lost | :ruled_out => lineups[at].size <= lane.lineup.size
       }
   }
 }
@@ -142,7 +142,7 @@ fn with_lineups(lanes: [Break], lineups: Lineups) -> List<Break> {
 
   var changed = List<Break>()
   for at, lane in lanes {
-    if lane.status is :lost and lineups[at].size > lane.lineup.size {
+    if lane.status.is_lost() and lineups[at].size > lane.lineup.size {
       fail Refusal.is_lost(lane.name)
     }
 
@@ -302,11 +302,20 @@ pub fn Plan.reopen(edit self, at: Size) {
   @breaks[at].status = :open
 }
 
-// The breaks of games that can no longer be played are lost.
+// The open breaks of games that can no longer be played are ruled out. They're open again once
+// their game is possible, unless their time has passed.
 fn Plan.set_endings(edit self, latest: Endings) {
   check_none_aired(@breaks, lane => lane.stage.games_needed() > latest.fewest)
-  for edit lane in @breaks {
-    if lane.stage.games_needed() > latest.most { lane.status = :lost }
+  first_to_come = if @breaks.find_last_where(lane => lane.status is :aired) is some(at) {
+    at + 1
+  } else {
+    0
+  }
+
+  for at, edit lane in @breaks {
+    if at >= first_to_come and lane.status is :open | :ruled_out {
+      lane.status = if lane.stage.games_needed() <= latest.most { :open } else { :ruled_out }
+    }
   }
 
   @endings = latest

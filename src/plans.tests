@@ -156,7 +156,7 @@ test "an early ending takes the later games' breaks, but not those after the mat
   var plan = plan_with([[], [fizz], [], []])
   expect plan.set_length(2, 2) fails :no_such_length(3, 5)
   plan.set_length(3, 3)
-  expect plan.breaks.map(lane => lane.status) == [:open, :lost, :lost, :open]
+  expect plan.breaks.map(lane => lane.status) == [:open, :ruled_out, :ruled_out, :open]
   expect plan.reopen(1) fails :no_such_game(4)
   expect plan.add_break("Extra", :game(4), 30, near: 0) fails :no_such_game(4)
 }
@@ -173,12 +173,24 @@ test "another kind of match starts with all its lengths, and loses the games tha
   plan.set_length(4, 5)
   plan.set_chances([4000, 6000])
   expect plan.endings == Endings { chances: [4000, 6000], fewest: 2, most: 3 }
-  expect plan.breaks.map(lane => lane.status) == [:open, :lost, :lost, :open]
+  expect plan.breaks.map(lane => lane.status) == [:open, :ruled_out, :ruled_out, :open]
+}
+
+test "a break comes back with its game, and with the spots that it now holds" {
+  var plan = plan_with([[], [fizz, volt], [pop], []])
+  plan.set_length(3, 3)
+  plan.rearrange([[], [volt], [pop], [fizz]])
+  plan.edit_break(1, "Comeback", 45)
+  plan.set_length(4, 4)
+  expect plan.breaks.map(lane => lane.status) == [:open, :open, :ruled_out, :open]
+  plan.set_length(5, 5)
+  expect plan.breaks.all(lane => lane.status is :open)
+  expect plan.lineups() == [[], [volt], [pop], [fizz]]
 }
 
 test "a spot can leave a lost break, but can't enter one" {
   var plan = plan_with([[volt], [fizz], [], []])
-  plan.lose(1)
+  if each(true, false) { plan.lose(1) } else { plan.set_length(3, 3) }
   expect plan.rearrange([[], [fizz, volt], [], []]) fails :is_lost("Fourth")
   plan.rearrange([[volt], [], [], [fizz]])
 }

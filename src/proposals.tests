@@ -89,7 +89,7 @@ test "a proposal leaves lost breaks as they are, and filling the gaps only adds 
   plan = drawn_plan(each(0..300))
   for proposal in find(plan, rounds: 30) {
     for at, lane in plan.breaks {
-      if lane.status is :lost { expect proposal.lineups[at] == lane.lineup }
+      if lane.status.is_lost() { expect proposal.lineups[at] == lane.lineup }
       if proposal.aim is not :fill_gaps { continue }
       var found = 0
       for spot in proposal.lineups[at] {

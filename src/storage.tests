@@ -75,6 +75,18 @@ test "an aired spot may differ from its deal in its sector, and in nothing else"
   expect decode(before + aired.replace(from, to) + after) fails StraySpot { .. }
 }
 
+test "a break that an earlier version saved as lost stays lost when its game is possible again" {
+  var plan = decode(`
+    {
+      "endings": {"chances": [2500, 3750, 3750], "fewest": 3, "most": 3},
+      "deals": [],
+      "breaks": [{"name": "B", "stage": {"game": 4}, "seconds": 60, "lineup": [], "status": "lost"}]
+    }
+    `)
+  plan.set_length(4, 4)
+  expect plan.breaks[0].status is :lost
+}
+
 test "a crash or a failing disk leaves the old plan or the new one"
     with Fs, Disk, FileInfo, FileControl = FakeDisk.new() {
   io.make_folders("final")

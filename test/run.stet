@@ -61,6 +61,12 @@ fn sweep_with_a_restart() {
   }
 }
 
+fn corrections_with_a_restart() {
+  start_event(sample.plan())
+  play([("ayl\x1b[Bayayayo\r", "Expected earnings $350,000")])
+  play([("o\x154\r", "2 breaks are back"), ("\x1b[Bay", "Expected earnings $634,000")])
+}
+
 // Every number is at its limit, and there are 80,000 spots to place.
 fn largest_numbers() {
   var plan = Plan.new()
@@ -79,5 +85,6 @@ fn largest_numbers() {
 
 fn main() {
   sweep_with_a_restart()
+  corrections_with_a_restart()
   largest_numbers()
 }

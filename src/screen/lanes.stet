@@ -66,7 +66,7 @@ fn status_of(plan: Plan, lane: Break) -> Run {
   odds = forecast.odds_of_coming(plan, lane)
   match lane.status {
     :aired => Run { text: "aired", style: good }
-    :lost => Run { text: "lost", style: bad }
+    :lost | :ruled_out => Run { text: "lost", style: bad }
     :open => Run {
       text: odds.percent(),
       style: if odds is :in_every_ending { plain } else { doubtful },
@@ -116,7 +116,7 @@ fn block(plan: Plan, lane: Break, spot: Spot, width: Int, is_selected: Bool, is_
     _ if is_selected => styles.selected
     :open => styles.label(color)
     :aired => Style { color, background: :numbered(237) }
-    :lost => Style { dim: true, strike: true }
+    :lost | :ruled_out => Style { dim: true, strike: true }
   }
 
   Run { text: edge + unicode.fit(label, width - 1, ellipsis: ""), style }
