@@ -192,13 +192,15 @@ test "? lists the keys" {
 
 test "no run of keys crashes the screen or disturbs what has aired" (seed: u16) {
   sequences: List<Text> = [up, down, left, right, escape, clear, "ay", "bB\r30\r4\r"]
-  choices = sequences + "  \r\r\txnceDlgoup?35".char_list().map(char => "{char}")
+  corrections: List<Text> = ["l{down}ay{up.repeat(4)}", "\te{down}{clear}toys\r\r\r\r\r"]
+  choices = sequences + corrections + "  \r\r\txnceDlgoup?35".char_list().map(char => "{char}")
   var desk = Desk(plan_with([[fizz, volt, pop], [fizz], [pop], []])), rng = random.new(seed)
   for _ in 0..40 {
-    aired = desk.state.plan().breaks.filter(lane => lane.status is :aired)
+    before = copy desk.state.plan().breaks
     _ = desk.press(choices[rng.below(choices.size)])
-    expect desk.state.plan().breaks.filter(lane => lane.status is :aired).first_items(aired.size)
-      == aired
+    for at, lane in before {
+      if lane.status is :aired { expect desk.state.plan().breaks[at] == lane }
+    }
   }
 }
 
