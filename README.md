@@ -52,7 +52,7 @@ The breaks
 
 The endings
 - Airing a game's break rules out just the matches that are too short to have that game. `g` and `o` leave just the lengths that they name. New chances rule nothing in or out, unless they're for another best-of, which starts with all its lengths. No other change touches the endings, not even losing a break.
-- No break is open if a later one has aired, or if its game can't be played. `g`, `o` and `c` bring back exactly the breaks that were lost only because their game was ruled out, if it's possible again and no later break has aired. They move no spot, and never bring back a break that was marked lost with `l`.
+- No break is open if a later one has aired, or if its game can't be played. `g`, `o` and `c` bring back exactly the breaks that were lost only because their game was ruled out, if it's possible again and no later break has aired. They move no spot, and never bring back a break that was marked lost with `l`. No edit changes whether a break is lost, or why.
 - A promise is judged safe (or already kept) exactly when enough of its spots are in aired breaks or open ones that will come, under every ending that's left. It's short exactly when that's so under none.
 - A safe promise stays safe as breaks air and the endings narrow. Marking a break lost, bringing an ending back or editing the plan can still put it at risk.
 
@@ -76,4 +76,4 @@ The proofs stop at the keys and at the screen. Which change a key makes, reading
 - Tidying a typed sector, the notice about one that no other advertiser has, and the notice of how many breaks are back.
 - The screen, the keys and the forms. Drawn events are played through the keys to each of their endings, and the final log is held against what the screen foretold.
 - The chance shown beside each break and each ending, and the count of spots that are waiting.
-- Saving: a plan reads back as it was, a change is saved at once, a crash leaves the old plan or the new one, a failed save is shown and retried, and a second copy of the program is kept out of the folder. When you quit, or a signal stops the program, the plan ends up saved or printed, even if plan.json was removed or replaced meanwhile.
+- Saving: a plan reads back as it was, one from an earlier version keeps its sectors and its lost breaks, a change is saved at once, a crash leaves the old plan or the new one, a failed save is shown and retried, and a second copy of the program is kept out of the folder. When you quit, or a signal stops the program, the plan ends up saved or printed, even if plan.json was removed or replaced meanwhile.

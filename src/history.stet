@@ -67,6 +67,16 @@ spec fn status_after(lanes: [Break], at: Int, news: Change, most: Int) -> Status
   }
 }
 
+// Where a break is once the change has been made, or none if it's deleted.
+spec fn position_after(plan: Plan, at: Int, change: Change) -> Int? {
+  match change {
+    :add_break(_, stage, _, near) if plan.position_for(stage, near) <= at => at + 1
+    :remove_break(removed) if removed == at => none
+    :remove_break(removed) if removed < at => at - 1
+    else => at
+  }
+}
+
 pub fn History.apply(edit self, change: Change) {
   claim if fails { @plan == old @plan }
 
@@ -93,9 +103,17 @@ pub fn History.apply(edit self, change: Change) {
       }
   }
 
-  // **Lost by hand stays lost,** until the scheduler marks that break again. Adding or deleting a
-  // break is left out because it shifts the others.
-  claim if change is not :add_break(_, _, _, _) | :remove_break(_) {
+  // An edit marks no break, so it's still known why each one was lost.
+  claim if succeeds and not is_news(change) {
+    every at, lane in (old @plan).breaks {
+      if position_after(old @plan, at, change) is some(moved) {
+        @plan.breaks.get(moved)?.status == lane.status
+      }
+    }
+  }
+
+  // **Lost by hand stays lost,** until the scheduler marks that break again.
+  claim if is_news(change) {
     every at, lane in (old @plan).breaks {
       if lane.status is :lost and change != :air(at) and change != :reopen(at) {
         @plan.breaks.get(at)?.status == :lost
