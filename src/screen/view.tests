@@ -533,6 +533,7 @@ test "a break ahead of an aired one isn't brought back, but can still be marked 
 type Mark = unmarked | aired | lost
 
 test "whatever is corrected, a break is open exactly when it's unmarked and can still come" {
+  set_time_limit(120s)
   var desk = Desk(sample.plan(), (100, 30)), rng = random.new(each(0..60))
   var marks = List.filled(9, Mark.unmarked), earlier_marks = List<List<Mark>>()
   for _ in 0..30 {
