@@ -38,7 +38,7 @@ To see a sweep in the demo, press `a` `y` five times to air the first five break
 | `w` | Write the log |
 | `u`, `?`, `q` | Undo, explain the keys and columns, quit |
 
-Rivals are advertisers in one sector, and sectors are matched by their spelling, apart from capitals and runs of spaces. The program doesn't guess at spellings, so "drink" and "drinks" aren't rivals. It gives a notice when you type a sector that no other advertiser has, but not when a slip matches another advertiser's sector, as the same slip made twice does.
+Rivals are advertisers in one sector, and sectors are matched by their spelling. As you type one, capitals are ignored and a run of spaces counts as one, but one that's already saved stays as it is until you change it. The program doesn't guess at spellings, so "drink" and "drinks" aren't rivals. It gives a notice when you type a sector that no other advertiser has, but not when a slip matches another advertiser's sector, as the same slip made twice does.
 
 ## What's proved
 
