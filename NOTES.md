@@ -8,12 +8,15 @@ None.
 2. Rivals never play back to back. An aired break is judged by the sectors that it aired with.
 3. A spot that has aired never moves, and no correction alters it.
 4. A promise is called safe only if it's kept under every ending still possible.
-5. A proposal obeys the same rules as a move by hand, and changes nothing until it's accepted.
+5. A proposal obeys every rule of a move by hand, and changes nothing until it's accepted.
 6. The scheduler's work is never lost without her being told.
 7. An ending is ruled out only by a break that airs or by the scheduler's word, and never by its chance. An ending of 0% is still possible.
 8. Every spot in a break has its advertiser's current name and length, and until it airs its current sector. No two advertisers share a name.
 9. No break is open if a later one has aired, or if its game can't be played.
 10. Correcting an ending never brings back a break that the scheduler marked lost herself.
+11. A showing that's off its terms never counts toward a promise: on the screen, in a proposal or in the log.
+12. In no break does a proposal leave an advertiser with more spots off terms, or straight after its own spot more often, than it has now. That goes for showings that are given away too.
+13. Changing terms never moves a spot, and no move by hand is refused because of terms.
 
 ## Other rules
 - Rivals are different advertisers in one sector, and one with no sector has none. Spots in neighboring breaks aren't back to back.
@@ -30,17 +33,23 @@ None.
 - If every ending that's left was given 0%, they count as equally likely.
 - Odds read 100% or 0% only if that's so under every possible ending. Otherwise they stop at >99.9% and <0.1%.
 - The refund risk is the chance of refunding anything to anyone, so it ignores a promise with no price and no penalty. Showings beyond a promise earn nothing.
-- An advertiser has one commercial, which may play twice in a row. Once it has aired, its name and length are fixed and the advertiser can't be deleted, but its promise, price and penalty can still change.
+- An advertiser has one commercial, which the scheduler may play twice in a row by hand. Once it has aired, its name and length are fixed and the advertiser can't be deleted, but its promise, price, penalty and terms can still change.
 - A sector can be corrected even after a spot has aired. That's refused only if it would put rivals together in a break that hasn't aired, open or lost. The aired spots keep their old sector, and still count toward the promise.
 - Advertisers' names and sectors are compared without regard to case, on the screen and in plan.json.
 - In a sector that's typed, a run of spaces counts as one. A sector that's already saved opens as it is, and stays so until its field is changed.
 - When an advertiser is added with a sector, or its sector is changed, and no other advertiser has that sector, it's saved and a notice says so. The notice lists the other advertisers' sectors, once each, alphabetically. A blank sector gets no notice, and isn't listed.
+- From and Until go by the order of the broadcast, so From 4 alone takes in the breaks after the match. From can't come after Until, a game beyond the best-of is accepted, and Per break is from 1 to 10,000.
+- Terms survive other edits of the advertiser, and the present terms judge the spots that have aired too. A plan that was saved without terms has none.
+- A spot that's off terms doesn't use up its advertiser's Per break. It still takes up time, meets or parts rivals, and airs.
+- "More spots off terms", while a spot is carried or in a notice, compares an advertiser's totals over the breaks that aren't lost. So moving a spot from one place that's off terms to another names nobody.
+- A spot in a lost break has no `!` and no reason, but the question before airing that break names those that are off terms in it.
 - A spot can't be taken out if that would bring two rivals together.
 - A lost break keeps its spots as a record. They can be moved out, and none can be moved in.
 - The rules apply in a lost break. So a spot that parts two rivals there can't be moved out, and a lost break that's full keeps its advertisers' spots from being lengthened.
 - A refusal for rivals names them, and the break where they'd meet.
-- "Fill the gaps" only adds spots. The other proposals may move or bump any spot that hasn't aired, even for a promise that was safe.
-- A proposal may give a showing away, beyond its promise, to part two rivals.
+- "Fill the gaps" only adds spots, and may add one for a showing that's off terms. The other proposals may reorder a break, and move or bump any spot that hasn't aired, even for a promise that was safe. A break whose order is all that changes is listed as "reordered".
+- A proposal may give a showing away, beyond its promise, to part two rivals or two showings of one commercial.
+- With 24 advertisers that all have terms, and 26 breaks, proposals come within a second.
 - Each proposal beats the plan, and the proposal before it, at its own aim. A tie is settled by fewer refunds, and then by fewer missed showings.
 - The log is headed provisional while any break is open, and changes only at `w`, which replaces the last.
 - Money is in whole dollars, and chances have up to two decimals and add up to 100. To keep sums exact, a price or penalty is at most $1,000,000,000, a promise 10,000 showings, and a length 86,400 seconds.
