@@ -1,5 +1,7 @@
 // What an advertiser was promised, and what it costs to let them down.
+import ./breaks { Stage }
 import ./spots { Spot }
+import ./terms { Terms }
 
 // These are far beyond any real deal, and keep totals from overflowing.
 pub const max_dollars = 1_000_000_000
@@ -9,13 +11,56 @@ pub type Dollars = Int where 0 <= it <= max_dollars
 pub type Showings = Int where 1 <= it <= max_showings
 
 // `price` is for each showing. `penalty` is owed once, if any showing is missed.
-pub data Deal { spot: Spot, promised: Showings, price: Dollars, penalty: Dollars = 0 }
+pub data Deal {
+  spot: Spot,
+  promised: Showings,
+  price: Dollars,
+  penalty: Dollars = 0,
+  terms: Terms = Terms {},
+}
 
 // Whether a spot is this deal's. One that has aired keeps the sector that it aired with.
 pub fn Deal.covers(self, spot: Spot, has_aired: Bool) -> Bool {
   spot.advertiser == @spot.advertiser
     and spot.seconds == @spot.seconds
     and (has_aired or spot.sector == @spot.sector)
+}
+
+// How many of a break's spots count toward the promise.
+pub fn Deal.counted_in(self, stage: Stage, lineup: [Spot]) -> Size {
+  claim result == @times_counted(stage, lineup, lineup.size)
+
+  spots = @spots_in(lineup)
+  if spots == 0 { return 0 }
+  has_first = lineup[0].advertiser == @spot.advertiser
+  has_last = lineup[lineup.size - 1].advertiser == @spot.advertiser
+  @terms.counted(stage, spots, has_first, has_last)
+}
+
+pub fn Deal.off_terms_in(self, stage: Stage, lineup: [Spot]) -> Size {
+  claim result == @times_off_terms(stage, lineup)
+
+  @spots_in(lineup) - @counted_in(stage, lineup)
+}
+
+fn Deal.spots_in(self, lineup: [Spot]) -> Size {
+  lineup.count(spot => spot.advertiser == @spot.advertiser)
+}
+
+// What the advertiser would count, going through the spots before `end` one by one.
+pub spec fn Deal.times_counted(self, stage: Stage, lineup: [Spot], end: Int) -> Int {
+  claim result >= 0
+
+  if end <= 0 or end > lineup.size { return 0 }
+  earlier = @times_counted(stage, lineup, end - 1)
+  is_counted = lineup[end - 1].advertiser == @spot.advertiser
+    and @terms.are_met(stage, end - 1, lineup.size, earlier)
+  if is_counted { earlier + 1 } else { earlier }
+}
+
+pub spec fn Deal.times_off_terms(self, stage: Stage, lineup: [Spot]) -> Int {
+  lineup.count(spot => spot.advertiser == @spot.advertiser)
+    - @times_counted(stage, lineup, lineup.size)
 }
 
 pub fn Deal.value(self) -> Int { @promised * @price }

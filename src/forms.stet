@@ -54,7 +54,7 @@ pub fn new_deal() -> Form {
 }
 
 pub fn existing_deal(plan: Plan, at: Size) -> Form {
-  Deal { spot, promised, price, penalty } = plan.deals[at]
+  Deal { spot, promised, price, penalty, .. } = plan.deals[at]
   values: List<Text> = [
     spot.advertiser,
     spot.sector,

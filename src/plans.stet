@@ -7,6 +7,7 @@ import ./deals { Deal }
 import ./endings { Chances, Endings, even_best_of_five }
 import ./refusals { Refusal }
 import ./spots { Name, Seconds, Spot, keeps_rivals_apart }
+import ./terms { Breach, Terms }
 
 pub type Plan {
   pub readonly endings: Endings = even_best_of_five,
@@ -252,6 +253,35 @@ pub fn Plan.edit_deal(edit self, at: Size, deal: Deal) {
 
   @breaks = with_lineups(@breaks, lineups)
   @deals[at] = deal
+}
+
+pub fn Plan.set_terms(edit self, at: Size, terms: Terms) { @deals[at].terms = terms }
+
+// For each of these spots, why it would be off terms in a break of that stage.
+pub fn Plan.breaches(self, stage: Stage, lineup: [Spot]) -> List<Breach?> {
+  claim result.size == lineup.size
+
+  // A spot has a reason exactly when it doesn't count toward its promise.
+  claim every deal in @deals {
+    every at, spot in lineup {
+      spot.advertiser != deal.spot.advertiser
+        or (result[at] is none)
+          == deal.terms.are_met(stage, at, lineup.size, deal.times_counted(stage, lineup, at))
+    }
+  }
+
+  var found = List<Breach?>.filled(lineup.size, none)
+  for deal in @deals {
+    if deal.terms == Terms {} { continue }
+    var counted = 0
+    for at, spot in lineup {
+      if spot.advertiser != deal.spot.advertiser { continue }
+      found[at] = deal.terms.breach(stage, at, lineup.size, counted)
+      if found[at] is none { counted += 1 }
+    }
+  }
+
+  found
 }
 
 pub fn Plan.remove_deal(edit self, at: Size) {

@@ -93,7 +93,7 @@ test "nothing changes a break that has aired" {
   expect plan.remove_deal(0) fails :has_aired("Opener")
   expect plan.edit_deal(0, Deal { ..deal, spot: Spot { ..fizz, seconds: 5 } }) fails :has_aired(_)
 
-  // The terms can still be renegotiated.
+  // The promise can still be renegotiated.
   plan.edit_deal(0, Deal { ..deal, promised: 1 })
 }
 
@@ -193,4 +193,28 @@ test "a spot can leave a lost break, but can't enter one" {
   if each(true, false) { plan.lose(1) } else { plan.set_length(3, 3) }
   expect plan.rearrange([[], [fizz, volt], [], []]) fails :is_lost("Fourth")
   plan.rearrange([[volt], [], [], [fizz]])
+}
+
+test "a spot that's out of position doesn't use up its advertiser's Per break" {
+  var plan = plan_with([[volt, pop, volt, volt], [], [], []])
+  lineup = copy plan.breaks[0].lineup
+  plan.set_terms(2, Terms { per_break: 2 })
+  expect plan.breaches(:before, lineup) == [none, none, none, :over_limit(2)]
+
+  plan.set_terms(2, Terms { position: :last, per_break: 1 })
+  expect plan.breaches(:before, lineup)
+    == [:out_of_position(:last), none, :out_of_position(:last), none]
+}
+
+test "an advertiser's spots that have no reason to be off terms are those that count" (
+  terms: Terms,
+  stage: Stage,
+  are_volts: List<Bool>,
+) {
+  var plan = plan_with([[], [], [], []])
+  plan.set_terms(2, terms)
+  lineup: List<Spot> = are_volts.map(is_volt => if is_volt { volt } else { pop })
+  off_terms = plan.breaches(stage, lineup).count(breach => breach is not none)
+  expect plan.deals[2].off_terms_in(stage, lineup) == off_terms
+  expect plan.deals[2].counted_in(stage, lineup) == are_volts.count(is_volt => is_volt) - off_terms
 }

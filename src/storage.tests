@@ -1,6 +1,7 @@
 import sim
 import system { FakeDisk }
 import ./spots { Name, Sector }
+import ./terms { Terms }
 import ./fixtures { drawn_plan, fizz, plan_with, pop, volt }
 
 fn under_way() -> Plan {
@@ -85,6 +86,33 @@ test "a break that an earlier version saved as lost stays lost when its game is 
     `)
   plan.set_length(4, 4)
   expect plan.breaks[0].status is :lost
+}
+
+test "any terms read back" (terms: Terms) {
+  var plan = under_way()
+  plan.set_terms(0, terms)
+  expect decode(encode(plan)) == plan
+}
+
+test "an advertiser that an earlier version saved has no terms" {
+  plan = decode(`
+    {
+      "endings": {"chances": [2500, 3750, 3750], "fewest": 3, "most": 5},
+      "deals": [{
+        "spot": {"advertiser": "Fizz", "sector": "drinks", "seconds": 30},
+        "promised": 2, "price": 1000, "penalty": 400
+      }],
+      "breaks": []
+    }
+    `)
+  expect plan.deals == [Deal { spot: fizz, promised: 2, price: 1000, penalty: 400 }]
+}
+
+test "terms that the form would refuse are refused in a file too" {
+  var plan = under_way()
+  plan.set_terms(0, Terms { from: :game(77), until: :game(78), position: :first, per_break: 99 })
+  (from, to) = each(("77", "79"), (`"first"`, `"middle"`), ("99", "0"), ("99", "10001"))
+  expect decode(encode(plan).replace(from, to)) fails json.Error { .. }
 }
 
 test "a crash or a failing disk leaves the old plan or the new one"
