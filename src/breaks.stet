@@ -28,6 +28,14 @@ pub fn Stage.title(self) -> Text {
   }
 }
 
+pub fn Stage.as_typed(self) -> Text {
+  match self {
+    :before => "before"
+    :game(number) => "{number}"
+    :after => "after"
+  }
+}
+
 // A break is `lost` by the scheduler's own mark, and `ruled_out` if it was lost only because its
 // game couldn't be played. She sees both as lost, but a corrected ending brings back only the
 // second.

@@ -13,31 +13,43 @@ pub fn odds_of_coming(plan: Plan, lane: Break) -> Odds {
   plan.endings.odds(games => comes(lane, games))
 }
 
-fn spots_in(lane: Break, deal: Deal) -> Size {
-  lane.lineup.count(spot => spot.advertiser == deal.spot.advertiser)
-}
-
+// Here and below, a spot that's off terms isn't a showing.
 pub fn showings(plan: Plan, deal: Deal, games: Game) -> Size {
-  claim result == times_seen(plan.breaks, deal.spot.advertiser, games)
+  claim result == times_seen(plan.breaks, deal, games)
 
-  plan.breaks.sum(lane => if comes(lane, games) { spots_in(lane, deal) } else { 0 })
+  plan.breaks.sum(lane => if comes(lane, games) {
+    deal.counted_in(lane.stage, lane.lineup)
+  } else {
+    0
+  })
 }
 
 pub fn aired(plan: Plan, deal: Deal) -> Size {
-  claim result == times_aired(plan.breaks, deal.spot.advertiser)
+  claim result == times_aired(plan.breaks, deal)
 
-  plan.breaks.sum(lane => if lane.status is :aired { spots_in(lane, deal) } else { 0 })
+  plan.breaks.sum(lane => if lane.status is :aired {
+    deal.counted_in(lane.stage, lane.lineup)
+  } else {
+    0
+  })
 }
 
-// The promised showings that have no place, as they were never given one or their break was lost.
+pub fn aired_off_terms(plan: Plan, deal: Deal) -> Size {
+  plan.breaks.sum(lane => {
+    if lane.status is :aired { deal.off_terms_in(lane.stage, lane.lineup) } else { 0 }
+  })
+}
+
+// The promised showings that have no place: they were never given one, it's off terms, or their
+// break was lost.
 pub fn waiting(plan: Plan, deal: Deal) -> Size {
   max(deal.promised - showings(plan, deal, plan.endings.most), 0)
 }
 
 pub fn all_waiting(plan: Plan) -> Int { plan.deals.sum(deal => waiting(plan, deal)) }
 
-// What a viewer would count. It's stated apart from the code above, in order to check it.
-spec fn times_seen(lanes: [Break], advertiser: Str, games: Int) -> Int {
+// What the advertiser would count. It's stated apart from the code above, in order to check it.
+spec fn times_seen(lanes: [Break], deal: Deal, games: Int) -> Int {
   lanes.sum(lane => {
     is_seen = match lane.status {
       :aired => true
@@ -45,25 +57,33 @@ spec fn times_seen(lanes: [Break], advertiser: Str, games: Int) -> Int {
       :open => if lane.stage is :game(number) { number <= games } else { true }
     }
 
-    if is_seen { lane.lineup.count(spot => spot.advertiser == advertiser) } else { 0 }
+    if is_seen {
+      deal.times_counted(lane.stage, lane.lineup, lane.lineup.size)
+    } else {
+      0
+    }
   })
 }
 
-pub spec fn times_aired(lanes: [Break], advertiser: Str) -> Int {
+pub spec fn times_aired(lanes: [Break], deal: Deal) -> Int {
   lanes.sum(lane => {
-    if lane.status is :aired { lane.lineup.count(spot => spot.advertiser == advertiser) } else { 0 }
+    if lane.status is :aired {
+      deal.times_counted(lane.stage, lane.lineup, lane.lineup.size)
+    } else {
+      0
+    }
   })
 }
 
 pub spec fn is_always_kept(plan: Plan, deal: Deal) -> Bool {
   every games in plan.endings.fewest..=plan.endings.most {
-    times_seen(plan.breaks, deal.spot.advertiser, games) >= deal.promised
+    times_seen(plan.breaks, deal, games) >= deal.promised
   }
 }
 
 spec fn is_never_kept(plan: Plan, deal: Deal) -> Bool {
   every games in plan.endings.fewest..=plan.endings.most {
-    times_seen(plan.breaks, deal.spot.advertiser, games) < deal.promised
+    times_seen(plan.breaks, deal, games) < deal.promised
   }
 }
 
@@ -77,7 +97,7 @@ pub table Verdict | title: Str {
 pub fn verdict(plan: Plan, deal: Deal) -> Verdict {
   // **Safe means safe.** Chances play no part in it.
   claim (result is :kept | :safe) == is_always_kept(plan, deal)
-  claim (result is :kept) == (times_aired(plan.breaks, deal.spot.advertiser) >= deal.promised)
+  claim (result is :kept) == (times_aired(plan.breaks, deal) >= deal.promised)
   claim (result is :short) == is_never_kept(plan, deal)
 
   endings = plan.endings
@@ -104,7 +124,7 @@ pub fn odds_of_keeping(plan: Plan, deal: Deal) -> Odds {
   claim is_share(
     result,
     plan.endings.possible(),
-    games => times_seen(plan.breaks, deal.spot.advertiser, games) >= deal.promised,
+    games => times_seen(plan.breaks, deal, games) >= deal.promised,
   )
 
   plan.endings.odds(games => is_kept(plan, deal, games))
@@ -121,7 +141,7 @@ pub spec fn owed(deal: Deal, seen: Int) -> Int {
 }
 
 pub spec fn owed_after(plan: Plan, deal: Deal, games: Int) -> Int {
-  owed(deal, times_seen(plan.breaks, deal.spot.advertiser, games))
+  owed(deal, times_seen(plan.breaks, deal, games))
 }
 
 spec fn all_owed_after(plan: Plan, games: Int) -> Int {

@@ -1,3 +1,4 @@
+import ./terms { Terms }
 import ./fixtures { fizz, plan_with, pop, volt }
 
 fn verdicts(plan: Plan) -> List<Verdict> { plan.deals.map(deal => verdict(plan, deal)) }
@@ -50,4 +51,18 @@ test "a promise that costs nothing to break is no refund risk, but isn't safe" {
   // A dollar at stake is a risk, though it's less than a dollar on average.
   plan.edit_deal(1, Deal { spot: pop, promised: 1, price: 0, penalty: 1 })
   expect outlook(plan).refund_risk.percent() == "25%" and outlook(plan).expected_refunds == 0
+}
+
+test "a spot that's off terms counts for nothing, even if it aired before they were entered" {
+  var plan = plan_with([[fizz], [fizz], [], [fizz]])
+  plan.air(0)
+  expect verdicts(plan)[0] is :safe and aired(plan, plan.deals[0]) == 1
+
+  plan.set_terms(0, Terms { from: :game(2) })
+  expect verdicts(plan)[0] is :at_risk and aired(plan, plan.deals[0]) == 0
+  expect [3, 4, 5].map(games => showings(plan, plan.deals[0], games)) == [1, 2, 2]
+  expect waiting(plan, plan.deals[0]) == 0 and expected_refund(plan, plan.deals[0]) == 350
+
+  plan.set_terms(0, Terms { from: :game(2), until: :game(5) })
+  expect verdicts(plan)[0] is :short and waiting(plan, plan.deals[0]) == 1
 }

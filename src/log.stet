@@ -13,7 +13,7 @@ pub fn open_breaks(plan: Plan) -> Size {
 
 pub fn text(plan: Plan) -> Text {
   var parts: List<Text> = [heading(plan)]
-  for lane in plan.breaks { parts.push(entry(lane)) }
+  for lane in plan.breaks { parts.push(entry(plan, lane)) }
   parts.push(settlement(plan))
   parts.join("\n")
 }
@@ -29,12 +29,18 @@ fn heading(plan: Plan) -> Text {
 }
 
 // Each spot has its start, counted from the start of the break.
-fn entry(lane: Break) -> Text {
+fn entry(plan: Plan, lane: Break) -> Text {
   status = if lane.status.is_lost() { "lost" } else { lane.status.name }
   var lines = "{lane.stage.title()}, {lane.name} ({lane.seconds}s): {status}\n", start = 0
-  for spot in lane.lineup {
+  breaches = plan.breaches(lane.stage, lane.lineup)
+  for at, spot in lane.lineup {
     clock = if lane.status is :aired { "{start / 60}:{(start % 60).zero_pad(2)}" } else { "-" }
-    lines.add("{clock.pad_start(7)}  {spot.advertiser} ({spot.seconds}s)\n")
+    lines.add("{clock.pad_start(7)}  {spot.advertiser} ({spot.seconds}s)")
+    if lane.status is :aired and breaches[at] is some(breach) {
+      lines.add("  off terms: {breach.reason()}")
+    }
+
+    lines.add("\n")
     start += spot.seconds
   }
 
@@ -43,10 +49,14 @@ fn entry(lane: Break) -> Text {
 
 // What one advertiser, or all of them, paid and gets back.
 data Amounts { sold: Int, refund: Int, earned: Int }
-data Bill { aired: Size, amounts: Amounts }
+data Bill { aired: Size, off_terms: Size, amounts: Amounts }
 
 fn bill(plan: Plan, deal: Deal) -> Bill {
-  claim result.aired == times_aired(plan.breaks, deal.spot.advertiser)
+  claim result.aired == times_aired(plan.breaks, deal)
+  claim result.off_terms == plan.breaks.sum(lane => {
+    if lane.status is :aired { deal.times_off_terms(lane.stage, lane.lineup) } else { 0 }
+  })
+
   claim result.amounts.sold == deal.promised * deal.price
   claim result.amounts.refund == owed(deal, result.aired)
   claim result.amounts.earned == result.amounts.sold - result.amounts.refund
@@ -62,13 +72,16 @@ fn bill(plan: Plan, deal: Deal) -> Bill {
 
   aired = forecast.aired(plan, deal)
   refund = deal.refund(aired)
-  Bill { aired, amounts: Amounts { sold: deal.value(), refund, earned: deal.value() - refund } }
+  Bill {
+    aired,
+    off_terms: forecast.aired_off_terms(plan, deal),
+    amounts: Amounts { sold: deal.value(), refund, earned: deal.value() - refund },
+  }
 }
 
 fn totals(plan: Plan) -> Amounts {
   claim result.sold == all_paid(plan) and result.earned == result.sold - result.refund
-  claim result.refund
-    == plan.deals.sum(deal => owed(deal, times_aired(plan.breaks, deal.spot.advertiser)))
+  claim result.refund == plan.deals.sum(deal => owed(deal, times_aired(plan.breaks, deal)))
 
   sold = forecast.sold(plan)
   refund = plan.deals.sum(deal => deal.refund(forecast.aired(plan, deal)))
@@ -76,16 +89,18 @@ fn totals(plan: Plan) -> Amounts {
 }
 
 fn settlement(plan: Plan) -> Text {
-  var rows: List<List<Text>> = [["Advertiser", "Promised", "Aired", "Sold", "Refund", "Earned"]]
+  var rows: List<List<Text>> = [
+    ["Advertiser", "Promised", "Aired", "Off terms", "Sold", "Refund", "Earned"],
+  ]
   for deal in plan.deals {
-    Bill { aired, amounts } = bill(plan, deal)
-    counts: List<Text> = [deal.spot.advertiser, "{deal.promised}", "{aired}"]
+    Bill { aired, off_terms, amounts } = bill(plan, deal)
+    counts: List<Text> = [deal.spot.advertiser, "{deal.promised}", "{aired}", "{off_terms}"]
     rows.push(counts + amounts.cells())
   }
 
-  total: List<Text> = ["Total", "", ""]
+  total: List<Text> = ["Total", "", "", ""]
   rows.push(total + totals(plan).cells())
-  unicode.format_table(rows, [:left, :right, :right, :right, :right, :right])
+  unicode.format_table(rows, [:left, :right, :right, :right, :right, :right, :right])
 }
 
 fn Amounts.cells(self) -> List<Text> { [dollars(@sold), dollars(@refund), dollars(@earned)] }

@@ -25,6 +25,15 @@ pub type Breach =
   | out_of_position(Position)
   | over_limit(PerBreak)
 
+pub fn Breach.reason(self) -> Text {
+  match self {
+    :too_early(from) => "too early for From {from.as_typed()}"
+    :too_late(until) => "too late for Until {until.as_typed()}"
+    :out_of_position(wanted) => "not {wanted.name} in the break"
+    :over_limit(limit) => "over the limit of {limit.with_commas()} per break"
+  }
+}
+
 // The first reason why the spot at `at`, of `size` in its break, is off terms. `counted` is how
 // many of its advertiser's earlier spots in that break count.
 pub fn Terms.breach(self, stage: Stage, at: Size, size: Size, counted: Size) -> Breach? {

@@ -317,7 +317,7 @@ test "however the match ends, the final log bears out what the screen foretold" 
       }
 
       expect row_of(record, name)[2] == "{seen}"
-      expect row_of(record, name)[4] == "${refund.with_commas()}"
+      expect row_of(record, name)[5] == "${refund.with_commas()}"
       if refund > 0 { is_ever_refunded = true }
 
       row = row_of(foretold, name)
