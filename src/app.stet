@@ -84,6 +84,12 @@ pub fn App.selected_spot(self) -> Spot? {
   }
 }
 
+// The selected advertiser, or the one whose spot is selected.
+pub fn App.selected_deal(self) -> Size? {
+  spot = try @selected_spot()
+  @plan().deals.find_where(deal => deal.spot.advertiser == spot.advertiser)
+}
+
 pub fn App.switch_pane(edit self) {
   @pane = if @pane is :lanes { :promises } else { :lanes }
 }
@@ -170,6 +176,11 @@ pub fn App.edit_selection(edit self) {
     :promises if @deal < @plan().deals.size => @open(forms.existing_deal(@plan(), @deal))
     else => {}
   }
+}
+
+pub fn App.edit_terms(edit self) {
+  at = @selected_deal() else return @refuse(:no_advertiser_selected)
+  @open(forms.deal_terms(@plan(), at))
 }
 
 pub fn App.delete_selection(edit self) {

@@ -6,12 +6,14 @@ import ./endings { Chance, Chances, Endings }
 import ./history { Change }
 import ./plans { Plan }
 import ./spots { Name, Seconds, Sector, Spot, max_seconds }
+import ./terms { PerBreak, Position, Terms, is_in_order, max_per_break }
 
 pub type Subject =
   | new_break(near: Size)
   | existing_break(at: Size)
   | new_deal
   | existing_deal(at: Size)
+  | terms(at: Size)
   | chances
   | going_on
   | over
@@ -23,12 +25,14 @@ pub data Mistake { label: Text, message: Text }
 
 type Percent = Decimal(2)
 
+const stage_hint = `a number, "before" or "after"`
+
 fn field(label: Str, hint: Str, value: Str = "") -> Field { Field { label, hint, value } }
 
 fn break_fields() -> List<Field> { [field("Name", ""), field("Length", "in seconds")] }
 
 pub fn new_break(near: Size) -> Form {
-  fields = break_fields() + [field("Game", `a number, "before" or "after"`)]
+  fields = break_fields() + [field("Game", stage_hint)]
   Form { subject: :new_break(near), title: "New break", fields }
 }
 
@@ -68,6 +72,22 @@ pub fn existing_deal(plan: Plan, at: Size) -> Form {
     title: "Edit advertiser",
     fields: filled(deal_fields(), values),
   }
+}
+
+pub fn deal_terms(plan: Plan, at: Size) -> Form {
+  Deal { spot, terms, .. } = plan.deals[at]
+  fields: List<Field> = [
+    field("From", stage_hint, terms.from?.as_typed() else ""),
+    field("Until", stage_hint, terms.until?.as_typed() else ""),
+    field("Position", `"first" or "last" in the break`, terms.position?.name else ""),
+    field(
+      "Per break",
+      "the most showings that count",
+      terms.per_break.map(most => "{most}") else "",
+    ),
+  ]
+
+  Form { subject: :terms(at), title: "Terms for {spot.advertiser} (blank for none)", fields }
 }
 
 pub fn chances(current: Endings) -> Form {
@@ -112,6 +132,9 @@ pub fn Form.change(self, plan: Plan) -> Change {
     }
   }
 
+  // Terms survive the other edits of an advertiser.
+  claim if succeeds and result is :edit_deal(at, deal) { plan.deals.get(at)?.terms == deal.terms }
+
   match @subject {
     :new_break(near) => {
       (name, seconds) = (@fields[0].name(), @fields[1].seconds())
@@ -119,7 +142,11 @@ pub fn Form.change(self, plan: Plan) -> Change {
     }
     :existing_break(at) => :edit_break(at, @fields[0].name(), @fields[1].seconds())
     :new_deal => :add_deal(read_deal(@fields))
-    :existing_deal(at) => :edit_deal(at, read_deal(@fields, plan.deals[at].spot.sector))
+    :existing_deal(at) => {
+      saved = plan.deals[at]
+      :edit_deal(at, Deal { ..read_deal(@fields, saved.spot.sector), terms: saved.terms })
+    }
+    :terms(at) => :set_terms(at, read_terms(@fields))
     :chances => :set_chances(read_chances(@fields[0], @fields[1]))
     :going_on => :set_length(@fields[0].number(), plan.endings.best_of())
     :over => :set_length(@fields[0].number(), @fields[0].number())
@@ -136,6 +163,19 @@ fn read_deal(fields: [Field], saved_sector: Sector = "") -> Deal {
     promised: Showings.of(fields[3].number()) else fail fields[3].out_of_range(1, max_showings),
     price: fields[4].dollars(),
     penalty: if fields[5].value.is_blank() { 0 } else { fields[5].dollars() },
+  }
+}
+
+fn read_terms(fields: [Field]) -> Terms {
+  from: Stage? = if fields[0].value.is_blank() { none } else { fields[0].stage() }
+  until: Stage? = if fields[1].value.is_blank() { none } else { fields[1].stage() }
+  if not is_in_order(from, until) { fail fields[0].mistake("can't come after Until") }
+
+  Terms {
+    from,
+    until,
+    position: if fields[2].value.is_blank() { none } else { fields[2].position() },
+    per_break: if fields[3].value.is_blank() { none } else { fields[3].per_break() },
   }
 }
 
@@ -203,4 +243,13 @@ fn Field.stage(self) -> Stage {
   if text == "after" { return :after }
   if text.to_int() is some(number) and Game.of(number) is some(game) { return :game(game) }
   fail @mistake(`must be a game's number, "before" or "after"`)
+}
+
+fn Field.position(self) -> Position {
+  Position.from_name(@value.trim().lower_ascii()) else fail @mistake(`must be "first" or "last"`)
+}
+
+fn Field.per_break(self) -> PerBreak {
+  if @value.has('$') { fail @mistake("must be a whole number") }
+  PerBreak.of(@number()) else fail @out_of_range(1, max_per_break)
 }

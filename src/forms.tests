@@ -77,7 +77,35 @@ test "the match goes on to at least the game that's typed, or is over at it" {
   expect submit(over(endings), ["{games}"]) == :set_length(games, games)
 }
 
+fn blank_terms() -> Form { deal_terms(plan_with([[], [], [], []]), 0) }
+
+test "terms are read in any capitals, and a blank one sets no condition" {
+  expect submit(blank_terms(), [" Before", "99", "LAST ", "10,000"])
+    == :set_terms(0, Terms { from: :before, until: :game(99), position: :last, per_break: 10_000 })
+  expect submit(blank_terms(), ["", " ", "", " "]) == :set_terms(0, Terms {})
+}
+
+test "terms that make no sense are refused, with the reason" {
+  form = blank_terms()
+  (from, until) = each(("3", "2"), ("after", "5"), ("1", "before"))
+  expect complaint(form, [from, until]) == "From can't come after Until."
+  expect complaint(form, ["0"]).starts_with("From must be a game's number")
+  expect complaint(form, ["", "end"]).starts_with("Until must be a game's number")
+  expect complaint(form, ["", "", "middle"]) == `Position must be "first" or "last".`
+  expect complaint(form, ["", "", "", each("0", "10001")]) == "Per break must be from 1 to 10,000."
+  expect complaint(form, ["", "", "", each("1.5", "$1")]) == "Per break must be a whole number."
+}
+
+test "any terms survive their own form, and the advertiser's" (terms: Terms) {
+  var plan = plan_with([[], [], [], []])
+  plan.set_terms(0, terms)
+  expect deal_terms(plan, 0).change(plan) == :set_terms(0, terms)
+  expect submit(existing_deal(plan, 0), ["Cola", "", "10"], plan) is :edit_deal(0, deal)
+    and deal.terms == terms
+}
+
 test "nothing that's typed can crash a form" (a: Text, b: Text, number: Int) {
   _ = complaint(new_deal(), [a, b, "{number}", "{number}", "{number}", b])
   _ = complaint(chances(Plan.new().endings), ["{number}", "{a} {number}"])
+  _ = complaint(blank_terms(), [each(a, "{number}"), "", each(b, ""), "{number}"])
 }

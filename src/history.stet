@@ -6,6 +6,7 @@ import ./forecast { is_always_kept }
 import ./plans { Lineups, Plan, keeps_aired }
 import ./refusals { Refusal }
 import ./spots { Name, Seconds }
+import ./terms { Terms }
 
 pub type Change =
   | rearrange(Lineups)
@@ -14,6 +15,7 @@ pub type Change =
   | remove_break(at: Size)
   | add_deal(Deal)
   | edit_deal(at: Size, deal: Deal)
+  | set_terms(at: Size, terms: Terms)
   | remove_deal(at: Size)
   | air(at: Size)
   | lose(at: Size)
@@ -112,6 +114,11 @@ pub fn History.apply(edit self, change: Change) {
     }
   }
 
+  // **Changing terms never moves a spot,** and is never refused.
+  claim if change is :set_terms(at, terms) {
+    succeeds and @plan.breaks == (old @plan).breaks and @plan.deals.get(at)?.terms == terms
+  }
+
   // **Lost by hand stays lost,** until the scheduler marks that break again.
   claim if is_news(change) {
     every at, lane in (old @plan).breaks {
@@ -142,6 +149,7 @@ pub fn History.apply(edit self, change: Change) {
     :remove_break(at) => next.remove_break(at)
     :add_deal(deal) => next.add_deal(deal)
     :edit_deal(at, deal) => next.edit_deal(at, deal)
+    :set_terms(at, terms) => next.set_terms(at, terms)
     :remove_deal(at) => next.remove_deal(at)
     :air(at) => next.air(at)
     :lose(at) => next.lose(at)

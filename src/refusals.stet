@@ -15,6 +15,7 @@ pub type Refusal =
   | airing_is_final
   | no_breaks
   | no_break_selected
+  | no_advertiser_selected
 
 pub fn Refusal.message(self) -> Text {
   match self {
@@ -33,5 +34,6 @@ pub fn Refusal.message(self) -> Text {
     :airing_is_final => "A break that has aired can't be undone."
     :no_breaks => "There's no break to put a spot in yet."
     :no_break_selected => "Select a break first."
+    :no_advertiser_selected => "Select an advertiser, or one of its spots, first."
   }
 }

@@ -30,6 +30,7 @@ fn while_browsing(edit state: App) {
   if ui.is_pressed(:char('n')) { state.open(forms.new_deal()) }
   if ui.is_pressed(:char('c')) { state.open(forms.chances(state.plan().endings)) }
   if ui.is_pressed(:char('e')) { state.edit_selection() }
+  if ui.is_pressed(:char('t')) { state.edit_terms() }
   if ui.is_pressed(:char('D')) { state.delete_selection() }
   if ui.is_pressed(:char('a'), help: "aired") { state.ask_to_air() }
   if ui.is_pressed(:char('l'), help: "lost") { state.toggle_lost() }

@@ -43,7 +43,7 @@ fn gain(before: Plan, after: Plan) -> Text {
 
 fn about_selection(state: App) -> Text? {
   spot = try state.selected_spot()
-  deal = try state.plan().deals.first_where(signed => signed.spot.advertiser == spot.advertiser)
+  deal = state.plan().deals[try state.selected_deal()]
   sector = if spot.sector.is_empty() { "" } else { " ({spot.sector})" }
   "{spot.advertiser}{sector}: {spot.seconds}s, {dollars(deal.price)} a showing, "
     + "{dollars(deal.penalty)} penalty if any is missed"

@@ -192,8 +192,12 @@ test "? lists the keys" {
 
 test "no run of keys crashes the screen or disturbs what has aired" (seed: u16) {
   sequences: List<Text> = [up, down, left, right, escape, clear, "ay", "bB\r30\r4\r"]
-  corrections: List<Text> = ["l{down}ay{up.repeat(4)}", "\te{down}{clear}toys\r\r\r\r\r"]
-  choices = sequences + corrections + "  \r\r\txnceDlgoup?35".char_list().map(char => "{char}")
+  corrections: List<Text> = [
+    "l{down}ay{up.repeat(4)}",
+    "\te{down}{clear}toys\r\r\r\r\r",
+    "t{clear}2\r\r{clear}last\r\r",
+  ]
+  choices = sequences + corrections + "  \r\r\txncetDlgoup?35".char_list().map(char => "{char}")
   var desk = Desk(plan_with([[fizz, volt, pop], [fizz], [pop], []])), rng = random.new(seed)
   for _ in 0..40 {
     before = copy desk.state.plan().breaks
@@ -578,4 +582,135 @@ test "whatever is corrected, a break is open exactly when it's unmarked and can 
       expect not screen.contains(" back.")
     }
   }
+}
+
+fn Desk.select_advertiser(edit self, name: Str) -> Text {
+  at = @state.plan().deals.find_where(deal => deal.spot.advertiser == name) else panic("no {name}")
+  if @state.pane is :lanes { _ = @press("\t") }
+  @press(up.repeat(9) + down.repeat(at))
+}
+
+fn Desk.select_spot(edit self, lane: Size, position: Size) -> Text {
+  if @state.pane is :promises { _ = @press("\t") }
+  @go_to(lane)
+  @press(left.repeat(9) + right.repeat(position))
+}
+
+// Types over all four of an advertiser's terms, and saves them.
+fn Desk.give(
+  edit self,
+  name: Str,
+  from: Str = "",
+  until: Str = "",
+  position: Str = "",
+  per_break: Str = "",
+) -> Text {
+  _ = @select_advertiser(name)
+  @press("t{clear}{from}\r{clear}{until}\r{clear}{position}\r{clear}{per_break}\r")
+}
+
+// Picks up what's selected, and carries it to a position in a break.
+fn Desk.carry_to(edit self, lane: Size, position: Size) -> Text {
+  _ = @press(" ")
+  @select_spot(lane, position)
+}
+
+fn Desk.earnings(edit self) -> Text { row_of(@press(""), "Expected")[2] }
+
+// An advertiser's row in the table of promises.
+fn Desk.promise(edit self, name: Str) -> Text { line_with(@select_advertiser(name), "▶{name}") }
+
+test "t opens the terms of the selected advertiser or spot" {
+  var desk = Desk(plan_with([[fizz, volt], [], [], []]))
+  expect desk.press(right + "t").contains("Terms for Volt")
+  _ = desk.press(escape)
+  expect desk.press(down + "t").contains("Select an advertiser, or one of its spots, first.")
+  expect desk.press("\t" + down + "t").contains("Terms for Pop")
+}
+
+test "From and Until leave out the other breaks, and one u takes them back" {
+  var desk = Desk(sample.plan())
+  _ = desk.give("Acorn", from: "1", until: "5")
+  expect desk.promise("Acorn").ends_with("0 2 0% short $60,000 1 1 1")
+  expect desk.earnings() == "$563,875" and desk.state.plan().breaks == sample.plan().breaks
+
+  expect desk.give("Acorn", from: "3", until: "2").contains("From can't come after Until.")
+  _ = desk.press(escape)
+  expect desk.give("Acorn", from: "after", until: "5").contains("From can't come after Until.")
+  _ = desk.press(escape)
+  expect desk.give("Acorn", position: "middle").contains(`Position must be "first" or "last".`)
+  _ = desk.press(escape)
+  expect desk.give("Acorn", per_break: "0").contains("Per break must be from 1 to 10,000.")
+  _ = desk.press(escape)
+
+  _ = desk.press("u")
+  expect desk.earnings() == "$623,875"
+}
+
+test "a Position counts only the spots that hold it, and doesn't stop another from taking it" {
+  var desk = Desk(sample.plan())
+  _ = desk.give("Volt", position: "First")
+  expect desk.promise("Volt").contains("short") and desk.earnings() == "$480,125"
+
+  for (lane, position) in [(3, 2), (5, 1)] {
+    _ = desk.select_spot(lane, position)
+    _ = desk.carry_to(lane, 0)
+    _ = desk.press(" ")
+  }
+
+  expect desk.promise("Volt").contains("75% at risk") and desk.earnings() == "$623,875"
+
+  _ = desk.select_advertiser("Chip")
+  expect desk.carry_to(3, 0).contains("Expected earnings $528,875")
+  _ = desk.press(" ")
+  expect desk.state.mode is :browsing and desk.earnings() == "$528,875"
+}
+
+test "Per break counts an advertiser's earlier spots in a break" {
+  var desk = Desk(sample.plan())
+  _ = desk.give("Mint", per_break: "1")
+  _ = desk.carry_to(4, 3)
+  _ = desk.press(" ")
+  expect desk.promise("Mint").contains("at risk") and desk.earnings() == "$623,875"
+
+  _ = desk.give("Mint")
+  expect desk.promise("Mint").contains("safe") and desk.earnings() == "$633,625"
+}
+
+test "terms judge what has aired, and survive a restart and an edit" {
+  var desk = after_three_games()
+  _ = desk.end_match(3)
+  desk.go_to(8)
+  _ = desk.press("ay")
+  for name in ["Pop", "Chip"] { _ = desk.give(name, position: "last") }
+  desk.restart()
+  _ = desk.select_advertiser("Pop")
+  _ = desk.press("e" + "\r".repeat(6))
+  expect desk.promise("Chip").contains("kept")
+
+  record = log.text(desk.state.plan())
+  marked = record.split_text("\n\n").filter(part => part.contains("Pop (15s)  off terms: not last"))
+  expect marked.size == 2 and marked[0].contains("Walk-on") and marked[1].contains("Studio")
+  expect record.count("off terms") == 2
+  expect row_of(record, "Pop") == ["Pop", "4", "1", "2", "$72,000", "$59,000", "$13,000"]
+  expect row_of(record, "Total").last() == "$391,000"
+}
+
+test "From alone takes in the breaks after the match, and Until leaves them out" {
+  var desk = Desk(sample.plan())
+  _ = desk.press("nZed\r\r15\r1\r10,000\r\r")
+  _ = desk.give("Zed", from: "4")
+  _ = desk.drop_last()
+  expect desk.promise("Zed").contains("safe") and desk.earnings() == "$633,875"
+
+  _ = desk.give("Zed", from: "4", until: "5")
+  expect desk.promise("Zed").contains("short") and desk.earnings() == "$623,875"
+
+  _ = desk.select_spot(8, 2)
+  _ = desk.carry_to(5, 2)
+  _ = desk.press(" ")
+  expect desk.promise("Zed").contains("75% at risk") and desk.earnings() == "$631,375"
+
+  _ = desk.press("g{clear}4\r")
+  expect desk.promise("Zed").contains("safe") and desk.earnings() == "$699,500"
 }
