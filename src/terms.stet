@@ -18,6 +18,16 @@ pub fn is_in_order(from: Stage?, until: Stage?) -> Bool {
   not (from is some(start) and until is some(end) and end.precedes(start))
 }
 
+// Lists the terms that are set, in the words of their form.
+pub fn Terms.describe(self) -> Text {
+  var parts = List<Text>()
+  if @from is some(start) { parts.push("From {start.as_typed()}") }
+  if @until is some(end) { parts.push("Until {end.as_typed()}") }
+  if @position is some(wanted) { parts.push("Position {wanted.name}") }
+  if @per_break is some(limit) { parts.push("Per break {limit.with_commas()}") }
+  parts.join(", ")
+}
+
 // Why a spot is off terms, with the term that it breaks.
 pub type Breach =
   | too_early(from: Stage)

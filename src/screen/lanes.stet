@@ -51,7 +51,8 @@ pub fn draw(edit frame: Frame, state: App) {
     ])
 
     selected: Size? = if is_selected { state.position } else { none }
-    frame.put_frame(track_start, row, track(plan, lane, lineup, selected, scale))
+    marks = marks_of(plan, lane, lineup)
+    frame.put_frame(track_start, row, track(plan, lane, lineup, marks, selected, scale))
     free = lane.seconds - lineup.sum(spot => spot.seconds)
     frame.put(
       track_start + track_width,
@@ -78,20 +79,49 @@ data Scale { columns: Int, seconds: Int }
 
 fn Scale.column_at(self, second: Int) -> Int { (second * @columns + @seconds / 2) / @seconds }
 
-// A very short spot is drawn wider than its time, so a track may have to scroll to the selection.
-fn track(plan: Plan, lane: Break, lineup: [Spot], selected: Size?, scale: Scale) -> Frame {
+table Mark  | edge: Str {
+  unmarked  | "▏"
+  new       | "+"  // The plan doesn't have this spot in this break.
+  off_terms | "!"
+}
+
+fn marks_of(plan: Plan, lane: Break, lineup: [Spot]) -> List<Mark> {
   var booked = Map<Text, Int>()
   for spot in lane.lineup { booked.increment(spot.advertiser) }
 
+  breaches = plan.breaches(lane.stage, lineup)
+  var marks = List<Mark>()
+  for at, spot in lineup {
+    edit unmatched = booked.get_or_insert(spot.advertiser, 0)
+    unmatched -= 1
+    is_off_terms = breaches[at] is not none and not lane.status.is_lost()
+    marks.push(if is_off_terms { :off_terms } else if unmatched < 0 { :new } else { :unmarked })
+  }
+
+  marks
+}
+
+// A very short spot is drawn wider than its time, so a track may have to scroll to the selection.
+fn track(
+  plan: Plan,
+  lane: Break,
+  lineup: [Spot],
+  marks: [Mark],
+  selected: Size?,
+  scale: Scale,
+) -> Frame {
   var blocks = List<Run>(), second = 0, column = 0, scroll = 0
   for at, spot in lineup {
     second += spot.seconds
     width = max(scale.column_at(second) - column, narrowest_block)
     column += width
-    if selected == at { scroll = max(column - scale.columns, 0) }
-    edit unmatched = booked.get_or_insert(spot.advertiser, 0)
-    unmatched -= 1
-    blocks.push(block(plan, lane, spot, width, is_selected: selected == at, is_new: unmatched < 0))
+    if selected == at {
+      // The ellipsis for the spots that follow would cover a narrow block's "!".
+      needs_margin = marks[at] is :off_terms and width == narrowest_block and at + 1 < lineup.size
+      scroll = max(column - scale.columns + if needs_margin { 1 } else { 0 }, 0)
+    }
+
+    blocks.push(block(plan, lane, spot, width, marks[at], is_selected: selected == at))
   }
 
   if second < lane.seconds {
@@ -107,10 +137,11 @@ fn track(plan: Plan, lane: Break, lineup: [Spot], selected: Size?, scale: Scale)
   frame
 }
 
-fn block(plan: Plan, lane: Break, spot: Spot, width: Int, is_selected: Bool, is_new: Bool) -> Run {
+fn block(plan: Plan, lane: Break, spot: Spot, width: Int, mark: Mark, is_selected: Bool) -> Run {
+  edge = if not is_selected { mark.edge } else if mark is :off_terms { "▶!" } else { "▶" }
+  room = width - unicode.display_width(edge)
   timed = "{spot.advertiser} {spot.seconds}"
-  label = if unicode.display_width(timed) < width { timed } else { spot.advertiser }
-  edge = if is_selected { "▶" } else if is_new { "+" } else { "▏" }
+  label = if unicode.display_width(timed) <= room { timed } else { spot.advertiser }
   color = styles.advertiser_color(plan, spot.advertiser)
   style = match lane.status {
     _ if is_selected => styles.selected
@@ -119,5 +150,5 @@ fn block(plan: Plan, lane: Break, spot: Spot, width: Int, is_selected: Bool, is_
     :lost | :ruled_out => Style { dim: true, strike: true }
   }
 
-  Run { text: edge + unicode.fit(label, width - 1, ellipsis: ""), style }
+  Run { text: edge + unicode.fit(label, room, ellipsis: ""), style }
 }

@@ -1,11 +1,12 @@
 // The line that says what has just happened, or what's selected.
 import extra/tui { Run }
 import /src/app { App }
-import /src/deals { dollars }
+import /src/deals { Deal, dollars }
 import /src/forecast
 import /src/plans { Plan }
 import /src/proposals { Proposal }
 import /src/spots { Spot }
+import /src/terms { Terms }
 import ./styles { bad, focused, good }
 
 pub fn line(state: App) -> Run {
@@ -47,4 +48,14 @@ fn about_selection(state: App) -> Text? {
   sector = if spot.sector.is_empty() { "" } else { " ({spot.sector})" }
   "{spot.advertiser}{sector}: {spot.seconds}s, {dollars(deal.price)} a showing, "
     + "{dollars(deal.penalty)} penalty if any is missed"
+    + (about_terms(state, deal).map(second_line => "\n{second_line}") else "")
+}
+
+// An advertiser's terms, or why the selected spot is off them.
+fn about_terms(state: App, deal: Deal) -> Text? {
+  if deal.terms == Terms {} { return none }
+  lane = state.selected_break() else return "Terms: {deal.terms.describe()}"
+  if lane.status.is_lost() { return none }
+  breach = try state.plan().breaches(lane.stage, lane.lineup)[state.position]
+  "Off terms: {breach.reason()}"
 }

@@ -8,6 +8,7 @@ import /src/log
 import /src/sample
 import /src/spots { Spot }
 import /src/storage
+import /src/terms { Terms }
 
 with Fs, Disk, FileInfo, FileControl = FakeDisk.new()
 
@@ -620,6 +621,12 @@ fn Desk.earnings(edit self) -> Text { row_of(@press(""), "Expected")[2] }
 // An advertiser's row in the table of promises.
 fn Desk.promise(edit self, name: Str) -> Text { line_with(@select_advertiser(name), "▶{name}") }
 
+// The first word of each block in a break that has a "!".
+fn marked_in(screen: Str, break_name: Str) -> List<Text> {
+  parts = line_with(screen, break_name).split('!').list()
+  parts[1..].map(part => "{part.cut(' ').0}")
+}
+
 test "t opens the terms of the selected advertiser or spot" {
   var desk = Desk(plan_with([[fizz, volt], [], [], []]))
   expect desk.press(right + "t").contains("Terms for Volt")
@@ -630,7 +637,9 @@ test "t opens the terms of the selected advertiser or spot" {
 
 test "From and Until leave out the other breaks, and one u takes them back" {
   var desk = Desk(sample.plan())
-  _ = desk.give("Acorn", from: "1", until: "5")
+  screen = desk.give("Acorn", from: "1", until: "5")
+  expect marked_in(screen, "Walk-on") == ["Acorn"] and marked_in(screen, "Studio").is_empty()
+  expect marked_in(desk.select_spot(8, 1), "Trophy") == ["Acorn"]
   expect desk.promise("Acorn").ends_with("0 2 0% short $60,000 1 1 1")
   expect desk.earnings() == "$563,875" and desk.state.plan().breaks == sample.plan().breaks
 
@@ -670,7 +679,7 @@ test "Per break counts an advertiser's earlier spots in a break" {
   var desk = Desk(sample.plan())
   _ = desk.give("Mint", per_break: "1")
   _ = desk.carry_to(4, 3)
-  _ = desk.press(" ")
+  expect line_with(desk.press(" "), "Timeout 3").contains("▏Mint 20▏Roamer 30 ▏Chip▶!Mint")
   expect desk.promise("Mint").contains("at risk") and desk.earnings() == "$623,875"
 
   _ = desk.give("Mint")
@@ -713,4 +722,45 @@ test "From alone takes in the breaks after the match, and Until leaves them out"
 
   _ = desk.press("g{clear}4\r")
   expect desk.promise("Zed").contains("safe") and desk.earnings() == "$699,500"
+}
+
+test "selecting a spot says why it's off terms, and selecting an advertiser shows its terms" {
+  var desk = Desk(plan_with([[volt], [volt, pop, volt], [], [pop, volt, pop]]))
+  _ = desk.give("Pop", per_break: "1")
+  expect desk.give("Volt", "2", "5", "first", "10000")
+    .contains("Terms: From 2, Until 5, Position first, Per break 10,000")
+  expect desk.select_spot(0, 0).contains("Off terms: too early for From 2")
+  expect not desk.select_spot(1, 0).contains("Off terms")
+  expect desk.select_spot(1, 2).contains("Off terms: not first in the break")
+  expect desk.select_spot(3, 1).contains("Off terms: too late for Until 5")
+  expect desk.select_spot(3, 2).contains("Off terms: over the limit of 1 per break")
+}
+
+test "a spot that's off terms is marked in an open or aired break, and not in a lost one" {
+  var plan = plan_with([[fizz], [], [], []])
+  plan.set_terms(0, Terms { from: :after })
+  var desk = Desk(plan)
+  expect desk.press("").contains("▶!Fizz 30")
+  lost = desk.press("l" + left)
+  expect lost.contains("▶Fizz 30") and not lost.contains("Off terms")
+  aired = desk.press("ay" + up)
+  expect aired.contains("▶!Fizz 30") and aired.contains("Off terms")
+}
+
+test "the narrowest spot shows its mark, wherever the track has scrolled to" {
+  blink = Spot { advertiser: "Blink", sector: "", seconds: 1 }
+  var crowded = plan_with([[], [], [], []])
+  crowded.add_deal(Deal { spot: blink, promised: 1, price: 1, terms: Terms { per_break: 1 } })
+  crowded.rearrange([List.filled(45, blink), [], [], []])
+  var desk = Desk(crowded, (each(80, 81), 24))
+  expect desk.press("").contains("▶B!B!B")
+  for _ in 1..45 { expect desk.press(right).contains("▶!") }
+}
+
+test "the marks follow a carried spot" {
+  var desk = Desk(plan_with([[volt], [pop], [], []]))
+  _ = desk.give("Volt", position: "first")
+  _ = desk.select_spot(1, 0)
+  expect marked_in(desk.carry_to(0, 0), "Opener") == ["Volt"]
+  expect marked_in(desk.press(right), "Opener").is_empty()
 }
