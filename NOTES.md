@@ -41,7 +41,7 @@ None.
 - From and Until go by the order of the broadcast, so From 4 alone takes in the breaks after the match. From can't come after Until, a game beyond the best-of is accepted, and Per break is from 1 to 10,000.
 - Terms survive other edits of the advertiser, and the present terms judge the spots that have aired too. A plan that was saved without terms has none.
 - A spot that's off terms doesn't use up its advertiser's Per break. It still takes up time, meets or parts rivals, and airs.
-- "More spots off terms", while a spot is carried or in a notice, compares an advertiser's totals over the breaks that aren't lost. So moving a spot from one place that's off terms to another names nobody.
+- "More spots off terms", while a spot is carried or in a notice, compares an advertiser's totals over the breaks that aren't lost. So moving a spot from one place that's off terms to another names nobody. Taking a spot out never puts another off terms, so `x` has nobody to name.
 - A spot in a lost break has no `!` and no reason, but the question before airing that break names those that are off terms in it.
 - A spot can't be taken out if that would bring two rivals together.
 - A lost break keeps its spots as a record. They can be moved out, and none can be moved in.

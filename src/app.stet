@@ -161,6 +161,7 @@ pub fn App.accept(edit self) {
   @attempt(:rearrange(@shown_lineups()))
 }
 
+// This needs no notice about terms, since taking a spot out never puts another off them.
 pub fn App.take_out(edit self) {
   if @pane is :promises or @selected_spot() is none { return }
   var lineups = @plan().lineups()
@@ -208,6 +209,7 @@ pub fn App.submit(edit self) -> Text? {
 
   notice = lone_sector_notice(@plan(), change)
   ruled_out = @ruled_out_breaks()
+  before: Plan? = if change is :set_terms(_, _) { copy @plan() } else { none }
   @history.apply(change) catch refusal {
     @open(Form { ..form, problem: refusal.message() })
     return none
@@ -215,9 +217,18 @@ pub fn App.submit(edit self) -> Text? {
 
   (@pane, @lane, @deal, @notice) = (pane, lane, deal, notice)
   @browse()
+  if before is some(earlier) and off_terms_warning(earlier, @plan()) is some(text) {
+    @notice = :warning(text)
+  }
+
   if form.subject is :over { @report_ending() }
   @report_brought_back(ruled_out - @ruled_out_breaks())
   none
+}
+
+pub fn off_terms_warning(before: Plan, after: Plan) -> Text? {
+  names = forecast.more_off_terms(before, after)
+  if names.is_empty() { none } else { "More spots off terms for {names.join(" and ")}." }
 }
 
 // Sectors are matched by their spelling, so one that's new to the plan may be a slip of the hand.

@@ -3,6 +3,8 @@ import ./breaks { Break, Game }
 import ./deals { Deal }
 import ./endings { Odds, is_average, is_share }
 import ./plans { Plan }
+import ./spots { Name }
+import ./terms { Terms }
 
 // Whether the break airs in a match of that many games.
 pub fn comes(lane: Break, games: Game) -> Bool {
@@ -37,6 +39,26 @@ pub fn aired(plan: Plan, deal: Deal) -> Size {
 pub fn aired_off_terms(plan: Plan, deal: Deal) -> Size {
   plan.breaks.sum(lane => {
     if lane.status is :aired { deal.off_terms_in(lane.stage, lane.lineup) } else { 0 }
+  })
+}
+
+// The advertisers that a move, or a change of terms, leaves with more spots off terms. A lost
+// break's spots cost nothing more for being so, and are left out.
+pub fn more_off_terms(before: Plan, after: Plan) -> List<Name> {
+  var names = List<Name>()
+  for at, deal in after.deals {
+    if deal.terms == Terms {} { continue }
+    if off_terms(after, deal) > off_terms(before, before.deals[at]) {
+      names.push(deal.spot.advertiser)
+    }
+  }
+
+  names
+}
+
+fn off_terms(plan: Plan, deal: Deal) -> Size {
+  plan.breaks.sum(lane => {
+    if lane.status.is_lost() { 0 } else { deal.off_terms_in(lane.stage, lane.lineup) }
   })
 }
 

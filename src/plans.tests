@@ -218,3 +218,14 @@ test "an advertiser's spots that have no reason to be off terms are those that c
   expect plan.deals[2].off_terms_in(stage, lineup) == off_terms
   expect plan.deals[2].counted_in(stage, lineup) == are_volts.count(is_volt => is_volt) - off_terms
 }
+
+// So `x` never has anything to warn about.
+test "taking a spot out never puts another off terms" (terms: Terms, are_volts: List<Bool>) {
+  deal = Deal { spot: volt, promised: 1, price: 1, terms }
+  stage = terms.from else :before
+  lineup: List<Spot> = are_volts.map(is_volt => if is_volt { volt } else { pop })
+  for at in 0..lineup.size {
+    expect deal.off_terms_in(stage, lineup[..at] + lineup[at + 1..])
+      <= deal.off_terms_in(stage, lineup)
+  }
+}

@@ -1,13 +1,13 @@
 // The line that says what has just happened, or what's selected.
 import extra/tui { Run }
-import /src/app { App }
+import /src/app { App, off_terms_warning }
 import /src/deals { Deal, dollars }
 import /src/forecast
 import /src/plans { Plan }
 import /src/proposals { Proposal }
 import /src/spots { Spot }
 import /src/terms { Terms }
-import ./styles { bad, focused, good }
+import ./styles { bad, doubtful, focused, good }
 
 pub fn line(state: App) -> Run {
   match state.notice {
@@ -23,10 +23,9 @@ pub fn line(state: App) -> Run {
 
 fn about_move(state: App, spot: Spot) -> Run {
   preview = state.preview() catch refusal { return Run { text: refusal.message(), style: bad } }
-  Run {
-    text: "Moving {spot.advertiser} with the arrows. Here: {gain(state.plan(), preview)}.",
-    style: focused,
-  }
+  text = "Moving {spot.advertiser} with the arrows. Here: {gain(state.plan(), preview)}."
+  warning = off_terms_warning(state.plan(), preview) else return Run { text, style: focused }
+  Run { text: "{text} {warning}", style: doubtful }
 }
 
 fn about_proposal(state: App, offered: [Proposal], shown: Size) -> Run {

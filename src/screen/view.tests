@@ -627,6 +627,13 @@ fn marked_in(screen: Str, break_name: Str) -> List<Text> {
   parts[1..].map(part => "{part.cut(' ').0}")
 }
 
+// Who the status line says would have more spots off terms. It may have wrapped.
+fn warned_about(screen: Str) -> Text? {
+  words = screen.words().list().join(" ")
+  rest = try words.cut_text("More spots off terms for ").1
+  "{rest.cut('.').0}"
+}
+
 test "t opens the terms of the selected advertiser or spot" {
   var desk = Desk(plan_with([[fizz, volt], [], [], []]))
   expect desk.press(right + "t").contains("Terms for Volt")
@@ -670,7 +677,8 @@ test "a Position counts only the spots that hold it, and doesn't stop another fr
   expect desk.promise("Volt").contains("75% at risk") and desk.earnings() == "$623,875"
 
   _ = desk.select_advertiser("Chip")
-  expect desk.carry_to(3, 0).contains("Expected earnings $528,875")
+  carrying = desk.carry_to(3, 0)
+  expect carrying.contains("Expected earnings $528,875") and warned_about(carrying) == "Volt"
   _ = desk.press(" ")
   expect desk.state.mode is :browsing and desk.earnings() == "$528,875"
 }
@@ -727,7 +735,8 @@ test "From alone takes in the breaks after the match, and Until leaves them out"
 test "selecting a spot says why it's off terms, and selecting an advertiser shows its terms" {
   var desk = Desk(plan_with([[volt], [volt, pop, volt], [], [pop, volt, pop]]))
   _ = desk.give("Pop", per_break: "1")
-  expect desk.give("Volt", "2", "5", "first", "10000")
+  _ = desk.give("Volt", "2", "5", "first", "10000")
+  expect desk.select_advertiser("Volt")
     .contains("Terms: From 2, Until 5, Position first, Per break 10,000")
   expect desk.select_spot(0, 0).contains("Off terms: too early for From 2")
   expect not desk.select_spot(1, 0).contains("Off terms")
@@ -763,4 +772,43 @@ test "the marks follow a carried spot" {
   _ = desk.select_spot(1, 0)
   expect marked_in(desk.carry_to(0, 0), "Opener") == ["Volt"]
   expect marked_in(desk.press(right), "Opener").is_empty()
+}
+
+test "while a spot is carried, the status line names each advertiser with more spots off terms" {
+  var desk = Desk(plan_with([[volt], [volt, pop], [pop], []]))
+  _ = desk.give("Volt", position: "first")
+  _ = desk.give("Pop", from: "5")
+  expect warned_about(desk.carry_to(0, 0)) == "Pop and Volt"
+  expect warned_about(desk.press(right)) == "Pop"
+  expect warned_about(desk.select_spot(3, 0)) is none
+  _ = desk.press(escape)
+
+  // This one is off terms already, unless its break is lost.
+  is_lost = each(false, true)
+  _ = desk.select_spot(1, 1)
+  if is_lost { _ = desk.press("l") }
+  expect warned_about(desk.carry_to(0, 1)) == if is_lost { "Pop" } else { none }
+}
+
+test "a change of terms brings a notice only if it puts more spots off them" {
+  var desk = Desk(plan_with([[fizz], [fizz], [], [fizz]]))
+  _ = desk.press("ay")
+  expect warned_about(desk.give("Fizz", position: "last")) is none
+  expect warned_about(desk.give("Fizz", from: "2")) == "Fizz"
+  expect warned_about(desk.give("Fizz", until: "5")) is none
+  expect warned_about(desk.give("Fizz", from: "2", until: "5")) == "Fizz"
+  expect warned_about(desk.give("Fizz")) is none
+}
+
+test "the question before airing names the advertisers that are off terms there" {
+  var desk = Desk(sample.plan())
+  _ = desk.give("Chip", position: "last")
+  _ = desk.select_spot(0, 0)
+  expect not desk.press("a").contains("Off terms")
+  _ = desk.press("n")
+
+  _ = desk.give("Acorn", from: "1")
+  _ = desk.give("Pop", position: "first")
+  _ = desk.select_spot(0, 0)
+  expect desk.press(each("a", "la")).contains("Off terms: Pop, Acorn")
 }
