@@ -43,8 +43,29 @@ pub fn Deal.off_terms_in(self, stage: Stage, lineup: [Spot]) -> Size {
   @spots_in(lineup) - @counted_in(stage, lineup)
 }
 
-fn Deal.spots_in(self, lineup: [Spot]) -> Size {
+pub fn Deal.spots_in(self, lineup: [Spot]) -> Size {
   lineup.count(spot => spot.advertiser == @spot.advertiser)
+}
+
+// How often its spot comes straight after itself.
+pub fn Deal.doubles_in(self, lineup: [Spot]) -> Size {
+  claim result == @times_doubled(lineup)
+
+  var doubles = 0
+  for at in 1..lineup.size {
+    if lineup[at].advertiser == @spot.advertiser and lineup[at - 1].advertiser == @spot.advertiser {
+      doubles += 1
+    }
+  }
+
+  doubles
+}
+
+pub spec fn Deal.times_doubled(self, lineup: [Spot]) -> Int {
+  range_list(1, lineup.size).count(at => {
+    lineup.get(at - 1)?.advertiser == @spot.advertiser
+      and lineup.get(at)?.advertiser == @spot.advertiser
+  })
 }
 
 // What the advertiser would count, going through the spots before `end` one by one.

@@ -73,3 +73,9 @@ fn drawn_deal(advertiser: Str, edit rng: Rng) -> Deal {
   spot = Spot { advertiser, sector: sectors[rng.below(sectors.size)], seconds: rng.between(5, 40) }
   Deal { spot, promised: rng.between(1, 4), price: rng.below(9) * 333, penalty: rng.below(3) * 701 }
 }
+
+// How often an advertiser's spot comes straight after itself.
+pub fn doubles(deal: Deal, lineup: [Spot]) -> Int {
+  runs = lineup.chunks_by(spot => spot.advertiser == deal.spot.advertiser)
+  runs.list().sum(run => if run[0].advertiser == deal.spot.advertiser { run.size - 1 } else { 0 })
+}

@@ -10,6 +10,9 @@ pub fn find(plan: Plan, rounds: Size = most_rounds) -> List<Proposal> {
   // **A proposal obeys the rules,** whatever the search does.
   claim every proposal in result { plan.allows(proposal.lineups) }
 
+  // **No more playing twice running,** for any advertiser in any break.
+  claim every proposal in result { spares_advertisers(plan, proposal.lineups) }
+
   problem = Problem(plan)
   var found = List<Proposal>()
   for aim in Aim.all {
@@ -22,14 +25,29 @@ pub fn find(plan: Plan, rounds: Size = most_rounds) -> List<Proposal> {
   found
 }
 
+// What a proposal has to keep to, and a move by hand doesn't.
+pub spec fn spares_advertisers(plan: Plan, lineups: Lineups) -> Bool {
+  lineups.size == plan.breaks.size and every at, lane in plan.breaks {
+    every deal in plan.deals {
+      deal.times_doubled(lineups[at]) <= deal.times_doubled(lane.lineup)
+    }
+  }
+}
+
 // Only a bug in the search could make this false. In the middle of the event, the scheduler is
 // better off with one proposal fewer than with a screen that panics.
 fn is_allowed(plan: Plan, lineups: Lineups) -> Bool {
-  claim result == plan.allows(lineups)
+  claim result == (plan.allows(lineups) and spares_advertisers(plan, lineups))
 
   if lineups.size != plan.breaks.size { return false }
   var trial = copy plan
   trial.rearrange(lineups) catch _ { return false }
+  for at, lane in plan.breaks {
+    for deal in plan.deals {
+      if deal.doubles_in(lineups[at]) > deal.doubles_in(lane.lineup) { return false }
+    }
+  }
+
   true
 }
 

@@ -1,5 +1,6 @@
 import ./forecast
-import ./fixtures { drawn_plan, fizz, plan_with, pop, volt }
+import ./fixtures { doubles, drawn_plan, fizz, plan_with, pop, volt }
+import ./sample
 import ./spots { Spot }
 
 test "when money and promises pull apart, there's a proposal for each" {
@@ -31,6 +32,7 @@ test "an answer that breaks a rule isn't offered" {
     [[fizz], [pop], [], [fizz, fizz, volt]],
     [[fizz], [pop], [], [Spot { ..fizz, seconds: 1 }]],
     [[fizz], [pop], []],
+    [[fizz], [pop], [], [fizz, fizz]],
   )
 
   expect not is_allowed(plan, wrong)
@@ -136,4 +138,43 @@ test "a proposal adds no showing beyond a promise that it could do without" {
       }
     }
   }
+}
+
+fn best_earnings(plan: Plan) -> Int? {
+  find(plan)
+    .map(proposal => {
+      var after = copy plan
+      after.rearrange(proposal.lineups) catch _ { panic("a proposal obeys the rules") }
+      forecast.outlook(after).expected_earnings
+    })
+    .max()
+}
+
+test "the demo's proposals play no commercial twice running, and earn nearly all that they can" {
+  plan = sample.plan()
+  for proposal in find(plan) {
+    expect proposal.lineups.all(lineup => plan.deals.all(deal => doubles(deal, lineup) == 0))
+  }
+
+  expect best_earnings(plan) is some(best) and 727_000 <= best <= 736_000
+}
+
+test "a spare showing of another spot can part two of one commercial" {
+  var plan = plan_with([[pop, volt], [], [], []])
+  plan.air(0)
+  plan.set_length(3, 3)
+  plan.edit_break(3, "Trophy", 75)
+  expect find(plan).last()?.lineups[3] == [fizz, volt, fizz]
+}
+
+test "a commercial that already plays twice running may stay so, in that break alone" {
+  var plan = plan_with([[fizz, fizz], [], [], [volt, volt]])
+  plan.air(0)
+  plan.set_length(3, 3)
+  expect find(plan).map(proposal => proposal.describe(plan)) == ["Trophy +Pop"]
+
+  open = plan_with([[], [], [], [volt, volt]])
+  expect is_allowed(open, [[], [], [], [volt, pop, volt, volt]])
+  expect not is_allowed(open, [[volt, volt], [], [], []])
+  expect not is_allowed(open, [[], [], [], [pop, pop]])
 }

@@ -20,45 +20,53 @@ pub const most_rounds = 10_000
 // A real break has fewer gaps than this. Trying all of a huge one's would take quadratic time.
 const most_gaps = 50
 
-// An open break. Here a spot is the index of its deal, and `booked` counts them by deal.
-data Slot { lane: Size, games_needed: Int, seconds: Int, booked: List<Size> }
+// What a break holds of one deal. `doubles` is how often its spot comes straight after itself.
+data Tally { spots: Size = 0, doubles: Size = 0 }
+
+// An open break, with the shortest match that's still possible and has it. Here a spot is the index
+// of its deal, and `booked` is the plan's tally of each.
+data Slot { lane: Size, games_needed: Int, seconds: Int, booked: List<Tally> }
 
 // `needed` and `booked` count spots in open breaks: enough for the promise, and in the plan now.
-// `spacer` is the shortest spot of another sector, which can part this one from a rival.
-data Account { deal: Deal, aired: Size, needed: Int, booked: Int, spacer: Size? }
+// `spacers` can part its spot from a rival or from itself, and the shortest comes first.
+data Account { deal: Deal, aired: Size, needed: Int, booked: Int, spacers: List<Size> }
 
+// `tiers` groups the slots that are equally sure to come, with the surest first.
 pub type Problem {
   slots: List<Slot>,
+  tiers: List<List<Size>>,
   accounts: List<Account>,
   endings: List<Ending>,
   current: Lineups,
 }
 
 pub fn Problem.new(plan: Plan) -> Problem {
-  var slots = List<Slot>()
+  endings = plan.endings.possible()
+  var slots = List<Slot>(), tiers = List.filled(endings.size, List<Size>())
   for at, lane in plan.breaks {
     if lane.status is not :open { continue }
-    booked: List<Size> = plan.deals.map(deal => lane.lineup.count(spot => spot == deal.spot))
-    slots.push(Slot {
-      lane: at,
-      games_needed: lane.stage.games_needed(),
-      seconds: lane.seconds,
-      booked,
+    games_needed = max(lane.stage.games_needed(), plan.endings.fewest)
+    booked = plan.deals.map(deal => {
+      Tally { spots: deal.spots_in(lane.lineup), doubles: deal.doubles_in(lane.lineup) }
     })
+
+    tiers[games_needed - plan.endings.fewest].push(slots.size)
+    slots.push(Slot { lane: at, games_needed, seconds: lane.seconds, booked })
   }
 
+  tiers.retain(tier => not tier.is_empty())
+  by_length =
+    List.filled_by(plan.deals.size, at => Size(at)).sorted_by(at => plan.deals[at].spot.seconds)
   var accounts = List<Account>()
   for at, deal in plan.deals {
     aired = forecast.aired(plan, deal)
-    booked = slots.sum(slot => slot.booked[at])
-    spacer = List
-      .filled_by(plan.deals.size, other => other)
-      .filter(other => plan.deals[other].spot.sector != deal.spot.sector)
-      .min_by(other => plan.deals[other].spot.seconds)
-    accounts.push(Account { deal, aired, needed: deal.promised - aired, booked, spacer })
+    booked = slots.sum(slot => slot.booked[at].spots)
+    spacers =
+      by_length.filter(other => other != at and not are_rivals(plan.deals[other].spot, deal.spot))
+    accounts.push(Account { deal, aired, needed: deal.promised - aired, booked, spacers })
   }
 
-  Problem { slots, accounts, endings: plan.endings.possible(), current: plan.lineups() }
+  Problem { slots, tiers, accounts, endings, current: plan.lineups() }
 }
 
 fn Problem.spot(self, deal: Size) -> read Spot { @accounts[deal].deal.spot }
@@ -66,7 +74,7 @@ fn Problem.spot(self, deal: Size) -> read Spot { @accounts[deal].deal.spot }
 data Entry { deal: Size, is_pinned: Bool = false }
 
 // What a slot holds in the arrangement that's being tried.
-data Row { entries: List<Entry> = [], counts: List<Size>, free: Int }
+data Row { entries: List<Entry> = [], tallies: List<Tally>, free: Int }
 
 // Less is better, and an earlier field counts before any later one.
 data Cost { broken_promises: Int = 0, refunds: i128 = 0, missed_showings: Int = 0 }
@@ -107,7 +115,7 @@ pub fn Problem.improve(self, start: Lineups, aim: Aim, rounds: Size = most_round
 
 fn Problem.rows_of(self, lineups: Lineups, is_pinned: Bool) -> List<Row> {
   @slots.map(slot => {
-    var row = Row { counts: List.filled(@accounts.size, 0), free: slot.seconds }
+    var row = Row { tallies: List.filled(@accounts.size, Tally {}), free: slot.seconds }
     for at, spot in lineups[slot.lane] {
       deal = @accounts.find_where(account => account.deal.spot == spot)
         else panic("every spot has a deal")
@@ -122,7 +130,7 @@ fn Problem.rows_of(self, lineups: Lineups, is_pinned: Bool) -> List<Row> {
 fn Problem.lineups_of(self, rows: [Row]) -> Lineups {
   var lineups = @current
   for at, slot in @slots {
-    if rows[at].counts != slot.booked {
+    if rows[at].tallies.map(tally => tally.spots) != slot.booked.map(tally => tally.spots) {
       lineups[slot.lane] = rows[at].entries.map(entry => copy @spot(entry.deal))
     }
   }
@@ -133,14 +141,11 @@ fn Problem.lineups_of(self, rows: [Row]) -> Lineups {
 fn Problem.showings(self, rows: [Row], deal: Size, games: Int) -> Size {
   var shown = @accounts[deal].aired
   for at, slot in @slots {
-    if slot.games_needed <= games { shown += rows[at].counts[deal] }
+    if slot.games_needed <= games { shown += rows[at].tallies[deal].spots }
   }
 
   shown
 }
-
-// The shortest match that's still possible and has the break.
-fn Problem.games_for(self, slot: Slot) -> Int { max(slot.games_needed, @endings[0].games) }
 
 fn Problem.score(self, rows: [Row], aim: Aim) -> Score {
   var score = Score { cost: Cost {} }
@@ -154,8 +159,8 @@ fn Problem.score(self, rows: [Row], aim: Aim) -> Score {
     }
 
     for at, slot in @slots {
-      score.changes += (rows[at].counts[deal] - slot.booked[deal]).abs()
-      score.repeats += rows[at].counts[deal].pow(2)
+      score.changes += (rows[at].tallies[deal].spots - slot.booked[deal].spots).abs()
+      score.repeats += rows[at].tallies[deal].spots.pow(2)
     }
   }
 
@@ -168,30 +173,31 @@ fn Problem.take_some_out(self, edit rows: List<Row>, edit rng: Rng) {
     share = if rng.chance(0.5) { 1.0 } else { 0.5 }
     if rng.chance(0.5) {
       at = rng.below(rows.size)
-      @remove_where(edit rows[at], _ => rng.chance(share))
+      @remove_where(@slots[at], edit rows[at], _ => rng.chance(share))
     } else {
       chosen = rng.below(@accounts.size)
-      for edit row in rows {
-        @remove_where(edit row, deal => deal == chosen and rng.chance(share))
+      for at, edit row in rows {
+        @remove_where(@slots[at], edit row, deal => deal == chosen and rng.chance(share))
       }
     }
   }
 }
 
-// Takes back the added showings that neither count toward a promise nor part two rivals.
+// Takes back the added showings that neither count toward a promise nor part two other spots.
 fn Problem.take_spares_out(self, edit rows: List<Row>) {
   for deal, account in @accounts {
     for at, slot in reverse @slots {
-      spares = rows.sum(row => row.counts[deal]) - max(account.needed, account.booked)
+      spares = rows.sum(row => row.tallies[deal].spots) - max(account.needed, account.booked)
       if spares <= 0 { break }
-      surplus = @showings(rows, deal, @games_for(slot)) - account.deal.promised
-      @remove_where(edit rows[at], limit: min(spares, surplus), other => other == deal)
+      surplus = @showings(rows, deal, slot.games_needed) - account.deal.promised
+      @remove_where(slot, edit rows[at], limit: min(spares, surplus), other => other == deal)
     }
   }
 }
 
 fn Problem.remove_where(
   self,
+  slot: Slot,
   edit row: Row,
   limit: Int = Int.max_value(),
   is_chosen: fn(Size) -> Bool,
@@ -201,10 +207,13 @@ fn Problem.remove_where(
     if removed >= limit { return }
     entry = copy row.entries[at]
     if entry.is_pinned or not is_chosen(entry.deal) { continue }
-    if at > 0 and @has_rival_at(row, at + 1, row.entries[at - 1].deal) { continue }
-    row.entries.remove(at)
-    row.counts[entry.deal] -= 1
-    row.free += @spot(entry.deal).seconds
+    if row.deal_at(at - 1) is some(before) {
+      if @has_rival_at(row, at + 1, before) { continue }
+      would_double = before != entry.deal and row.deal_at(at + 1) == before
+      if would_double and not may_double(slot, row, before) { continue }
+    }
+
+    @remove(edit row, at)
     removed += 1
   }
 }
@@ -212,7 +221,8 @@ fn Problem.remove_where(
 data Turn { deal: Size, waiting: Int }
 
 // The advertisers take turns in a random order, for either one spot each or all that they want. One
-// that finds no place tries again, since another's spot may have opened a gap beside its rival.
+// that finds no place tries again before it settles for a less sure break, since another's spot may
+// have opened a gap.
 fn Problem.place_waiting(
   self,
   edit rows: List<Row>,
@@ -221,82 +231,127 @@ fn Problem.place_waiting(
   wanted: fn(Account) -> Int,
 ) {
   var queue = List.filled_by(@accounts.size, deal => {
-    Turn { deal, waiting: wanted(@accounts[deal]) - rows.sum(row => row.counts[deal]) }
+    Turn { deal, waiting: wanted(@accounts[deal]) - rows.sum(row => row.tallies[deal].spots) }
   })
 
   rng.shuffle(edit queue)
   is_one_each = rng.chance(0.5)
-  var has_placed = true
-  while has_placed {
-    has_placed = false
-    for edit turn in queue {
-      while turn.waiting > 0 and @place(edit rows, turn.deal, uses_spacers, edit rng) {
-        turn.waiting -= 1
-        has_placed = true
-        if is_one_each { break }
+  for tier in @tiers {
+    var has_placed = true
+    while has_placed {
+      has_placed = false
+      for edit turn in queue {
+        while turn.waiting > 0 and @place(edit rows, tier, turn.deal, uses_spacers, edit rng) {
+          turn.waiting -= 1
+          has_placed = true
+          if is_one_each { break }
+        }
       }
     }
   }
 }
 
-data Place { rank: (Int, Int, Int), slot: Size, gap: Size, spacer: Size? = none }
-
-// Puts one spot in the surest break that can take it, and returns false if none can.
+// Puts one spot in a break of the tier, and returns false if none can take it.
 fn Problem.place(
   self,
   edit rows: List<Row>,
+  tier: [Size],
   deal: Size,
   uses_spacers: Bool,
   edit rng: Rng,
 ) -> Bool {
-  var best: Place? = none
-  for at, slot in @slots {
-    if rows[at].free < @spot(deal).seconds { continue }
-
-    // Among equally sure breaks it leans toward the one that the spot came from.
-    is_home = rows[at].counts[deal] < slot.booked[deal] and rng.chance(0.75)
-    rank = (@games_for(slot), if is_home { 0 } else { 1 }, rng.below(1000))
-    if best is some(found) and found.rank <= rank { continue }
-    if @find_gap(rows[at], deal) is some(gap) {
-      best = Place { rank, slot: at, gap }
-    } else if uses_spacers
-        and @accounts[deal].spacer is some(spacer)
-        and rows[at].free >= @spot(spacer).seconds + @spot(deal).seconds {
-      // With no gap, the break ends in one of this spot's rivals, so the spacer can follow that.
-      best = Place { rank, slot: at, gap: rows[at].entries.size, spacer }
+  // It leans toward a break that the spot came from.
+  goes_home_first = rng.chance(0.75)
+  first = rng.below(tier.size)
+  for is_first_pass in [true, false] {
+    for step in first..first + tier.size {
+      at = tier[if step < tier.size { step } else { step - tier.size }]
+      slot = @slots[at]
+      edit row = rows[at]
+      if row.free < @spot(deal).seconds { continue }
+      is_home = row.tallies[deal].spots < slot.booked[deal].spots
+      if (goes_home_first and is_home) != is_first_pass { continue }
+      if @add(slot, edit row, deal) or (uses_spacers and @add_with_spacer(slot, edit row, deal)) {
+        return true
+      }
     }
   }
 
-  chosen = best else return false
-  @insert(edit rows[chosen.slot], chosen.gap, Entry { deal })
-  if chosen.spacer is some(spacer) {
-    @insert(edit rows[chosen.slot], chosen.gap, Entry { deal: spacer })
-  }
+  false
+}
 
+fn Problem.add(self, slot: Slot, edit row: Row, deal: Size) -> Bool {
+  gap = @find_gap(slot, row, deal) else return false
+  @insert(edit row, gap, Entry { deal })
   true
 }
 
-// The last position that's beside no rival, and if possible not beside the same spot either.
-fn Problem.find_gap(self, row: Row, deal: Size) -> Size? {
+// With no gap, the break ends in this spot or one of its rivals, so a spacer can follow that.
+fn Problem.add_with_spacer(self, slot: Slot, edit row: Row, deal: Size) -> Bool {
+  gap = row.entries.size
+  for spacer in @accounts[deal].spacers {
+    if row.free < @spot(spacer).seconds + @spot(deal).seconds { break }
+    if not @can_insert(slot, row, gap, spacer) { continue }
+    @insert(edit row, gap, Entry { deal: spacer })
+    if @add(slot, edit row, deal) { return true }
+    @remove(edit row, gap)
+  }
+
+  false
+}
+
+// The last position that the spot can take, and if possible one that isn't beside the same spot.
+fn Problem.find_gap(self, slot: Slot, row: Row, deal: Size) -> Size? {
   var fallback: Size? = none
   gaps = row.entries.size + 1
   for gap in reverse max(gaps - most_gaps, 0)..gaps {
-    if @has_rival_at(row, gap - 1, deal) or @has_rival_at(row, gap, deal) { continue }
-    if row.entries.get(gap - 1)?.deal != deal and row.entries.get(gap)?.deal != deal { return gap }
+    if not @can_insert(slot, row, gap, deal) { continue }
+    if not row.is_beside(gap, deal) { return gap }
     fallback = fallback else gap
   }
 
   fallback
 }
 
+fn Problem.can_insert(self, slot: Slot, row: Row, gap: Size, deal: Size) -> Bool {
+  if @has_rival_at(row, gap - 1, deal) or @has_rival_at(row, gap, deal) { return false }
+  may_double(slot, row, deal) or not row.is_beside(gap, deal)
+}
+
+// A spot may follow itself in a break only as often as it does in the plan.
+fn may_double(slot: Slot, row: Row, deal: Size) -> Bool {
+  row.tallies[deal].doubles < slot.booked[deal].doubles
+}
+
 fn Problem.has_rival_at(self, row: Row, at: Int, deal: Size) -> Bool {
-  row.entries.get(at) is some(entry)
-    and entry.deal != deal
-    and are_rivals(@spot(entry.deal), @spot(deal))
+  row.deal_at(at) is some(other) and other != deal and are_rivals(@spot(other), @spot(deal))
+}
+
+fn Row.deal_at(self, at: Int) -> Size? { @entries.get(at)?.deal }
+
+fn Row.is_beside(self, gap: Size, deal: Size) -> Bool {
+  @deal_at(gap - 1) == deal or @deal_at(gap) == deal
 }
 
 fn Problem.insert(self, edit row: Row, at: Size, entry: Entry) {
+  row.count_double(at, -1)
   row.entries.insert(at, entry)
-  row.counts[entry.deal] += 1
+  row.count_double(at, 1)
+  row.count_double(at + 1, 1)
+  row.tallies[entry.deal].spots += 1
   row.free -= @spot(entry.deal).seconds
+}
+
+fn Problem.remove(self, edit row: Row, at: Size) {
+  row.count_double(at, -1)
+  row.count_double(at + 1, -1)
+  entry = row.entries.remove(at)
+  row.count_double(at, 1)
+  row.tallies[entry.deal].spots -= 1
+  row.free += @spot(entry.deal).seconds
+}
+
+// Adds `change` to the tally if the spot at `at` comes straight after itself.
+fn Row.count_double(edit self, at: Size, change: Int) {
+  if @deal_at(at) is some(deal) and @deal_at(at - 1) == deal { @tallies[deal].doubles += change }
 }

@@ -1,9 +1,15 @@
-import ./fixtures { drawn_plan, fizz, plan_with, pop, volt }
+import ./fixtures { doubles, drawn_plan, fizz, plan_with, pop, volt }
+
+// Whether a proposal may give a break these spots, though a move by hand always could.
+fn spares_advertisers(plan: Plan, lane: Size, lineup: [Spot]) -> Bool {
+  plan.deals.all(deal => doubles(deal, lineup) <= doubles(deal, plan.breaks[lane].lineup))
+}
 
 // The plan would refuse an answer that broke a rule, and that would fail the test.
 fn improved(plan: Plan, aim: Aim) -> Plan {
   var after = plan
   if Problem(plan).improve(plan.lineups(), aim) is some(lineups) { after.rearrange(lineups) }
+  for at, lane in after.breaks { expect spares_advertisers(plan, at, lane.lineup) }
   after
 }
 
@@ -59,11 +65,12 @@ fn worth(plan: Plan, aim: Aim) -> Int {
   )
 }
 
-// Tries every lineup that the plan allows, in the open breaks from `lane` on.
+// Tries every lineup that a proposal could have, in the open breaks from `lane` on.
 fn most_worth(plan: Plan, aim: Aim, lane: Size, lineup: List<Spot> = []) -> Int? {
   if lane == plan.breaks.size { return worth(plan, aim) }
   if plan.breaks[lane].status is not :open { return most_worth(plan, aim, lane + 1) }
 
+  if not spares_advertisers(plan, lane, lineup) { return none }
   var trial = copy plan, lineups = plan.lineups()
   lineups[lane] = lineup
   trial.rearrange(lineups) catch _ { return none }
@@ -118,6 +125,7 @@ test "on crowded plans the search breaks no rule, for any aim" {
       lineups = Problem(plan).improve(plan.lineups(), aim, rounds) else continue
       var after = copy plan
       expect after.rearrange(lineups) succeeds
+      for at, lineup in lineups { expect spares_advertisers(plan, at, lineup) }
     }
   }
 }
