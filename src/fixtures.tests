@@ -5,6 +5,7 @@ import ./deals { Deal }
 import ./endings { Chance, Chances, certain }
 import ./plans { Lineups, Plan }
 import ./spots { Spot }
+import ./terms { Position, Terms }
 
 pub const fizz = Spot { advertiser: "Fizz", sector: "drinks", seconds: 30 }
 pub const pop = Spot { advertiser: "Pop", sector: "drinks", seconds: 15 }
@@ -55,6 +56,28 @@ pub fn drawn_plan(seed: Int) -> Plan {
   plan
 }
 
+// The same plan, in which most advertisers have been given terms, so some spots are off them.
+pub fn with_drawn_terms(take plan: Plan, seed: Int) -> Plan {
+  var rng = random.new(seed)
+  stages: List<Stage> = [:before, :game(1), :game(2), :game(4), :game(5), :after]
+  for at in 0..plan.deals.size {
+    from = rng.below(stages.size)
+    plan.set_terms(at, Terms {
+      from: if rng.chance(0.25) { stages[from] } else { none },
+      until: if rng.chance(0.25) { stages[rng.between(from, stages.size - 1)] } else { none },
+      position: if rng.chance(0.4) { rng.choice(Position.all) } else { none },
+      per_break: if rng.chance(0.4) { rng.between(1, 2) } else { none },
+    })
+  }
+
+  plan
+}
+
+// A test that calls this runs on the plan both as it is and with terms.
+pub fn with_or_without_terms(plan: Plan, seed: Int) -> Plan {
+  if each(false, true) { with_drawn_terms(plan, seed) } else { plan }
+}
+
 // Some of them are 0%.
 pub fn drawn_chances(lengths: Size, edit rng: Rng) -> Chances {
   var chances = List<Chance>()
@@ -78,4 +101,26 @@ fn drawn_deal(advertiser: Str, edit rng: Rng) -> Deal {
 pub fn doubles(deal: Deal, lineup: [Spot]) -> Int {
   runs = lineup.chunks_by(spot => spot.advertiser == deal.spot.advertiser)
   runs.list().sum(run => if run[0].advertiser == deal.spot.advertiser { run.size - 1 } else { 0 })
+}
+
+// How many of an advertiser's spots would be off terms in the break, by the ticket's words.
+pub fn spots_off_terms(deal: Deal, stage: Stage, lineup: [Spot]) -> Int {
+  Terms { from, until, position, per_break } = deal.terms
+  is_outside = not (rank(from else :before) <= rank(stage) <= rank(until else :after))
+  var counted = 0, off_terms = 0
+  for at, spot in lineup {
+    if spot.advertiser != deal.spot.advertiser { continue }
+    is_misplaced = (position == :first and at > 0) or (position == :last and at < lineup.size - 1)
+    if is_outside or is_misplaced or per_break == counted { off_terms += 1 } else { counted += 1 }
+  }
+
+  off_terms
+}
+
+fn rank(stage: Stage) -> Int {
+  match stage {
+    :before => 0
+    :game(number) => number
+    :after => Int.max_value()
+  }
 }

@@ -10,7 +10,7 @@ pub fn find(plan: Plan, rounds: Size = most_rounds) -> List<Proposal> {
   // **A proposal obeys the rules,** whatever the search does.
   claim every proposal in result { plan.allows(proposal.lineups) }
 
-  // **No more playing twice running,** for any advertiser in any break.
+  // **No more spots off terms, or playing twice running,** for any advertiser in any break.
   claim every proposal in result { spares_advertisers(plan, proposal.lineups) }
 
   problem = Problem(plan)
@@ -29,7 +29,8 @@ pub fn find(plan: Plan, rounds: Size = most_rounds) -> List<Proposal> {
 pub spec fn spares_advertisers(plan: Plan, lineups: Lineups) -> Bool {
   lineups.size == plan.breaks.size and every at, lane in plan.breaks {
     every deal in plan.deals {
-      deal.times_doubled(lineups[at]) <= deal.times_doubled(lane.lineup)
+      deal.times_off_terms(lane.stage, lineups[at]) <= deal.times_off_terms(lane.stage, lane.lineup)
+        and deal.times_doubled(lineups[at]) <= deal.times_doubled(lane.lineup)
     }
   }
 }
@@ -44,24 +45,29 @@ fn is_allowed(plan: Plan, lineups: Lineups) -> Bool {
   trial.rearrange(lineups) catch _ { return false }
   for at, lane in plan.breaks {
     for deal in plan.deals {
-      if deal.doubles_in(lineups[at]) > deal.doubles_in(lane.lineup) { return false }
+      if deal.off_terms_in(lane.stage, lineups[at]) > deal.off_terms_in(lane.stage, lane.lineup)
+          or deal.doubles_in(lineups[at]) > deal.doubles_in(lane.lineup) {
+        return false
+      }
     }
   }
 
   true
 }
 
-// Says what each break gains and loses, as in "Trophy +Fizz -2×Pop".
+// Says what each break gains and loses, as in "Opener reordered; Trophy +Fizz -2×Pop".
 pub fn Proposal.describe(self, plan: Plan) -> Text {
   var parts = List<Text>()
   for at, lane in plan.breaks {
+    if @lineups[at] == lane.lineup { continue }
     var gains = Map<Text, Int>()
     for spot in @lineups[at] { gains.increment(spot.advertiser) }
     for spot in lane.lineup { gains.get_or_insert(spot.advertiser, 0) -= 1 }
     gains.retain((_, gain) => gain != 0)
-    if gains.is_empty() { continue }
     moves = gains.map((name, gain) => signed(name, gain)).sorted()
-    parts.push("{lane.name} {moves.join(" ")}")
+    parts.push(
+      if moves.is_empty() { "{lane.name} reordered" } else { "{lane.name} {moves.join(" ")}" }
+    )
   }
 
   parts.join("; ")

@@ -1,7 +1,8 @@
 import ./forecast
-import ./fixtures { doubles, drawn_plan, fizz, plan_with, pop, volt }
+import ./fixtures { doubles, drawn_plan, fizz, plan_with, pop, volt, with_or_without_terms }
 import ./sample
 import ./spots { Spot }
+import ./terms { Terms }
 
 test "when money and promises pull apart, there's a proposal for each" {
   // The 30 seconds that are left can save Fizz's $1,400, or the other two promises.
@@ -65,9 +66,14 @@ fn is_better(then: Losses, now: Losses, aim: Aim) -> Bool {
   (then.refunds, then.missed_showings) < (now.refunds, now.missed_showings)
 }
 
+fn crowded_plan() -> Plan {
+  seed = each(0..300)
+  with_or_without_terms(drawn_plan(seed), seed)
+}
+
 // A large plan gets few rounds, as these do.
 test "each proposal serves its aim better than the plan as it stands, and the one before it" {
-  (plan, rounds) = (drawn_plan(each(0..300)), each(10, 100))
+  (plan, rounds) = (crowded_plan(), each(10, 100))
   now = losses(plan, plan.lineups())
   var previous = copy now
   for proposal in find(plan, rounds) {
@@ -88,7 +94,7 @@ test "keeping more promises isn't measured only against earning more" {
 }
 
 test "a proposal leaves lost breaks as they are, and filling the gaps only adds spots" {
-  plan = drawn_plan(each(0..300))
+  plan = crowded_plan()
   for proposal in find(plan, rounds: 30) {
     for at, lane in plan.breaks {
       if lane.status.is_lost() { expect proposal.lineups[at] == lane.lineup }
@@ -118,7 +124,7 @@ test "two displaced rivals share the last break, if a spare showing of another s
 }
 
 test "a proposal adds no showing beyond a promise that it could do without" {
-  plan = drawn_plan(each(0..300))
+  plan = crowded_plan()
   for proposal in find(plan, rounds: each(10, 100)) {
     var after = copy plan
     after.rearrange(proposal.lineups)
@@ -177,4 +183,36 @@ test "a commercial that already plays twice running may stay so, in that break a
   expect is_allowed(open, [[], [], [], [volt, pop, volt, volt]])
   expect not is_allowed(open, [[volt, volt], [], [], []])
   expect not is_allowed(open, [[], [], [], [pop, pop]])
+}
+
+test "with terms, the demo's proposals still earn nearly all that they can" {
+  var plan = sample.plan()
+  plan.set_terms(2, Terms { position: :first })
+  plan.set_terms(4, Terms { from: :game(1), until: :game(5) })
+  plan.set_terms(5, Terms { per_break: 1 })
+  expect forecast.outlook(plan).expected_earnings == 420_125
+  expect best_earnings(plan) is some(best) and best >= 720_000
+}
+
+test "filling the gaps adds a showing for one that's off terms, and leaves that where it is" {
+  var plan = plan_with([[fizz, volt, pop], [], [], [fizz]])
+  plan.set_terms(2, Terms { position: :first })
+  expect find(plan).map(proposal => (proposal.aim, proposal.lineups))
+    == [(:fill_gaps, [[fizz, volt, pop], [], [], [volt, fizz]])]
+}
+
+test "an answer that leaves more of an advertiser's spots off terms in a break isn't offered" {
+  var plan = plan_with([[pop, volt], [], [], [volt]])
+  plan.set_terms(2, Terms { position: :first })
+  expect is_allowed(plan, [[volt, pop, volt], [], [], [volt, fizz]])
+  expect not is_allowed(plan, [[volt, pop], [], [], [fizz, volt]])
+  expect not is_allowed(plan, [[pop, volt], [], [], [volt, fizz, volt]])
+}
+
+test "a showing that's given away has to be on terms too" {
+  var plan = plan_with([[fizz, volt], [fizz], [pop], []])
+  plan.air(0)
+  plan.set_length(3, 3)
+  plan.set_terms(2, each(Terms { until: :game(5) }, Terms { position: :last }))
+  expect find(plan).all(proposal => not proposal.lineups[3].has(volt))
 }

@@ -1,11 +1,13 @@
 // Looks for a better arrangement of the open breaks, by repeatedly taking some spots out and
 // placing whatever is waiting. The plan checks its answer like any other move.
 import random { Rng }
+import ./breaks { Stage }
 import ./deals { Deal }
 import ./endings { Ending }
 import ./forecast
 import ./plans { Lineups, Plan }
 import ./spots { Spot, are_rivals }
+import ./terms { Position }
 
 pub table Aim   | title: Str           | moves_others: Bool {
   fill_gaps     | "fill the gaps"      | false
@@ -20,14 +22,17 @@ pub const most_rounds = 10_000
 // A real break has fewer gaps than this. Trying all of a huge one's would take quadratic time.
 const most_gaps = 50
 
-// What a break holds of one deal. `doubles` is how often its spot comes straight after itself.
-data Tally { spots: Size = 0, doubles: Size = 0 }
+// What a break holds of one deal: its spots, those that count toward the promise, and how often one
+// comes straight after another.
+data Tally { spots: Size = 0, counted: Size = 0, doubles: Size = 0 }
+
+fn Tally.off_terms(self) -> Int { @spots - @counted }
 
 // An open break, with the shortest match that's still possible and has it. Here a spot is the index
 // of its deal, and `booked` is the plan's tally of each.
-data Slot { lane: Size, games_needed: Int, seconds: Int, booked: List<Tally> }
+data Slot { lane: Size, stage: Stage, games_needed: Int, seconds: Int, booked: List<Tally> }
 
-// `needed` and `booked` count spots in open breaks: enough for the promise, and in the plan now.
+// `needed` and `booked` count showings in open breaks: enough for the promise, and in the plan now.
 // `spacers` can part its spot from a rival or from itself, and the shortest comes first.
 data Account { deal: Deal, aired: Size, needed: Int, booked: Int, spacers: List<Size> }
 
@@ -47,11 +52,15 @@ pub fn Problem.new(plan: Plan) -> Problem {
     if lane.status is not :open { continue }
     games_needed = max(lane.stage.games_needed(), plan.endings.fewest)
     booked = plan.deals.map(deal => {
-      Tally { spots: deal.spots_in(lane.lineup), doubles: deal.doubles_in(lane.lineup) }
+      Tally {
+        spots: deal.spots_in(lane.lineup),
+        counted: deal.counted_in(lane.stage, lane.lineup),
+        doubles: deal.doubles_in(lane.lineup),
+      }
     })
 
     tiers[games_needed - plan.endings.fewest].push(slots.size)
-    slots.push(Slot { lane: at, games_needed, seconds: lane.seconds, booked })
+    slots.push(Slot { lane: at, stage: lane.stage, games_needed, seconds: lane.seconds, booked })
   }
 
   tiers.retain(tier => not tier.is_empty())
@@ -60,7 +69,7 @@ pub fn Problem.new(plan: Plan) -> Problem {
   var accounts = List<Account>()
   for at, deal in plan.deals {
     aired = forecast.aired(plan, deal)
-    booked = slots.sum(slot => slot.booked[at].spots)
+    booked = slots.sum(slot => slot.booked[at].counted)
     spacers =
       by_length.filter(other => other != at and not are_rivals(plan.deals[other].spot, deal.spot))
     accounts.push(Account { deal, aired, needed: deal.promised - aired, booked, spacers })
@@ -70,6 +79,8 @@ pub fn Problem.new(plan: Plan) -> Problem {
 }
 
 fn Problem.spot(self, deal: Size) -> read Spot { @accounts[deal].deal.spot }
+
+fn Problem.position(self, deal: Size) -> Position? { @accounts[deal].deal.terms.position }
 
 data Entry { deal: Size, is_pinned: Bool = false }
 
@@ -102,6 +113,13 @@ pub fn Problem.improve(self, start: Lineups, aim: Aim, rounds: Size = most_round
     // A spacer may be a showing that nobody pays for, so the first half of the rounds do without.
     uses_spacers = 2 * round > all_rounds and rng.chance(0.5)
     var rows = copy best
+
+    // Only this can bring back a spot that's off terms, if there was no need to take it out.
+    if rng.chance(0.25) {
+      at = rng.below(rows.size)
+      rows[at] = standing[at]
+    }
+
     @take_some_out(edit rows, edit rng)
     @place_waiting(edit rows, edit rng, uses_spacers, account => account.needed)
     @place_waiting(edit rows, edit rng, uses_spacers: false, account => account.booked)
@@ -119,18 +137,18 @@ fn Problem.rows_of(self, lineups: Lineups, is_pinned: Bool) -> List<Row> {
     for at, spot in lineups[slot.lane] {
       deal = @accounts.find_where(account => account.deal.spot == spot)
         else panic("every spot has a deal")
-      @insert(edit row, at, Entry { deal, is_pinned })
+      @insert(slot, edit row, at, Entry { deal, is_pinned })
     }
 
     row
   })
 }
 
-// A break that ends up with the spots that it had keeps their order too.
+// A break that ends up with the spots that it had keeps their order too, unless more of them count.
 fn Problem.lineups_of(self, rows: [Row]) -> Lineups {
   var lineups = @current
   for at, slot in @slots {
-    if rows[at].tallies.map(tally => tally.spots) != slot.booked.map(tally => tally.spots) {
+    if changes(slot, rows[at]) > 0 {
       lineups[slot.lane] = rows[at].entries.map(entry => copy @spot(entry.deal))
     }
   }
@@ -141,7 +159,7 @@ fn Problem.lineups_of(self, rows: [Row]) -> Lineups {
 fn Problem.showings(self, rows: [Row], deal: Size, games: Int) -> Size {
   var shown = @accounts[deal].aired
   for at, slot in @slots {
-    if slot.games_needed <= games { shown += rows[at].tallies[deal].spots }
+    if slot.games_needed <= games { shown += rows[at].tallies[deal].counted }
   }
 
   shown
@@ -157,14 +175,25 @@ fn Problem.score(self, rows: [Row], aim: Aim) -> Score {
       score.cost.refunds += i128(account.deal.refund(shown)) * ending.weight
       score.cost.missed_showings += account.deal.promised - shown
     }
+  }
 
-    for at, slot in @slots {
-      score.changes += (rows[at].tallies[deal].spots - slot.booked[deal].spots).abs()
-      score.repeats += rows[at].tallies[deal].spots.pow(2)
-    }
+  for at, slot in @slots {
+    score.changes += changes(slot, rows[at])
+    score.repeats += rows[at].tallies.sum(tally => tally.spots * tally.spots)
   }
 
   score
+}
+
+// The spots that a break has gained or lost, or that a new order has brought on terms.
+fn changes(slot: Slot, row: Row) -> Int {
+  var total = 0
+  for deal, tally in row.tallies {
+    booked = slot.booked[deal]
+    total += max((tally.spots - booked.spots).abs(), (tally.counted - booked.counted).abs())
+  }
+
+  total
 }
 
 // Thins out a few breaks, or a few advertisers across all the breaks.
@@ -187,7 +216,7 @@ fn Problem.take_some_out(self, edit rows: List<Row>, edit rng: Rng) {
 fn Problem.take_spares_out(self, edit rows: List<Row>) {
   for deal, account in @accounts {
     for at, slot in reverse @slots {
-      spares = rows.sum(row => row.tallies[deal].spots) - max(account.needed, account.booked)
+      spares = rows.sum(row => row.tallies[deal].counted) - max(account.needed, account.booked)
       if spares <= 0 { break }
       surplus = @showings(rows, deal, slot.games_needed) - account.deal.promised
       @remove_where(slot, edit rows[at], limit: min(spares, surplus), other => other == deal)
@@ -213,7 +242,7 @@ fn Problem.remove_where(
       if would_double and not may_double(slot, row, before) { continue }
     }
 
-    @remove(edit row, at)
+    @remove(slot, edit row, at)
     removed += 1
   }
 }
@@ -231,7 +260,7 @@ fn Problem.place_waiting(
   wanted: fn(Account) -> Int,
 ) {
   var queue = List.filled_by(@accounts.size, deal => {
-    Turn { deal, waiting: wanted(@accounts[deal]) - rows.sum(row => row.tallies[deal].spots) }
+    Turn { deal, waiting: wanted(@accounts[deal]) - rows.sum(row => row.tallies[deal].counted) }
   })
 
   rng.shuffle(edit queue)
@@ -251,7 +280,7 @@ fn Problem.place_waiting(
   }
 }
 
-// Puts one spot in a break of the tier, and returns false if none can take it.
+// Puts one spot where it counts in a break of the tier, and returns false if none can take it.
 fn Problem.place(
   self,
   edit rows: List<Row>,
@@ -269,8 +298,9 @@ fn Problem.place(
       slot = @slots[at]
       edit row = rows[at]
       if row.free < @spot(deal).seconds { continue }
-      is_home = row.tallies[deal].spots < slot.booked[deal].spots
+      is_home = row.tallies[deal].counted < slot.booked[deal].counted
       if (goes_home_first and is_home) != is_first_pass { continue }
+      if not @has_opening(slot, row, deal) { continue }
       if @add(slot, edit row, deal) or (uses_spacers and @add_with_spacer(slot, edit row, deal)) {
         return true
       }
@@ -280,31 +310,51 @@ fn Problem.place(
   false
 }
 
+// Whether the terms let one more of the deal's spots count in the break.
+fn Problem.has_opening(self, slot: Slot, row: Row, deal: Size) -> Bool {
+  gap = @usual_gap(row, deal)
+  @would_count(slot, row, gap, deal) and not @would_displace(row, gap)
+}
+
+// The front of the break for a spot that has to be first, and otherwise as late as it may go.
+fn Problem.usual_gap(self, row: Row, deal: Size) -> Size {
+  size = row.entries.size
+  match @position(deal) {
+    some(:first) => 0
+    some(:last) => size
+    none => if @would_displace(row, size) { size - 1 } else { size }
+  }
+}
+
 fn Problem.add(self, slot: Slot, edit row: Row, deal: Size) -> Bool {
   gap = @find_gap(slot, row, deal) else return false
-  @insert(edit row, gap, Entry { deal })
+  @insert(slot, edit row, gap, Entry { deal })
   true
 }
 
-// With no gap, the break ends in this spot or one of its rivals, so a spacer can follow that.
+// With no gap, the spot would be beside itself or a rival, so a spacer goes there first. One that
+// has a Position couldn't keep it, and a spacer may be off terms only if the plan's is.
 fn Problem.add_with_spacer(self, slot: Slot, edit row: Row, deal: Size) -> Bool {
-  gap = row.entries.size
+  gap = @usual_gap(row, deal)
   for spacer in @accounts[deal].spacers {
     if row.free < @spot(spacer).seconds + @spot(deal).seconds { break }
-    if not @can_insert(slot, row, gap, spacer) { continue }
-    @insert(edit row, gap, Entry { deal: spacer })
+    is_on_terms = @position(spacer) is none and @would_count(slot, row, gap, spacer)
+    may_be_off_terms = row.tallies[spacer].off_terms() < slot.booked[spacer].off_terms()
+    if not (is_on_terms or may_be_off_terms) or not @can_insert(slot, row, gap, spacer) { continue }
+    @insert(slot, edit row, gap, Entry { deal: spacer })
     if @add(slot, edit row, deal) { return true }
-    @remove(edit row, gap)
+    @remove(slot, edit row, gap)
   }
 
   false
 }
 
-// The last position that the spot can take, and if possible one that isn't beside the same spot.
+// The last position where the spot would count, and if possible one that isn't beside itself.
 fn Problem.find_gap(self, slot: Slot, row: Row, deal: Size) -> Size? {
   var fallback: Size? = none
-  gaps = row.entries.size + 1
-  for gap in reverse max(gaps - most_gaps, 0)..gaps {
+  latest = @usual_gap(row, deal)
+  for gap in reverse max(latest + 1 - most_gaps, 0)..latest + 1 {
+    if not @would_count(slot, row, gap, deal) { break }
     if not @can_insert(slot, row, gap, deal) { continue }
     if not row.is_beside(gap, deal) { return gap }
     fallback = fallback else gap
@@ -313,9 +363,23 @@ fn Problem.find_gap(self, slot: Slot, row: Row, deal: Size) -> Size? {
   fallback
 }
 
+fn Problem.would_count(self, slot: Slot, row: Row, gap: Size, deal: Size) -> Bool {
+  counted = row.tallies[deal].counted
+  @accounts[deal].deal.terms.breach(slot.stage, gap, row.entries.size + 1, counted) is none
+}
+
+// Whether a spot in this gap would take the Position that another counts by.
+fn Problem.would_displace(self, row: Row, gap: Size) -> Bool {
+  (gap == 0 and @holds(row, 0, :first)) or (gap == row.entries.size and @holds(row, gap - 1, :last))
+}
+
+fn Problem.holds(self, row: Row, at: Int, position: Position) -> Bool {
+  row.deal_at(at) is some(deal) and @position(deal) == position and row.tallies[deal].counted > 0
+}
+
 fn Problem.can_insert(self, slot: Slot, row: Row, gap: Size, deal: Size) -> Bool {
   if @has_rival_at(row, gap - 1, deal) or @has_rival_at(row, gap, deal) { return false }
-  may_double(slot, row, deal) or not row.is_beside(gap, deal)
+  not @would_displace(row, gap) and (may_double(slot, row, deal) or not row.is_beside(gap, deal))
 }
 
 // A spot may follow itself in a break only as often as it does in the plan.
@@ -333,22 +397,34 @@ fn Row.is_beside(self, gap: Size, deal: Size) -> Bool {
   @deal_at(gap - 1) == deal or @deal_at(gap) == deal
 }
 
-fn Problem.insert(self, edit row: Row, at: Size, entry: Entry) {
+fn Problem.insert(self, slot: Slot, edit row: Row, at: Size, entry: Entry) {
   row.count_double(at, -1)
   row.entries.insert(at, entry)
   row.count_double(at, 1)
   row.count_double(at + 1, 1)
   row.tallies[entry.deal].spots += 1
   row.free -= @spot(entry.deal).seconds
+  @recount(slot, edit row, [entry.deal, row.deal_at(at - 1), row.deal_at(at + 1)])
 }
 
-fn Problem.remove(self, edit row: Row, at: Size) {
+fn Problem.remove(self, slot: Slot, edit row: Row, at: Size) {
   row.count_double(at, -1)
   row.count_double(at + 1, -1)
   entry = row.entries.remove(at)
   row.count_double(at, 1)
   row.tallies[entry.deal].spots -= 1
   row.free += @spot(entry.deal).seconds
+  @recount(slot, edit row, [entry.deal, row.deal_at(at - 1), row.deal_at(at)])
+}
+
+// A spot that comes or goes can change whether its neighbors are first or last.
+fn Problem.recount(self, slot: Slot, edit row: Row, affected: [Size?]) {
+  for wanted in affected {
+    deal = wanted else continue
+    (has_first, has_last) = (row.deal_at(0) == deal, row.deal_at(row.entries.size - 1) == deal)
+    edit tally = row.tallies[deal]
+    tally.counted = @accounts[deal].deal.terms.counted(slot.stage, tally.spots, has_first, has_last)
+  }
 }
 
 // Adds `change` to the tally if the spot at `at` comes straight after itself.

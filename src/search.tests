@@ -1,8 +1,14 @@
-import ./fixtures { doubles, drawn_plan, fizz, plan_with, pop, volt }
+import ./fixtures {
+  doubles, drawn_plan, fizz, plan_with, pop, spots_off_terms, volt, with_or_without_terms,
+}
 
 // Whether a proposal may give a break these spots, though a move by hand always could.
 fn spares_advertisers(plan: Plan, lane: Size, lineup: [Spot]) -> Bool {
-  plan.deals.all(deal => doubles(deal, lineup) <= doubles(deal, plan.breaks[lane].lineup))
+  (stage, now) = (plan.breaks[lane].stage, plan.breaks[lane].lineup)
+  plan.deals.all(deal => {
+    spots_off_terms(deal, stage, lineup) <= spots_off_terms(deal, stage, now)
+      and doubles(deal, lineup) <= doubles(deal, now)
+  })
 }
 
 // The plan would refuse an answer that broke a rule, and that would fail the test.
@@ -53,7 +59,7 @@ fn small_plan(seed: Int) -> Plan {
 
   plan.lose(rng.between(1, 3))
   if rng.chance(0.5) { plan.air(0) }
-  plan
+  with_or_without_terms(plan, seed)
 }
 
 // The expected earnings, or the promises that are kept, weighted by chance.
@@ -119,7 +125,8 @@ test "filling the gaps keeps the other spots in their breaks and their order" {
 // Proposals leave out an answer that breaks a rule, so only this test would show it. A search
 // that's cut short returns arrangements that a longer one would have passed over.
 test "on crowded plans the search breaks no rule, for any aim" {
-  plan = drawn_plan(each(0..300))
+  seed = each(0..300)
+  plan = with_or_without_terms(drawn_plan(seed), seed)
   for aim in Aim.all {
     for rounds in [1, 3, 30] {
       lineups = Problem(plan).improve(plan.lineups(), aim, rounds) else continue

@@ -812,3 +812,23 @@ test "the question before airing names the advertisers that are off terms there"
   _ = desk.select_spot(0, 0)
   expect desk.press(each("a", "la")).contains("Off terms: Pop, Acorn")
 }
+
+test "a proposal can reorder a break, but only the scheduler can play a commercial twice running" {
+  var desk = Desk(Plan.new())
+  _ = desk.press("bOpener\r60\rbefore\r")
+  for name in ["Ace", "Bee"] { _ = desk.press("n{name}\r\r30\r1\r1,000\r\r  ") }
+
+  _ = desk.give("Ace", position: "first")
+  expect desk.state.plan().breaks[0].lineup.map(spot => spot.advertiser) == ["Bee", "Ace"]
+  expect desk.earnings() == "$1,000"
+  expect desk.press("p").contains("Opener reordered") and desk.earnings() == "$2,000"
+
+  _ = desk.press("\r")
+  _ = desk.select_advertiser("Bee")
+  _ = desk.press("D")
+  _ = desk.give("Ace")
+  _ = desk.retype(3, "2")
+  expect desk.press("p").contains("Found no place") and desk.state.mode is :browsing
+  _ = desk.drop_last()
+  expect desk.promise("Ace").contains("safe")
+}
