@@ -34,7 +34,14 @@ data Slot { lane: Size, stage: Stage, games_needed: Int, seconds: Int, booked: L
 
 // `needed` and `booked` count showings in open breaks: enough for the promise, and in the plan now.
 // `spacers` can part its spot from a rival or from itself, and the shortest comes first.
-data Account { deal: Deal, aired: Size, needed: Int, booked: Int, spacers: List<Size> }
+data Account {
+  deal: Deal,
+  aired: Size,
+  needed: Int,
+  booked: Int,
+  is_rival: List<Bool>,
+  spacers: List<Size>,
+}
 
 // `tiers` groups the slots that are equally sure to come, with the surest first.
 pub type Problem {
@@ -70,9 +77,9 @@ pub fn Problem.new(plan: Plan) -> Problem {
   for at, deal in plan.deals {
     aired = forecast.aired(plan, deal)
     booked = slots.sum(slot => slot.booked[at].counted)
-    spacers =
-      by_length.filter(other => other != at and not are_rivals(plan.deals[other].spot, deal.spot))
-    accounts.push(Account { deal, aired, needed: deal.promised - aired, booked, spacers })
+    is_rival = plan.deals.map(other => are_rivals(other.spot, deal.spot))
+    spacers = by_length.filter(other => other != at and not is_rival[other])
+    accounts.push(Account { deal, aired, needed: deal.promised - aired, booked, is_rival, spacers })
   }
 
   Problem { slots, tiers, accounts, endings, current: plan.lineups() }
@@ -236,10 +243,13 @@ fn Problem.remove_where(
     if removed >= limit { return }
     entry = copy row.entries[at]
     if entry.is_pinned or not is_chosen(entry.deal) { continue }
-    if row.deal_at(at - 1) is some(before) {
-      if @has_rival_at(row, at + 1, before) { continue }
-      would_double = before != entry.deal and row.deal_at(at + 1) == before
-      if would_double and not may_double(slot, row, before) { continue }
+
+    // Its neighbors would meet, unless one of them is the same commercial.
+    if row.deal_at(at - 1) is some(before)
+        and before != entry.deal
+        and row.deal_at(at + 1) != entry.deal
+        and not @can_adjoin(slot, row, at + 1, before) {
+      continue
     }
 
     @remove(slot, edit row, at)
@@ -332,18 +342,28 @@ fn Problem.add(self, slot: Slot, edit row: Row, deal: Size) -> Bool {
   true
 }
 
-// With no gap, the spot would be beside itself or a rival, so a spacer goes there first. One that
-// has a Position couldn't keep it, and a spacer may be off terms only if the plan's is.
+// With no gap, the spot would be beside itself or a rival, so it goes in with a spacer. That may be
+// off terms only in place of one that the plan has off terms here.
 fn Problem.add_with_spacer(self, slot: Slot, edit row: Row, deal: Size) -> Bool {
   gap = @usual_gap(row, deal)
   for spacer in @accounts[deal].spacers {
     if row.free < @spot(spacer).seconds + @spot(deal).seconds { break }
     is_on_terms = @position(spacer) is none and @would_count(slot, row, gap, spacer)
     may_be_off_terms = row.tallies[spacer].off_terms() < slot.booked[spacer].off_terms()
-    if not (is_on_terms or may_be_off_terms) or not @can_insert(slot, row, gap, spacer) { continue }
-    @insert(slot, edit row, gap, Entry { deal: spacer })
-    if @add(slot, edit row, deal) { return true }
-    @remove(slot, edit row, gap)
+    if not (is_on_terms or may_be_off_terms) { continue }
+
+    // A spot that has a Position stays on the outside of the pair.
+    leads = match @position(deal) {
+      some(position) => position is :first
+      none => @can_adjoin(slot, row, gap - 1, deal)
+    }
+
+    (front, back) = if leads { (deal, spacer) } else { (spacer, deal) }
+    if @can_adjoin(slot, row, gap - 1, front) and @can_adjoin(slot, row, gap, back) {
+      @insert(slot, edit row, gap, Entry { deal: back })
+      @insert(slot, edit row, gap, Entry { deal: front })
+      return true
+    }
   }
 
   false
@@ -355,8 +375,12 @@ fn Problem.find_gap(self, slot: Slot, row: Row, deal: Size) -> Size? {
   latest = @usual_gap(row, deal)
   for gap in reverse max(latest + 1 - most_gaps, 0)..latest + 1 {
     if not @would_count(slot, row, gap, deal) { break }
-    if not @can_insert(slot, row, gap, deal) { continue }
-    if not row.is_beside(gap, deal) { return gap }
+    if @would_displace(row, gap) { continue }
+    if not (@can_adjoin(slot, row, gap - 1, deal) and @can_adjoin(slot, row, gap, deal)) {
+      continue
+    }
+
+    if row.deal_at(gap - 1) != deal and row.deal_at(gap) != deal { return gap }
     fallback = fallback else gap
   }
 
@@ -377,25 +401,15 @@ fn Problem.holds(self, row: Row, at: Int, position: Position) -> Bool {
   row.deal_at(at) is some(deal) and @position(deal) == position and row.tallies[deal].counted > 0
 }
 
-fn Problem.can_insert(self, slot: Slot, row: Row, gap: Size, deal: Size) -> Bool {
-  if @has_rival_at(row, gap - 1, deal) or @has_rival_at(row, gap, deal) { return false }
-  not @would_displace(row, gap) and (may_double(slot, row, deal) or not row.is_beside(gap, deal))
-}
-
-// A spot may follow itself in a break only as often as it does in the plan.
-fn may_double(slot: Slot, row: Row, deal: Size) -> Bool {
-  row.tallies[deal].doubles < slot.booked[deal].doubles
-}
-
-fn Problem.has_rival_at(self, row: Row, at: Int, deal: Size) -> Bool {
-  row.deal_at(at) is some(other) and other != deal and are_rivals(@spot(other), @spot(deal))
+// Whether the deal's spot may come to be next to the one at `at`. It may follow itself in a break
+// only as often as it does in the plan.
+fn Problem.can_adjoin(self, slot: Slot, row: Row, at: Int, deal: Size) -> Bool {
+  other = row.deal_at(at) else return true
+  if other == deal { return row.tallies[deal].doubles < slot.booked[deal].doubles }
+  not @accounts[deal].is_rival[other]
 }
 
 fn Row.deal_at(self, at: Int) -> Size? { @entries.get(at)?.deal }
-
-fn Row.is_beside(self, gap: Size, deal: Size) -> Bool {
-  @deal_at(gap - 1) == deal or @deal_at(gap) == deal
-}
 
 fn Problem.insert(self, slot: Slot, edit row: Row, at: Size, entry: Entry) {
   row.count_double(at, -1)
