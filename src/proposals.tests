@@ -3,7 +3,7 @@ import ./fixtures { doubles, drawn_plan, fizz, plan_with, pop, volt, with_or_wit
 import ./sample
 import ./spots { Spot }
 import ./terms { Terms }
-import ./deals
+import ./deals { Deal }
 
 test "when money and promises pull apart, there's a proposal for each" {
   // The 30 seconds that are left can save Fizz's $1,400, or the other two promises.
@@ -221,7 +221,7 @@ test "a showing that's given away has to be on terms too" {
 test "a spot and its spacer can go in together, where neither could go alone" {
   amp = Spot { advertiser: "Amp", sector: "cars", seconds: 15 }
   var plan = plan_with([[], [], [], []])
-  plan.add_deal(deals.Deal { spot: amp, promised: 1, price: 1, terms: Terms { position: :last } })
+  plan.add_deal(Deal { spot: amp, promised: 1, price: 1, terms: Terms { position: :last } })
   plan.set_terms(0, Terms { position: :first })
   plan.edit_break(3, "Trophy", 75)
   plan.rearrange([[fizz], [], [], [fizz, amp]])

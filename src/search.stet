@@ -177,7 +177,7 @@ fn Problem.score(self, rows: [Row], aim: Aim) -> Score {
   for deal, account in @accounts {
     for ending in @endings {
       shown = @showings(rows, deal, ending.games)
-      if shown >= account.deal.promised { continue }
+      if shown >= account.deal.promised { break }  // A longer match has no fewer.
       if aim is :keep_promises { score.cost.broken_promises += ending.weight }
       score.cost.refunds += i128(account.deal.refund(shown)) * ending.weight
       score.cost.missed_showings += account.deal.promised - shown
@@ -276,16 +276,18 @@ fn Problem.place_waiting(
   rng.shuffle(edit queue)
   is_one_each = rng.chance(0.5)
   for tier in @tiers {
-    var has_placed = true
-    while has_placed {
-      has_placed = false
-      for edit turn in queue {
-        while turn.waiting > 0 and @place(edit rows, tier, turn.deal, uses_spacers, edit rng) {
-          turn.waiting -= 1
-          has_placed = true
-          if is_one_each { break }
-        }
+    // The turns end once every advertiser has had one since the last spot was placed.
+    var at = 0, turns_left = queue.size
+    while turns_left > 0 {
+      edit turn = queue[at]
+      turns_left -= 1
+      while turn.waiting > 0 and @place(edit rows, tier, turn.deal, uses_spacers, edit rng) {
+        turn.waiting -= 1
+        turns_left = @accounts.size
+        if is_one_each { break }
       }
+
+      at = (at + 1) % @accounts.size
     }
   }
 }
@@ -300,34 +302,36 @@ fn Problem.place(
   edit rng: Rng,
 ) -> Bool {
   // It leans toward a break that the spot came from.
-  goes_home_first = rng.chance(0.75)
+  if rng.chance(0.75) {
+    for at in tier {
+      is_home = rows[at].tallies[deal].counted < @slots[at].booked[deal].counted
+      if is_home and @add(@slots[at], edit rows[at], deal, uses_spacers) { return true }
+    }
+  }
+
   first = rng.below(tier.size)
-  for is_first_pass in [true, false] {
-    for step in first..first + tier.size {
-      at = tier[if step < tier.size { step } else { step - tier.size }]
-      slot = @slots[at]
-      edit row = rows[at]
-      if row.free < @spot(deal).seconds { continue }
-      is_home = row.tallies[deal].counted < slot.booked[deal].counted
-      if (goes_home_first and is_home) != is_first_pass { continue }
-      if not @has_opening(slot, row, deal) { continue }
-      if @add(slot, edit row, deal) or (uses_spacers and @add_with_spacer(slot, edit row, deal)) {
-        return true
-      }
+  for part in [tier[first..], tier[..first]] {
+    for at in part {
+      if @add(@slots[at], edit rows[at], deal, uses_spacers) { return true }
     }
   }
 
   false
 }
 
-// Whether the terms let one more of the deal's spots count in the break.
-fn Problem.has_opening(self, slot: Slot, row: Row, deal: Size) -> Bool {
-  gap = @usual_gap(row, deal)
-  @would_count(slot, row, gap, deal) and not @would_displace(row, gap)
+fn Problem.add(self, slot: Slot, edit row: Row, deal: Size, uses_spacers: Bool) -> Bool {
+  if row.free < @spot(deal).seconds { return false }
+  latest = @latest_gap(row, deal)
+  if @would_displace(row, latest) or not @would_count(slot, row, latest, deal) { return false }
+
+  gap = @find_gap(slot, row, deal, latest)
+    else return uses_spacers and @add_with_spacer(slot, edit row, deal, latest)
+  @insert(slot, edit row, gap, Entry { deal })
+  true
 }
 
 // The front of the break for a spot that has to be first, and otherwise as late as it may go.
-fn Problem.usual_gap(self, row: Row, deal: Size) -> Size {
+fn Problem.latest_gap(self, row: Row, deal: Size) -> Size {
   size = row.entries.size
   match @position(deal) {
     some(:first) => 0
@@ -336,16 +340,9 @@ fn Problem.usual_gap(self, row: Row, deal: Size) -> Size {
   }
 }
 
-fn Problem.add(self, slot: Slot, edit row: Row, deal: Size) -> Bool {
-  gap = @find_gap(slot, row, deal) else return false
-  @insert(slot, edit row, gap, Entry { deal })
-  true
-}
-
 // With no gap, the spot would be beside itself or a rival, so it goes in with a spacer. That may be
 // off terms only in place of one that the plan has off terms here.
-fn Problem.add_with_spacer(self, slot: Slot, edit row: Row, deal: Size) -> Bool {
-  gap = @usual_gap(row, deal)
+fn Problem.add_with_spacer(self, slot: Slot, edit row: Row, deal: Size, gap: Size) -> Bool {
   for spacer in @accounts[deal].spacers {
     if row.free < @spot(spacer).seconds + @spot(deal).seconds { break }
     is_on_terms = @position(spacer) is none and @would_count(slot, row, gap, spacer)
@@ -370,11 +367,10 @@ fn Problem.add_with_spacer(self, slot: Slot, edit row: Row, deal: Size) -> Bool 
 }
 
 // The last position where the spot would count, and if possible one that isn't beside itself.
-fn Problem.find_gap(self, slot: Slot, row: Row, deal: Size) -> Size? {
+fn Problem.find_gap(self, slot: Slot, row: Row, deal: Size, latest: Size) -> Size? {
   var fallback: Size? = none
-  latest = @usual_gap(row, deal)
-  for gap in reverse max(latest + 1 - most_gaps, 0)..latest + 1 {
-    if not @would_count(slot, row, gap, deal) { break }
+  earliest = if @position(deal) is none { max(latest + 1 - most_gaps, 0) } else { latest }
+  for gap in reverse earliest..latest + 1 {
     if @would_displace(row, gap) { continue }
     if not (@can_adjoin(slot, row, gap - 1, deal) and @can_adjoin(slot, row, gap, deal)) {
       continue

@@ -5,11 +5,13 @@ import net
 import settings
 import tasks
 import extra/tui
+import /src/breaks { Stage }
 import /src/deals { Deal, max_dollars, max_showings }
 import /src/plans { Plan }
 import /src/sample
 import /src/spots { Spot, max_seconds }
 import /src/storage
+import /src/terms { Terms }
 
 // Plays the program's output on `screen`, which is a terminal emulator, until that shows `text`.
 fn wait_for(terminal: net.Conn, edit screen: tui.Pane, text: Str) {
@@ -20,7 +22,7 @@ fn wait_for(terminal: net.Conn, edit screen: tui.Pane, text: Str) {
 }
 
 // Opens the event, types each step's keys and waits for its text, and then quits.
-fn play(steps: List<(Text, Text)>) {
+fn play(steps: List<(Text, Text)>, step_limit: Duration? = none) {
   program = settings.program("PROGRAM") else panic("PROGRAM isn't set")
   options = exec.Start {
     input: :terminal,
@@ -35,8 +37,11 @@ fn play(steps: List<(Text, Text)>) {
   var screen = tui.Pane.new(80, 24, 0)
   wait_for(terminal, edit screen, "Expected earnings")
   for (keys, text) in steps {
+    start = Clock.monotonic()
     terminal.add(keys.bytes)
     wait_for(terminal, edit screen, text)
+    took = Clock.monotonic() - start
+    if step_limit is some(limit) and took > limit { panic("{text} took {took} to show") }
   }
 
   terminal.add("q".bytes)
@@ -83,8 +88,39 @@ fn largest_numbers() {
   play([("p", "Proposal 1 of"), ("\r", "all keys"), ("", "Expected earnings $80,000,000,000,000")])
 }
 
+fn terms_with_a_restart() {
+  start_event(sample.plan())
+  play([("\x1b[Ct1\r5\r\r\r", "More spots off terms for Acorn.")])
+  play([("", "Expected earnings $563,875"), ("\x1b[C", "Off terms: too early for From 1")])
+}
+
+// There are 24 advertisers that all have terms, and 26 breaks.
+fn prompt_proposals() {
+  var plan = Plan.new()
+  for at in 0..26 {
+    stage: Stage = if at < 2 { :before } else if at < 22 { :game((at + 2) / 4) } else { :after }
+    plan.add_break("Break {at}", stage, 60 + 30 * (at % 3), near: at)
+  }
+
+  kinds: List<Terms> = [
+    Terms { from: :game(1), until: :game(5) },
+    Terms { position: :first },
+    Terms { from: :game(3), per_break: 1 },
+    Terms { until: :game(4), position: :last },
+  ]
+  for at in 0..24 {
+    spot = Spot { advertiser: "Ad {at}", sector: "sector {at % 7}", seconds: 15 + 15 * (at % 3) }
+    plan.add_deal(Deal { spot, promised: 2 + at % 5, price: 1000 * (5 + at), terms: kinds[at % 4] })
+  }
+
+  start_event(plan)
+  play([("p", "Proposal 1 of"), ("\r", "all keys")], step_limit: 1s)
+}
+
 fn main() {
   sweep_with_a_restart()
   corrections_with_a_restart()
+  terms_with_a_restart()
+  prompt_proposals()
   largest_numbers()
 }
