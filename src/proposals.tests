@@ -125,8 +125,15 @@ test "two displaced rivals share the last break, if a spare showing of another s
 }
 
 test "a proposal adds no showing beyond a promise that it could do without" {
-  plan = crowded_plan()
-  for proposal in find(plan, rounds: each(10, 100)) {
+  expect_no_needless_showing(crowded_plan(), rounds: each(10, 100))
+}
+
+test "a spacer is taken back when the spare showing that it parted is" {
+  expect_no_needless_showing(drawn_plan(1609), rounds: 10)
+}
+
+fn expect_no_needless_showing(plan: Plan, rounds: Size) {
+  for proposal in find(plan, rounds) {
     var after = copy plan
     after.rearrange(proposal.lineups)
     for deal in plan.deals {

@@ -219,15 +219,22 @@ fn Problem.take_some_out(self, edit rows: List<Row>, edit rng: Rng) {
   }
 }
 
-// Takes back the added showings that neither count toward a promise nor part two other spots.
+// Takes back the added showings that neither count toward a promise nor part two other spots. Once
+// one has gone, the spacer beside it may have nothing left to part.
 fn Problem.take_spares_out(self, edit rows: List<Row>) {
-  for deal, account in @accounts {
-    for at, slot in reverse @slots {
-      spares = rows.sum(row => row.tallies[deal].counted) - max(account.needed, account.booked)
-      if spares <= 0 { break }
-      surplus = @showings(rows, deal, slot.games_needed) - account.deal.promised
-      @remove_where(slot, edit rows[at], limit: min(spares, surplus), other => other == deal)
+  loop {
+    before = rows.sum(row => row.entries.size)
+    for deal, account in @accounts {
+      for at, slot in reverse @slots {
+        spares = rows.sum(row => row.tallies[deal].counted) - max(account.needed, account.booked)
+        if spares <= 0 { break }
+        if rows[at].tallies[deal].spots == 0 { continue }
+        surplus = @showings(rows, deal, slot.games_needed) - account.deal.promised
+        @remove_where(slot, edit rows[at], limit: min(spares, surplus), other => other == deal)
+      }
     }
+
+    if rows.sum(row => row.entries.size) == before { return }
   }
 }
 
@@ -273,9 +280,10 @@ fn Problem.place_waiting(
     Turn { deal, waiting: wanted(@accounts[deal]) - rows.sum(row => row.tallies[deal].counted) }
   })
 
-  rng.shuffle(edit queue)
   is_one_each = rng.chance(0.5)
   for tier in @tiers {
+    rng.shuffle(edit queue)
+
     // The turns end once every advertiser has had one since the last spot was placed.
     var at = 0, turns_left = queue.size
     while turns_left > 0 {

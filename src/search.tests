@@ -110,6 +110,12 @@ test "where rivals could share a break, it still does as well as trying everythi
   expect worth(improved(plan, aim), aim) == most_worth(plan, aim, 0)
 }
 
+// The best has two of Fizz in the last break, and two of Pop in the one that's less sure.
+test "the advertiser that fills the surest breaks needn't have first pick of the others" {
+  plan = roomy_plan(602)
+  expect worth(improved(plan, :earn_more), :earn_more) == most_worth(plan, :earn_more, 0)
+}
+
 test "filling the gaps keeps the other spots in their breaks and their order" {
   plan = small_plan(each(0..60))
   for at, lane in improved(plan, :fill_gaps).breaks {
