@@ -51,7 +51,7 @@ pub fn draw(edit frame: Frame, state: App) {
     ])
 
     selected: Size? = if is_selected { state.position } else { none }
-    marks = marks_of(plan, lane, lineup)
+    marks = marks_of(plan, lane, lineup, is_proposal: state.mode is :choosing(_, _))
     frame.put_frame(track_start, row, track(plan, lane, lineup, marks, selected, scale))
     free = lane.seconds - lineup.sum(spot => spot.seconds)
     frame.put(
@@ -85,15 +85,21 @@ table Mark  | edge: Str {
   off_terms | "!"
 }
 
-fn marks_of(plan: Plan, lane: Break, lineup: [Spot]) -> List<Mark> {
+fn marks_of(plan: Plan, lane: Break, lineup: [Spot], is_proposal: Bool) -> List<Mark> {
   var booked = Map<Text, Int>()
   for spot in lane.lineup { booked.increment(spot.advertiser) }
 
   breaches = plan.breaches(lane.stage, lineup)
+
+  // A proposal adds no spot that's off terms, so those are the plan's own, wherever they come.
+  for at, spot in lineup {
+    if is_proposal and breaches[at] is not none { booked.get_or_insert(spot.advertiser, 0) -= 1 }
+  }
+
   var marks = List<Mark>()
   for at, spot in lineup {
     edit unmatched = booked.get_or_insert(spot.advertiser, 0)
-    unmatched -= 1
+    if not is_proposal or breaches[at] is none { unmatched -= 1 }
     is_off_terms = breaches[at] is not none and not lane.status.is_lost()
     marks.push(if is_off_terms { :off_terms } else if unmatched < 0 { :new } else { :unmarked })
   }

@@ -832,3 +832,12 @@ test "a proposal can reorder a break, but only the scheduler can play a commerci
   _ = desk.drop_last()
   expect desk.promise("Ace").contains("safe")
 }
+
+test "a proposal's new spot has the +, even ahead of one of its own that's off terms" {
+  var plan = plan_with([[fizz], [], [], [pop, volt]])
+  plan.air(0)
+  plan.set_length(3, 3)
+  plan.edit_deal(0, Deal { ..plan.deals[0], promised: 1 })
+  plan.set_terms(2, Terms { position: :first })
+  expect line_with(Desk(plan).press("p"), "After").contains("+Volt 15 ▏Pop 15 !Volt 15")
+}
