@@ -45,12 +45,13 @@ pub fn confirm_air(edit state: App) {
   })
 }
 
-const glossary: List<(Text, Text)> = [
+pub const glossary: List<(Text, Text)> = [
   ("Arrows Tab", "select a spot, a break or an advertiser"),
   ("Space", "pick up or drop a spot; on an advertiser, take a new one"),
   ("x", "take the spot out of its break"),
   ("b  n", "add a break, or a new advertiser"),
   ("e  D", "edit or delete the selected break or advertiser"),
+  ("t", "enter the advertiser's terms: which showings it pays for"),
   ("c", "enter the chance of each match length"),
   ("a  l", "mark the break aired, or lost (l again brings it back)"),
   ("g  o", "the match goes on to another game, or is over"),
@@ -62,6 +63,10 @@ const glossary: List<(Text, Text)> = [
   ("Odds Refund", "the chance of keeping the promise, and the expected refund"),
   ("3g 4g 5g", "showings if the match lasts that many games"),
   ("safe  short", "kept under every ending still possible, or under none"),
+  ("From Until", "terms: the first and last game whose breaks count"),
+  ("Position", "terms: only the first, or the last, spot in a break counts"),
+  ("Per break", "terms: the most showings that count in one break"),
+  ("!", "off terms: the spot airs, but counts toward no promise"),
 ]
 
 pub fn help(edit state: App) {

@@ -9,6 +9,7 @@ import /src/sample
 import /src/spots { Spot }
 import /src/storage
 import /src/terms { Terms }
+import ./dialogs
 
 with Fs, Disk, FileInfo, FileControl = FakeDisk.new()
 
@@ -189,6 +190,12 @@ test "? lists the keys" {
   var desk = Desk(Plan.new())
   expect desk.press("?").contains("enter the chance of each match length")
   expect not desk.press(escape).contains("Keys and columns")
+}
+
+test "all of the help fits on the screen" {
+  screen = Desk(sample.plan()).press("?")
+  for (term, meaning) in dialogs.glossary { expect screen.contains(term.pad_end(13) + meaning) }
+  expect screen.contains("close") and screen.contains("off terms")
 }
 
 test "no run of keys crashes the screen or disturbs what has aired" (seed: u16) {
