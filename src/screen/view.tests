@@ -3,7 +3,10 @@ import io
 import random
 import system { FakeDisk }
 import /src/deals { Deal }
-import /src/fixtures { drawn_chances, drawn_plan, fizz, plan_with, pop, volt }
+import /src/fixtures {
+  drawn_chances, drawn_plan, fizz, plan_with, pop, spots_off_terms, volt, with_drawn_terms,
+  with_or_without_terms,
+}
 import /src/log
 import /src/sample
 import /src/spots { Spot }
@@ -305,7 +308,8 @@ test "the endings on the screen are those that the keys have left possible" {
 }
 
 test "however the match ends, the final log bears out what the screen foretold" {
-  start = drawn_plan(each(0..40))
+  seed = each(0..40)
+  start = with_or_without_terms(drawn_plan(seed), seed)
   foretold = Desk(start, (160, 30)).press("")
   endings = endings_on(foretold)
   var is_ever_refunded = false
@@ -321,7 +325,13 @@ test "however the match ends, the final log bears out what the screen foretold" 
     expect record.starts_with("FINAL LOG") and row_of(record, "Total").last() == earnings
     for deal in start.deals {
       name = deal.spot.advertiser
-      seen = record.lines().count(line => line.contains(" {name} (") and not line.contains("-"))
+      aired = record.lines().filter(line => line.contains(" {name} (") and not line.contains("-"))
+      seen = aired.count(line => not line.contains("off terms"))
+      off_terms = desk.state.plan().breaks.sum(lane => {
+        if lane.status is :aired { spots_off_terms(deal, lane.stage, lane.lineup) } else { 0 }
+      })
+
+      expect aired.size - seen == off_terms and row_of(record, name)[3] == "{off_terms}"
       refund = if seen < deal.promised {
         (deal.promised - seen) * deal.price + deal.penalty
       } else {
@@ -344,7 +354,8 @@ test "however the match ends, the final log bears out what the screen foretold" 
 }
 
 test "on crowded plans, p shows each proposal, and Enter makes the one that's shown" {
-  start = drawn_plan(each(0..12))
+  seed = each(0..12)
+  start = with_or_without_terms(drawn_plan(seed), seed)
   var desk = Desk(start, (160, 30))
   _ = desk.press("p")
   :choosing(offered, _) = copy desk.state.mode else {
@@ -847,4 +858,15 @@ test "a proposal's new spot has the +, even ahead of one of its own that's off t
   plan.edit_deal(0, Deal { ..plan.deals[0], promised: 1 })
   plan.set_terms(2, Terms { position: :first })
   expect line_with(Desk(plan).press("p"), "After").contains("+Volt 15 ▏Pop 15 !Volt 15")
+}
+
+test "each break that isn't lost has as many marks as spots that are off terms" {
+  seed = each(0..60)
+  plan = with_drawn_terms(drawn_plan(seed), seed)
+  screen = Desk(plan, (each(80, 160), 30)).press("")
+  for lane in plan.breaks {
+    off_terms = plan.deals.sum(deal => spots_off_terms(deal, lane.stage, lane.lineup))
+    expect line_with(screen, lane.name).count("!")
+      == if lane.status.is_lost() { 0 } else { off_terms }
+  }
 }
