@@ -1,7 +1,7 @@
 // What an advertiser was promised, and what it costs to let them down.
 import ./breaks { Stage }
 import ./spots { Spot }
-import ./terms { Terms }
+import ./terms { Breach, Terms }
 
 // These are far beyond any real deal, and keep totals from overflowing.
 pub const max_dollars = 1_000_000_000
@@ -30,6 +30,14 @@ pub fn Deal.covers(self, spot: Spot, has_aired: Bool) -> Bool {
 pub fn Deal.counted_in(self, stage: Stage, lineup: [Spot]) -> Size {
   claim result == @times_counted(stage, lineup, lineup.size)
 
+  // **No more than was bought,** and with no terms, every spot counts.
+  claim if @terms.per_break is some(limit) { result <= limit }
+  claim if @terms.position is not none { result <= 1 }
+  claim if @terms == Terms {} {
+    result == lineup.count(spot => spot.advertiser == @spot.advertiser)
+  }
+
+  proof counted_so_far(self, stage, lineup, lineup.size)
   spots = @spots_in(lineup)
   if spots == 0 { return 0 }
   has_first = lineup[0].advertiser == @spot.advertiser
@@ -45,6 +53,28 @@ pub fn Deal.off_terms_in(self, stage: Stage, lineup: [Spot]) -> Size {
 
 pub fn Deal.spots_in(self, lineup: [Spot]) -> Size {
   lineup.count(spot => spot.advertiser == @spot.advertiser)
+}
+
+// Fills in why each of its spots is off terms, and leaves the other advertisers' as they are.
+pub fn Deal.find_breaches(self, stage: Stage, lineup: [Spot], edit found: [Breach?]) {
+  require found.size == lineup.size
+
+  claim every at, spot in lineup {
+    if spot.advertiser == @spot.advertiser {
+      (found[at] is none) == @counts_at(stage, lineup, at)
+    } else {
+      found[at] == (old found)[at]
+    }
+  }
+
+  var counted = 0
+  for at, spot in lineup {
+    invariant counted == @times_counted(stage, lineup, at)
+
+    if spot.advertiser != @spot.advertiser { continue }
+    found[at] = @terms.breach(stage, at, lineup.size, counted)
+    if found[at] is none { counted += 1 }
+  }
 }
 
 // How often its spot comes straight after itself.
@@ -77,6 +107,40 @@ pub spec fn Deal.times_counted(self, stage: Stage, lineup: [Spot], end: Int) -> 
   is_counted = lineup[end - 1].advertiser == @spot.advertiser
     and @terms.are_met(stage, end - 1, lineup.size, earlier)
   if is_counted { earlier + 1 } else { earlier }
+}
+
+pub spec fn Deal.counts_at(self, stage: Stage, lineup: [Spot], at: Int) -> Bool {
+  @terms.are_met(stage, at, lineup.size, @times_counted(stage, lineup, at))
+}
+
+// Going through the spots one by one comes to the same as `Terms.counted` does at a stroke.
+proof fn counted_so_far(deal: Deal, stage: Stage, lineup: [Spot], end: Size) {
+  require end <= lineup.size
+
+  claim deal.times_counted(stage, lineup, end) == deal.terms.counted(
+    stage,
+    lineup[..end].count(spot => spot.advertiser == deal.spot.advertiser),
+    end > 0 and lineup[0].advertiser == deal.spot.advertiser,
+    end > 0 and end == lineup.size and lineup[end - 1].advertiser == deal.spot.advertiser,
+  )
+
+  if end > 0 { counted_so_far(deal, stage, lineup, end - 1) }
+}
+
+// So `x` never has anything to warn about.
+pub proof fn taking_out_puts_none_off_terms(
+  deal: Deal,
+  stage: Stage,
+  lineup: List<Spot>,
+  at: Size,
+) {
+  require at < lineup.size
+
+  rest = lineup[..at] + lineup[at + 1..]
+  claim deal.times_off_terms(stage, rest) <= deal.times_off_terms(stage, lineup)
+
+  counted_so_far(deal, stage, lineup, lineup.size)
+  counted_so_far(deal, stage, rest, rest.size)
 }
 
 pub spec fn Deal.times_off_terms(self, stage: Stage, lineup: [Spot]) -> Int {

@@ -265,20 +265,21 @@ pub fn Plan.breaches(self, stage: Stage, lineup: [Spot]) -> List<Breach?> {
   claim every deal in @deals {
     every at, spot in lineup {
       spot.advertiser != deal.spot.advertiser
-        or (result[at] is none)
-          == deal.terms.are_met(stage, at, lineup.size, deal.times_counted(stage, lineup, at))
+        or (result[at] is none) == deal.counts_at(stage, lineup, at)
     }
   }
 
   var found = List<Breach?>.filled(lineup.size, none)
-  for deal in @deals {
-    if deal.terms == Terms {} { continue }
-    var counted = 0
-    for at, spot in lineup {
-      if spot.advertiser != deal.spot.advertiser { continue }
-      found[at] = deal.terms.breach(stage, at, lineup.size, counted)
-      if found[at] is none { counted += 1 }
+  for index, deal in @deals {
+    invariant found.size == lineup.size
+    invariant every other, signed in @deals {
+      every at, spot in lineup {
+        spot.advertiser != signed.spot.advertiser
+          or (found[at] is none) == (other >= index or signed.counts_at(stage, lineup, at))
+      }
     }
+
+    if deal.terms != Terms {} { deal.find_breaches(stage, lineup, edit found) }
   }
 
   found
