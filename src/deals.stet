@@ -140,7 +140,6 @@ pub proof fn taking_out_puts_none_off_terms(
   claim deal.times_off_terms(stage, rest) <= deal.times_off_terms(stage, lineup)
 
   counted_so_far(deal, stage, lineup, lineup.size)
-  counted_so_far(deal, stage, rest, rest.size)
 }
 
 pub spec fn Deal.times_off_terms(self, stage: Stage, lineup: [Spot]) -> Int {

@@ -271,7 +271,6 @@ pub fn Plan.breaches(self, stage: Stage, lineup: [Spot]) -> List<Breach?> {
 
   var found = List<Breach?>.filled(lineup.size, none)
   for index, deal in @deals {
-    invariant found.size == lineup.size
     invariant every other, signed in @deals {
       every at, spot in lineup {
         spot.advertiser != signed.spot.advertiser
