@@ -32,12 +32,14 @@ pub fn form(edit state: App, title: Str) {
 pub fn confirm_air(edit state: App) {
   lane = state.selected_break() else panic("only a selected break can be aired")
   ui.dialog("air", "Has {lane.name} aired?", () => {
+    // This comes first, where a long list of spots can't push it out of sight.
+    off_terms = state.plan().deals.filter(deal => deal.off_terms_in(lane.stage, lane.lineup) > 0)
+    if not off_terms.is_empty() {
+      ui.text("Off terms: {off_terms.map(deal => deal.spot.advertiser).join(", ")}", style: bad)
+    }
+
     names = lane.lineup.map(spot => spot.advertiser).join(", ")
     ui.text(if names.is_empty() { "It has no spots." } else { names })
-    off_terms = state.plan().deals
-      .filter(deal => deal.off_terms_in(lane.stage, lane.lineup) > 0)
-      .map(deal => copy deal.spot.advertiser)
-    if not off_terms.is_empty() { ui.text("Off terms: {off_terms.join(", ")}", style: bad) }
     ui.label("This can't be undone.", style: muted)
     if ui.is_pressed(:char('y'), help: "yes") { state.air() }
     if ui.is_pressed(:char('n'), help: "no") or ui.is_pressed(:escape) { state.browse() }

@@ -870,3 +870,11 @@ test "each break that isn't lost has as many marks as spots that are off terms" 
       == if lane.status.is_lost() { 0 } else { off_terms }
   }
 }
+
+test "the question before airing names who's off terms, however many spots the break has" {
+  var plan = plan_with([[], [], [], []])
+  plan.set_terms(2, Terms { per_break: 1 })
+  plan.edit_break(0, "Opener", 9000)
+  plan.rearrange([List.filled(600, volt), [], [], []])
+  expect Desk(plan).press("a").contains("Off terms: Volt")
+}
