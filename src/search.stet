@@ -219,49 +219,54 @@ fn Problem.take_some_out(self, edit rows: List<Row>, edit rng: Rng) {
   }
 }
 
-// Takes back the added showings that neither count toward a promise nor part two other spots. Once
-// one has gone, the spacer beside it may have nothing left to part.
+// Takes back the added showings that neither count toward a promise nor part two other spots.
 fn Problem.take_spares_out(self, edit rows: List<Row>) {
-  loop {
-    before = rows.sum(row => row.entries.size)
-    for deal, account in @accounts {
-      for at, slot in reverse @slots {
-        spares = rows.sum(row => row.tallies[deal].counted) - max(account.needed, account.booked)
-        if spares <= 0 { break }
-        if rows[at].tallies[deal].spots == 0 { continue }
-        surplus = @showings(rows, deal, slot.games_needed) - account.deal.promised
-        @remove_where(slot, edit rows[at], limit: min(spares, surplus), other => other == deal)
+  var spares = List.filled_by(@accounts.size, deal => {
+    rows.sum(row => row.tallies[deal].counted) - max(@accounts[deal].needed, @accounts[deal].booked)
+  })
+
+  for at, slot in reverse @slots {
+    if spares.all(count => count <= 0) { return }
+    var limits = List.filled_by(@accounts.size, deal => {
+      tally = rows[at].tallies[deal]
+      if spares[deal] <= 0 or tally.spots == 0 or tally.off_terms() > 0 { return 0 }
+      min(spares[deal], @showings(rows, deal, slot.games_needed) - @accounts[deal].deal.promised)
+    })
+
+    edit row = rows[at]
+    var end = row.entries.size
+    while end > 0 {
+      deal = copy row.entries[end - 1].deal
+      if limits[deal] > 0 and @can_remove(slot, row, end - 1) {
+        @remove(slot, edit row, end - 1)
+        limits[deal] -= 1
+        spares[deal] -= 1
+
+        // The spot that followed gets another look, since it may have nothing left to part.
+        end = min(end, row.entries.size)
+      } else {
+        end -= 1
       }
     }
-
-    if rows.sum(row => row.entries.size) == before { return }
   }
 }
 
-fn Problem.remove_where(
-  self,
-  slot: Slot,
-  edit row: Row,
-  limit: Int = Int.max_value(),
-  is_chosen: fn(Size) -> Bool,
-) {
-  var removed = 0
+fn Problem.remove_where(self, slot: Slot, edit row: Row, is_chosen: fn(Size) -> Bool) {
   for at in reverse 0..row.entries.size {
-    if removed >= limit { return }
-    entry = copy row.entries[at]
-    if entry.is_pinned or not is_chosen(entry.deal) { continue }
-
-    // Its neighbors would meet, unless one of them is the same commercial.
-    if row.deal_at(at - 1) is some(before)
-        and before != entry.deal
-        and row.deal_at(at + 1) != entry.deal
-        and not @can_adjoin(slot, row, at + 1, before) {
-      continue
+    if is_chosen(row.entries[at].deal) and @can_remove(slot, row, at) {
+      @remove(slot, edit row, at)
     }
-
-    @remove(slot, edit row, at)
-    removed += 1
   }
+}
+
+// Its neighbors would meet, which is nothing new if one of them is the same commercial.
+fn Problem.can_remove(self, slot: Slot, row: Row, at: Size) -> Bool {
+  entry = row.entries[at]
+  if entry.is_pinned { return false }
+  before = row.deal_at(at - 1) else return true
+  before == entry.deal
+    or row.deal_at(at + 1) == entry.deal
+    or @can_adjoin(slot, row, at + 1, before)
 }
 
 data Turn { deal: Size, waiting: Int }
