@@ -31,6 +31,7 @@ To see a sweep in the demo, press `a` `y` five times to air the first five break
 | `x` | Take a spot out of its break |
 | `b`, `n` | Add a break, or an advertiser |
 | `e`, `D` | Edit or delete the selected break or advertiser |
+| `t` | Enter the terms of the selected advertiser, or of the one whose spot is selected |
 | `c` | Enter the chance of each match length, for a best-of-five or any other odd number |
 | `a`, `l` | Mark a break aired, or lost. `l` again brings it back, and `a` works on a lost break too, even after later ones have aired |
 | `g`, `o` | Say that the match goes on to another game (as at 1–1), or is over. Correcting that, or the best-of, brings back the breaks that it lost |
@@ -39,6 +40,22 @@ To see a sweep in the demo, press `a` `y` five times to air the first five break
 | `u`, `?`, `q` | Undo, explain the keys and columns, quit |
 
 Rivals are advertisers in one sector, and sectors are matched by their spelling. As you type one, capitals are ignored and a run of spaces counts as one, but one that's already saved stays as it is until you change it. The program doesn't guess at spellings, so "drink" and "drinks" aren't rivals. It gives a notice when you type a sector that no other advertiser has, but not when a slip matches another advertiser's sector, as the same slip made twice does.
+
+## Terms
+
+An advertiser may pay only for some showings. `t` opens its four terms, and a blank one sets no condition.
+
+| Term | Which showings count |
+|-|-|
+| From, Until | Those in the breaks from one to the other, both included. Each is a game's number, "before" or "after", so 1 to 5 leaves out the breaks before and after the match |
+| Position | Only the "first" spot in a break, or only the "last". A spot that's alone is both |
+| Per break | At most this many in one break, from 1 to 10,000. The earliest count |
+
+Any other spot is *off terms*. It takes up time, meets or parts rivals and airs, but it counts toward no promise, so every figure leaves it out. It has a `!` unless its break is lost, and selecting it gives the reason. Selecting an advertiser shows its terms. They can be changed at any time, and the present terms judge the spots that have aired too.
+
+No move of yours is refused because of terms, but you're told who would have more spots off them as you carry a spot or change the terms, and who's off them before a break airs. The log gives the reason beside each such spot that aired, and counts them under Off terms and not under Aired.
+
+Proposals go by the showings that count. In no break does one leave an advertiser with more spots off terms, or playing twice running more often, than it has now. "Fill the gaps" only adds spots, and the others may also move or bump them, or reorder a break.
 
 ## What's proved
 
@@ -50,16 +67,22 @@ The breaks
 - A break that hasn't aired, open or lost, can be aired exactly when every earlier one is marked and an ending that's left has its game. It airs with the spots that it holds.
 - Undo brings back the plan from before the last change, and is refused only if there's none, or if that would alter an aired break.
 
+The terms
+- A spot counts exactly when its break is within From and Until, it's in its Position, and fewer than Per break of its advertiser's earlier spots there count. With no terms, every spot counts. The verdicts, odds, refunds and earnings below, and the log's Aired, go by the spots that count and no others. The log's Off terms is the rest of those that aired.
+- A reason for being off terms is found for exactly the spots that don't count. Which reason it is, and drawing the `!`, are only tested.
+- A change of terms sets the terms that it was given, and leaves every break as it was. An advertiser's `e` form keeps its terms.
+- Taking a spot out of a break leaves no advertiser with more spots off terms there.
+
 The endings
 - Airing a game's break rules out just the matches that are too short to have that game. `g` and `o` leave just the lengths that they name. New chances rule nothing in or out, unless they're for another best-of, which starts with all its lengths. No other change touches the endings, not even losing a break.
 - No break is open if a later one has aired, or if its game can't be played. `g`, `o` and `c` bring back exactly the breaks that were lost only because their game was ruled out, if it's possible again and no later break has aired. They move no spot, and never bring back a break that was marked lost with `l`. No edit changes whether a break is lost, or why.
-- A promise is judged safe (or already kept) exactly when enough of its spots are in aired breaks or open ones that will come, under every ending that's left. It's short exactly when that's so under none.
+- A promise is judged safe (or already kept) exactly when enough of its spots that count are in aired breaks or open ones that will come, under every ending that's left. It's short exactly when that's so under none.
 - A safe promise stays safe as breaks air and the endings narrow. Marking a break lost, bringing an ending back or editing the plan can still put it at risk.
 
 The figures
 - A promise's odds come to "100%" exactly when it's safe or kept, and "0%" exactly when it's short. The refund risk comes to "0%" exactly when every promise is safe or kept, apart from any with no price and no penalty. Otherwise each is its endings' exact share of the chances that are left.
 - A refund is the price of each missed showing, plus the penalty once. The expected refunds are the average over the endings that are left, by their chances and to the nearest dollar. The earnings, expected or under one ending, are what was sold less the refunds.
-- The log's refunds follow the same rule, counting the spots that aired. Once no break is open they equal the forecast's, so a promise that's still safe is refunded nothing.
+- The log's refunds follow the same rule, counting the spots that aired on terms. Once no break is open they equal the forecast's, so a promise that's still safe is refunded nothing.
 
 Adding, editing or deleting a break or an advertiser, bringing a break back, and `c`, `g` and `o` are proved to break none of these rules. Apart from a change of sector, it's only tested that they're accepted when they should be, and that an addition, edit or deletion does what you asked.
 
@@ -67,13 +90,14 @@ The proofs stop at the keys and at the screen. Which change a key makes, reading
 
 ## What's checked as it runs
 
-- Each proposal is tried against the rules of a move before it's offered, and is left out if it breaks one. It's proved that none skips that check, that getting or stepping through proposals changes nothing, and that accepting one makes the arrangement that was offered.
-- plan.json is tested as it's read. It's refused if a break overruns or has rivals together, a spot matches no deal, two advertisers share a name, or its endings disagree with its breaks.
+- Each proposal is tried against the rules of a move before it's offered, and is left out if it breaks one, or if in any break it leaves an advertiser with more spots off terms or playing twice running more often. It's proved that none skips that check, that getting or stepping through proposals changes nothing, and that accepting one makes the arrangement that was offered.
+- plan.json is tested as it's read. It's refused if a break overruns or has rivals together, a spot matches no deal, two advertisers share a name, a From comes after its Until, or its endings disagree with its breaks.
 
 ## What's only tested
 
-- The search behind proposals. On 300 drawn plans, of up to eight advertisers, it breaks no rule, each proposal serves its aim better than the plan does, and "fill the gaps" only adds spots. For earnings and for promises, it matches trying every arrangement on 120 plans of three advertisers, but it can miss the best one.
+- The search behind proposals. On 300 drawn plans, of up to eight advertisers, with terms and without, it breaks no rule, each proposal serves its aim better than the plan does, and "fill the gaps" only adds spots. For earnings and for promises, it matches trying every arrangement on 120 plans of three advertisers, with terms and without, but it can miss the best one. It's timed on one plan of 24 advertisers with terms and 26 breaks, where it has to answer within a second.
 - Tidying a typed sector, the notice about one that no other advertiser has, and the notice of how many breaks are back.
+- Reading typed terms, and naming the advertisers that are off terms in the status line, a notice or the question before airing.
 - The screen, the keys and the forms. Drawn events are played through the keys to each of their endings, and the final log is held against what the screen foretold.
 - The chance shown beside each break and each ending, and the count of spots that are waiting.
-- Saving: a plan reads back as it was, one from an earlier version keeps its sectors and its lost breaks, a change is saved at once, a crash leaves the old plan or the new one, a failed save is shown and retried, and a second copy of the program is kept out of the folder. When you quit, or a signal stops the program, the plan ends up saved or printed, even if plan.json was removed or replaced meanwhile.
+- Saving: a plan reads back as it was, one from an earlier version keeps its sectors and its lost breaks and has no terms, a change is saved at once, a crash leaves the old plan or the new one, a failed save is shown and retried, and a second copy of the program is kept out of the folder. When you quit, or a signal stops the program, the plan ends up saved or printed, even if plan.json was removed or replaced meanwhile.
