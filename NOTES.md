@@ -1,7 +1,7 @@
 # Notes
 
 ## Open questions
-None.
+- What should `X` do with an off-terms spot that parts two rivals? The ticket has it go, but rule 2 forbids that. In the demo, give Acorn the Position "first": without it, Fizz and Pop would meet in Walk-on. For now `X` leaves one such spot between the rivals, clears the rest, and says what it left.
 
 ## Rules that must always hold
 1. The spots in a break never add up to more than its length, in whole seconds.
@@ -17,6 +17,8 @@ None.
 11. A showing that's off its terms never counts toward a promise: on the screen, in a proposal or in the log.
 12. In no break does a proposal leave an advertiser with more spots off terms, or straight after its own spot more often, than it has now. That goes for showings that are given away too.
 13. Changing terms never moves a spot, and no move by hand is refused because of terms.
+14. `X` never takes out a spot that counts, so no advertiser has fewer showings under any ending.
+15. One `u` puts back all that `X` took out.
 
 ## Other rules
 - Rivals are different advertisers in one sector, and one with no sector has none. Spots in neighboring breaks aren't back to back.
@@ -44,6 +46,9 @@ None.
 - "More spots off terms", while a spot is carried or in a notice, compares an advertiser's totals over the breaks that aren't lost. So moving a spot from one place that's off terms to another names nobody. Taking a spot out never puts another off terms, so `x` has nobody to name.
 - A spot in a lost break has no `!` and no reason, but the question before airing that break names those that are off terms in it.
 - A spot can't be taken out if that would bring two rivals together.
+- `X` clears each open break in two steps. First the spots go that are outside From and Until, or over Per break. Then, from front to back, each goes that's still out of its Position when its turn comes. The rest keep their order.
+- Where those two steps would leave rivals together, `X` keeps one of the spots that were between them: the shortest that's a rival of neither, and the earliest of equals. It keeps its `!`, and the notice names it and its break.
+- The notice after `X` counts the spots taken out, and names their advertisers once each, in the table's order. If none was taken out, there's no change for `u` to take back. `X` does nothing while a spot is carried or a proposal is shown.
 - A lost break keeps its spots as a record. They can be moved out, and none can be moved in.
 - The rules apply in a lost break. So a spot that parts two rivals there can't be moved out, and a lost break that's full keeps its advertisers' spots from being lengthened.
 - A refusal for rivals names them, and the break where they'd meet.
