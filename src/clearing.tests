@@ -1,6 +1,8 @@
+import random
 import ./breaks { Stage }
 import ./deals { Deal }
 import ./fixtures { drawn_plan, fizz, plan_with, pop, volt, with_drawn_terms }
+import ./forecast
 import ./terms { Terms }
 
 test "a spot stays if taking others out puts it in its Position" {
@@ -33,6 +35,30 @@ test "only the open breaks are cleared" {
   expect lineups(plan) == [[volt], [volt], [volt], []]
 }
 
+test "a spot that parts two rivals stays, and the others still go" {
+  var plan = plan_with([[fizz, volt, pop], [volt, pop, volt, pop], [], [pop, volt, volt, pop]])
+  plan.set_terms(2, Terms { until: :before })
+  expect lineups(plan) == [[fizz, volt, pop], [pop, pop], [], [pop, pop]]
+}
+
+test "a spot needn't stay to part rivals if one of them goes too" {
+  var plan = plan_with([[fizz, volt, pop], [], [], []])
+  plan.set_terms(1, Terms { position: :first })
+  plan.set_terms(2, Terms { until: :before })
+  expect lineups(plan) == [[fizz], [], [], []]
+}
+
+test "of the spots between two rivals, only the shortest that's a rival of neither stays" {
+  cola = Spot { advertiser: "Cola", sector: "drinks", seconds: 1 }
+  mint = Spot { advertiser: "Mint", sector: "", seconds: each(14, 15) }
+  var plan = plan_with([[], [], [], []])
+  plan.edit_break(0, "Opener", 120)
+  for spot in [cola, mint] { plan.add_deal(Deal { spot, promised: 1, price: 1 }) }
+  for at in 2..5 { plan.set_terms(at, Terms { until: :before }) }
+  plan.rearrange([[fizz, volt, cola, mint, pop], [], [], []])
+  expect lineups(plan)[0] == [fizz, if mint.seconds < 15 { mint } else { volt }, pop]
+}
+
 fn terms_of(signed: [Deal], spot: Spot) -> Terms {
   signed.first_where(deal => deal.spot == spot)?.terms else panic("every spot has a deal")
 }
@@ -60,13 +86,63 @@ fn left_by_two_steps(signed: [Deal], stage: Stage, lineup: [Spot]) -> List<Int> 
   left
 }
 
-test "each open break is cleared as the two steps would clear it" {
-  seed = each(0..300)
-  plan = with_drawn_terms(drawn_plan(seed), seed)
-  after = lineups(plan)
-  for at, lane in plan.breaks {
-    if lane.status is not :open { continue }
-    left = left_by_two_steps(plan.deals, lane.stage, lane.lineup)
-    expect after[at] == left.map(index => copy lane.lineup[index])
+// A break of up to ten spots, of two pairs of rivals and one that has none, with drawn terms.
+fn crowded_plan(seed: Int) -> Plan {
+  var plan = plan_with([[], [], [], []]), rng = random.new(seed)
+  for (advertiser, sector) in [("Roamer", "cars"), ("Mint", "")] {
+    spot = Spot { advertiser, sector, seconds: rng.between(14, 16) }
+    plan.add_deal(Deal { spot, promised: 1, price: 1 })
   }
+
+  plan.edit_break(1, "Fourth", 300)
+  for _ in 0..10 {
+    var longer = plan.lineups()
+    longer[1].push(plan.deals[rng.below(5)].spot)
+    plan.rearrange(longer) catch _ {}
+  }
+
+  plan
+}
+
+test "each open break is cleared by the two steps, but for one spot wherever rivals would meet" {
+  var spacers = 0
+  for seed in 0..300 {
+    for start in [drawn_plan(seed), crowded_plan(seed)] {
+      plan = with_drawn_terms(start, seed)
+      after = lineups(plan)
+      for at, lane in plan.breaks {
+        if lane.status is not :open { continue }
+        left = left_by_two_steps(plan.deals, lane.stage, lane.lineup)
+        var expected = List<Spot>()
+        for turn, index in left {
+          spot = lane.lineup[index]
+          if turn > 0 and are_rivals(lane.lineup[left[turn - 1]], spot) {
+            between = lane.lineup[left[turn - 1]..index].sorted_by(other => other.seconds)
+            expected.push(between.filter(other => other.sector != spot.sector)[0])
+            spacers += 1
+          }
+
+          expected.push(spot)
+        }
+
+        expect after[at] == expected
+      }
+    }
+  }
+
+  expect spacers >= 50
+}
+
+test "what's cleared obeys the rules, costs no showing, and has nothing more to clear" {
+  seed = each(0..300)
+  before = with_drawn_terms(each(drawn_plan(seed), crowded_plan(seed)), seed)
+  var after = copy before
+  after.rearrange(lineups(before))
+  for deal in before.deals {
+    for games in before.endings.fewest..=before.endings.most {
+      expect forecast.showings(after, deal, games) >= forecast.showings(before, deal, games)
+    }
+  }
+
+  expect lineups(after) == after.lineups()
 }
