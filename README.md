@@ -29,6 +29,7 @@ To see a sweep in the demo, press `a` `y` five times to air the first five break
 | Arrows, Tab | Select a spot, a break or an advertiser |
 | Space | Pick up or drop a spot. On an advertiser, take a new one. The figures follow as you carry it |
 | `x` | Take a spot out of its break |
+| `X` | Take the spots that are off terms out of every open break |
 | `b`, `n` | Add a break, or an advertiser |
 | `e`, `D` | Edit or delete the selected break or advertiser |
 | `t` | Enter the terms of the selected advertiser, or of the one whose spot is selected |
@@ -54,6 +55,8 @@ An advertiser may pay only for some showings. `t` opens its four terms, and a bl
 Any other spot is *off terms*. It takes up time, meets or parts rivals and airs, but it counts toward no promise, so every figure leaves it out. It has a `!` unless its break is lost, and selecting it gives the reason. Selecting an advertiser shows its terms. They can be changed at any time, and the present terms judge the spots that have aired too.
 
 No move of yours is refused because of terms, but you're told who would have more spots off them as you carry a spot or change the terms, and who's off them before a break airs. The log gives the reason beside each such spot that aired, and counts them under Off terms and not under Aired.
+
+`X` clears them out of every open break, and one `u` puts them all back. First the spots go that are outside From and Until, or over Per break. Then, from the front of the break to the back, each goes that's still out of its Position, so one that has come into its Position stays. Where that would bring two rivals together, the shortest spot that can part them stays too, with its `!`, and the notice says where.
 
 Proposals go by the showings that count. In no break does one leave an advertiser with more spots off terms, or playing twice running more often, than it has now. "Fill the gaps" only adds spots, and the others may also move or bump them, or reorder a break.
 

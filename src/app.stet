@@ -2,6 +2,7 @@
 // screen or the keys.
 import text_search
 import ./breaks { Break }
+import ./clearing
 import ./forecast
 import ./forms { Form }
 import ./history { Change, History }
@@ -46,6 +47,7 @@ pub type App {
     accept,
     air,
     attempt,
+    clear_off_terms,
     delete_selection,
     submit,
     take_out,
@@ -167,6 +169,53 @@ pub fn App.take_out(edit self) {
   var lineups = @plan().lineups()
   lineups[@lane].remove(@position)
   @attempt(:rearrange(lineups))
+}
+
+// All the breaks change at once, so that one undo puts everything back.
+pub fn App.clear_off_terms(edit self) {
+  before = copy @plan()
+  @history.apply(:rearrange(clearing.lineups(before))) catch refusal { return @refuse(refusal) }
+  @browse()
+  @notice = clearing_notice(before, @plan())
+}
+
+fn clearing_notice(before: Plan, after: Plan) -> Notice {
+  match (taken_out(before, after), left_off_terms(after)) {
+    (none, none) => :news("No open break has a spot that's off terms.")
+    (some(taken), none) => :news(taken)
+    (none, some(left)) => :warning(left)
+    (some(taken), some(left)) => :warning("{taken}\n{left}")
+  }
+}
+
+fn taken_out(before: Plan, after: Plan) -> Text? {
+  var count = 0, names = List<Text>()
+  for deal in before.deals {
+    gone = before.breaks.sum(lane => deal.spots_in(lane.lineup))
+      - after.breaks.sum(lane => deal.spots_in(lane.lineup))
+    count += gone
+    if gone > 0 { names.push(deal.spot.advertiser) }
+  }
+
+  if count == 0 { return none }
+  "Took out {count.with_noun("spot that was", "spots that were")} off terms: {names.join(", ")}."
+}
+
+// After clearing, the only spots that are off terms in an open break are those that part rivals.
+fn left_off_terms(plan: Plan) -> Text? {
+  var count = 0, places = List<Text>()
+  for lane in plan.breaks {
+    if lane.status is not :open { continue }
+    for deal in plan.deals {
+      left = deal.off_terms_in(lane.stage, lane.lineup)
+      count += left
+      if left > 0 { places.push("{deal.spot.advertiser} in {lane.name}") }
+    }
+  }
+
+  if count == 0 { return none }
+  "Left {count.with_noun("spot that's", "spots that are")} off terms, to keep rivals apart: "
+    + "{places.join(", ")}."
 }
 
 pub fn App.open(edit self, form: Form) { @mode = :filling_in(form) }

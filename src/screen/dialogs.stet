@@ -50,7 +50,7 @@ pub fn confirm_air(edit state: App) {
 pub const glossary: List<(Text, Text)> = [
   ("Arrows Tab", "select a spot, a break or an advertiser"),
   ("Space", "pick up or drop a spot; on an advertiser, take a new one"),
-  ("x", "take the spot out of its break"),
+  ("x  X", "take out the spot, or every open break's off-terms spots"),
   ("b  n", "add a break, or a new advertiser"),
   ("e  D", "edit or delete the selected break or advertiser"),
   ("t", "enter the advertiser's terms: which showings it pays for"),
