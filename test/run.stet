@@ -94,6 +94,29 @@ fn terms_with_a_restart() {
   play([("", "Expected earnings $563,875"), ("\x1b[C", "Off terms: too early for From 1")])
 }
 
+fn clearing_with_a_restart() {
+  var plan = sample.plan()
+  plan.set_terms(2, Terms { position: :last })
+  plan.set_terms(6, Terms { until: :game(1) })
+  start_event(plan)
+  play([("X", "Took out 3 spots that were off terms: Volt, Chip.")])
+  play([("", "Expected earnings $504,875"), ("X", "No open break has a spot that's off terms.")])
+}
+
+// The longest break is full of the shortest spots, and half of the off-terms ones have to stay.
+fn largest_clearing() {
+  var plan = Plan.new()
+  plan.add_break("Marathon", :game(1), max_seconds, near: 0)
+  for (advertiser, sector) in [("Fizz", "drinks"), ("Pop", "drinks"), ("Volt", "cars")] {
+    plan.add_deal(Deal { spot: Spot { advertiser, sector, seconds: 1 }, promised: 1, price: 1 })
+  }
+
+  plan.set_terms(2, Terms { from: :after })
+  plan.rearrange([List.filled_by(max_seconds, at => plan.deals[[0, 2, 2, 1, 2, 2][at % 6]].spot)])
+  start_event(plan)
+  play([("X", "Took out 28,801 spots"), ("", "Left 28,799 spots"), ("u", "Undone.")])
+}
+
 // There are 24 advertisers that all have terms, and 26 breaks.
 fn prompt_proposals() {
   var plan = Plan.new()
@@ -121,6 +144,8 @@ fn main() {
   sweep_with_a_restart()
   corrections_with_a_restart()
   terms_with_a_restart()
+  clearing_with_a_restart()
   prompt_proposals()
   largest_numbers()
+  largest_clearing()
 }
