@@ -173,6 +173,15 @@ pub fn App.take_out(edit self) {
 
 // All the breaks change at once, so that one undo puts everything back.
 pub fn App.clear_off_terms(edit self) {
+  // **Nobody has fewer showings,** under any ending.
+  claim @history.plan.deals == (old @history).plan.deals
+  claim every deal in @history.plan.deals {
+    every games: Int {
+      forecast.times_seen(@history.plan.breaks, deal, games)
+        >= forecast.times_seen((old @history).plan.breaks, deal, games)
+    }
+  }
+
   before = copy @plan()
   @history.apply(:rearrange(clearing.lineups(before))) catch refusal { return @refuse(refusal) }
   @browse()

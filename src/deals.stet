@@ -114,7 +114,7 @@ pub spec fn Deal.counts_at(self, stage: Stage, lineup: [Spot], at: Int) -> Bool 
 }
 
 // Going through the spots one by one comes to the same as `Terms.counted` does at a stroke.
-proof fn counted_so_far(deal: Deal, stage: Stage, lineup: [Spot], end: Size) {
+pub proof fn counted_so_far(deal: Deal, stage: Stage, lineup: [Spot], end: Size) {
   require end <= lineup.size
 
   claim deal.times_counted(stage, lineup, end) == deal.terms.counted(

@@ -71,7 +71,7 @@ pub fn waiting(plan: Plan, deal: Deal) -> Size {
 pub fn all_waiting(plan: Plan) -> Int { plan.deals.sum(deal => waiting(plan, deal)) }
 
 // What the advertiser would count. It's stated apart from the code above, in order to check it.
-spec fn times_seen(lanes: [Break], deal: Deal, games: Int) -> Int {
+pub spec fn times_seen(lanes: [Break], deal: Deal, games: Int) -> Int {
   lanes.sum(lane => {
     is_seen = match lane.status {
       :aired => true
