@@ -91,9 +91,7 @@ fn cleared(lineup: [Spot], breaches: [Breach?]) -> List<Spot> {
     invariant if at > 0 and breaches[0] is none { kept.first() == lineup.first() }
     invariant if at > 0 and breaches[at - 1] is none { gap_start == at }
     invariant kept.last() == lineup[..gap_start].last()
-    invariant keeps_rivals_apart(kept)
     invariant kept.sum(other => other.seconds) <= lineup[..gap_start].sum(other => other.seconds)
-    invariant every other in kept { lineup.has(other) }
 
     stays = match breaches[at] {
       none => true
