@@ -991,3 +991,21 @@ test "X does nothing while a spot is carried or a proposal is shown" {
   expect desk.state.mode is :carrying(_, _) | :choosing(_, _)
   expect desk.press("X") == screen and desk.state.plan() == before
 }
+
+test "on drawn plans, X says how many spots it took out and left, and one u puts them back" {
+  seed = each(0..60)
+  before = with_drawn_terms(drawn_plan(seed), seed)
+  var desk = Desk(before, (160, 30))
+  screen = desk.press("X")
+  after = copy desk.state.plan()
+  gone = before.lineups().sum(lineup => lineup.size) - after.lineups().sum(lineup => lineup.size)
+  left_off = after.breaks.filter(lane => lane.status is :open).sum(lane => {
+    after.deals.sum(deal => spots_off_terms(deal, lane.stage, lane.lineup))
+  })
+
+  expect screen.contains("Took out {gone} spot") == (gone > 0)
+  expect screen.contains("Left {left_off} spot") == (left_off > 0)
+  expect screen.contains("No open break") == (gone + left_off == 0)
+  expect desk.press("u").contains(if gone > 0 { "Undone." } else { "There's nothing to undo." })
+  expect desk.state.plan() == before
+}
