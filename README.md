@@ -75,6 +75,7 @@ The terms
 - A reason for being off terms is found for exactly the spots that don't count. Which reason it is, and drawing the `!`, are only tested.
 - A change of terms sets the terms that it was given, and leaves every break as it was. An advertiser's `e` form keeps its terms.
 - Taking a spot out of a break leaves no advertiser with more spots off terms there.
+- `X` leaves no advertiser with fewer spots that count in any break, or fewer showings under any ending. It changes only open breaks, and what it leaves in them always keeps the rules of a move. Which spots it takes out is only tested.
 
 The endings
 - Airing a game's break rules out just the matches that are too short to have that game. `g` and `o` leave just the lengths that they name. New chances rule nothing in or out, unless they're for another best-of, which starts with all its lengths. No other change touches the endings, not even losing a break.
@@ -100,6 +101,7 @@ The proofs stop at the keys and at the screen. Which change a key makes, reading
 
 - The search behind proposals. On 300 drawn plans, of up to eight advertisers, with terms and without, it breaks no rule, each proposal serves its aim better than the plan does, and "fill the gaps" only adds spots. For earnings and for promises, it matches trying every arrangement on 120 plans of three advertisers, with terms and without, but it can miss the best one. It's timed on one plan of 24 advertisers with terms and 26 breaks, where it has to answer within a second.
 - Tidying a typed sector, the notice about one that no other advertiser has, and the notice of how many breaks are back.
+- That `X` takes out the spots of its two steps and no others, but for one wherever rivals would meet, that the rest keep their order, and that one `u` puts them back. On 600 drawn plans it matches doing those steps a spot at a time. Its notice is only tested too.
 - Reading typed terms, and naming the advertisers that are off terms in the status line, a notice or the question before airing.
 - The screen, the keys and the forms. Drawn events are played through the keys to each of their endings, and the final log is held against what the screen foretold.
 - The chance shown beside each break and each ending, and the count of spots that are waiting.
