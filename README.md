@@ -65,28 +65,29 @@ Proposals go by the showings that count. In no break does one leave an advertise
 The breaks
 - The spots in a break never add up to more than its length, and two advertisers of one sector are never next to each other in it. Every spot has its advertiser's current name and length, and until it airs its current sector. An aired break is judged by the sectors that it aired with. No change gives two advertisers the same name, whatever its capitals.
 - No change to the plan, undo included, alters or moves a break that has aired, or the spots in it.
-- A move is accepted exactly when it keeps those rules and doesn't add to the number of spots in a lost break. A change that's refused leaves the plan as it was.
+- A move is accepted exactly when it keeps the rules above and leaves no lost break with more spots. A change that's refused leaves the plan as it was.
 - A change of sector is accepted, even after a spot has aired, exactly when it puts no rivals together in a break that hasn't aired.
 - A break that hasn't aired, open or lost, can be aired exactly when every earlier one is marked and an ending that's left has its game. It airs with the spots that it holds.
-- Undo brings back the plan from before the last change, and is refused only if there's none, or if that would alter an aired break.
+- Undo brings back the plan from before the last change. It's refused only if there's no change left since the program started, or if it would alter an aired break. So it never goes back past an airing.
 
 The terms
-- A spot counts exactly when its break is within From and Until, it's in its Position, and fewer than Per break of its advertiser's earlier spots there count. With no terms, every spot counts. The verdicts, odds, refunds and earnings below, and the log's Aired, go by the spots that count and no others. The log's Off terms is the rest of those that aired.
-- A reason for being off terms is found for exactly the spots that don't count. Which reason it is, and drawing the `!`, are only tested.
+- A spot counts exactly when its break is within From and Until, it's in its Position, and fewer than Per break of its advertiser's earlier spots there count. With no terms, every spot counts.
+- Only the spots that count go toward a promise, its odds, the refunds and the earnings. In the log, Aired is the aired spots that count, and Off terms is the other aired spots.
+- Every spot that doesn't count has a reason for being off terms, and no other spot has. Which reason is given, and drawing the `!`, are only tested.
 - A change of terms sets the terms that it was given, and leaves every break as it was. An advertiser's `e` form keeps its terms.
 - Taking a spot out of a break leaves no advertiser with more spots off terms there.
-- `X` leaves no advertiser with fewer spots that count in any break, or fewer showings under any ending. It changes only open breaks, and what it leaves in them always keeps the rules of a move. Which spots it takes out is only tested.
+- `X` costs no advertiser a showing that already counts, in any break or under any ending. It changes only open breaks, and never overruns one or brings rivals together. That it takes out the right spots, and keeps one that has come into its Position, is only tested.
 
 The endings
 - Airing a game's break rules out just the matches that are too short to have that game. `g` and `o` leave just the lengths that they name. New chances rule nothing in or out, unless they're for another best-of, which starts with all its lengths. No other change touches the endings, not even losing a break.
 - No break is open if a later one has aired, or if its game can't be played. `g`, `o` and `c` bring back exactly the breaks that were lost only because their game was ruled out, if it's possible again and no later break has aired. They move no spot, and never bring back a break that was marked lost with `l`. No edit changes whether a break is lost, or why.
 - A promise is judged safe (or already kept) exactly when enough of its spots that count are in aired breaks or open ones that will come, under every ending that's left. It's short exactly when that's so under none.
-- A safe promise stays safe as breaks air and the endings narrow. Marking a break lost, bringing an ending back or editing the plan can still put it at risk.
+- A safe promise stays safe as breaks air and the endings narrow. It can still be broken by marking a break lost, bringing an ending back, editing the plan or accepting a proposal.
 
 The figures
-- A promise's odds come to "100%" exactly when it's safe or kept, and "0%" exactly when it's short. The refund risk comes to "0%" exactly when every promise is safe or kept, apart from any with no price and no penalty. Otherwise each is its endings' exact share of the chances that are left.
+- A promise's odds come to "100%" exactly when it's safe or kept, and "0%" exactly when it's short. The refund risk comes to "0%" exactly when every promise is safe or kept, apart from any with no price and no penalty. Otherwise each is the exact chance that it happens, among the endings that are left. If those were all given 0%, they count as equally likely.
 - A refund is the price of each missed showing, plus the penalty once. The expected refunds are the average over the endings that are left, by their chances and to the nearest dollar. The earnings, expected or under one ending, are what was sold less the refunds.
-- The log's refunds follow the same rule, counting the spots that aired on terms. Once no break is open they equal the forecast's, so a promise that's still safe is refunded nothing.
+- The log's refunds follow the same rule, counting the spots that aired on terms. Once no break is open they equal the forecast's, so a promise that's still safe is refunded nothing. But log.txt changes only at `w`, so press it again after any correction.
 
 Adding, editing or deleting a break or an advertiser, bringing a break back, and `c`, `g` and `o` are proved to break none of these rules. Apart from a change of sector, it's only tested that they're accepted when they should be, and that an addition, edit or deletion does what you asked.
 
