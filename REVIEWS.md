@@ -37,3 +37,28 @@ These follow NOTES.md or README.md, or neither rules them out, but each could hu
 - Names and sectors with accents, wide letters, emoji and odd spaces. Huge, malformed and pasted numbers. Unknown escape sequences.
 - A plan.json that's cut short, empty, doubled, has an unknown field, breaks a rule or links out of its folder. Each was refused. So was a second copy on the folder, even through a link.
 - Time: on 120 plans of 24 advertisers with terms and 26 breaks, proposals took under 0.5 s. With 100 advertisers and 200 breaks, or promises of up to 10,000 showings, they took under 1 s.
+
+## 2027-01-09, a second look at the same code
+
+No new bug was found. No code has changed since the review above, so its bug and its seven questions stand. All of this was seen in the built program, on a terminal, and each case starts from a fresh demo.
+
+### For the owner to decide
+
+These follow NOTES.md or README.md, or neither rules them out, but each could hurt a scheduler. The worst comes first.
+
+1. **`g` Enter at 2–1 can call promises safe that aren't.** Air four breaks, and press `g` Enter at 1–1, as README.md suggests. Air Timeout 3, and press `g` Enter again as the match goes on to game 4. The form now offers "At least 5", so the four-game ending is ruled out, with no notice. Fizz and Roamer read safe and the refund risk 0%, though a 3–1 would cost $111,000. The form does show the 5, but README.md and the help say only that the match "goes on to another game". Should the form ask for the score, or a notice name the ending that has gone?
+2. **A lost break that did air can't always be logged as it aired.** Air Walk-on, mark Timeout 1 lost, air Changeover, take Volt out of Timeout 1, and air Studio. If Timeout 1 then turns out to have aired, Volt can't go back: the move, `l` and `u` are all refused. `a` logs the break with Chip alone, so Volt is a showing short, which is $105,000 in a match of four or five games. Should a spot be allowed back into a lost break?
+3. **Correcting the ending doesn't mention the spots that a proposal bumped.** Play the sweep, accept "earn more", and then correct `o` to 5 games. The notice says that 3 breaks are back, but not that Acorn and Pop are still out of Trophy, and short. Fizz gets two free showings and Volt one, and earnings are $692,000, against $745,000 without the proposal. `p` mends it, if she thinks to press it.
+4. **A wrong best-of can become permanent.** A new event is a best-of-five until she says otherwise. Once a break of game 5 has aired, `c` refuses a best-of-seven ("It's too late for that: Decider has aired."), so games 6 and 7 can't be entered. Could the new best-of start from the games that have been played?
+5. **A break can't be moved, or put first.** `b` adds after the selected break, so a new "before" break can't go ahead of Walk-on, and `e` has no Game field. Since breaks air in order, the cure is to delete a break and enter it and its spots again.
+6. **One long break makes the lanes hard to read at 80×24.** Add a break of 900 seconds, and each spot of the demo shrinks to one letter. "Commercial break 1" and "Commercial break 2" both read "Commercial…", and selecting one doesn't give its full name, though `l` and `D` act on it at once.
+7. **`w` replaces a log.txt that the program didn't write,** with no question and no copy. That can happen if the event is started in a folder that's already in use, such as `.`.
+
+### What else was tried, with nothing found
+
+- 120 runs of 70 random edits, airings, corrections, undos and restarts, through the keys, which made about 4,000 changes. After each step the totals, the table of advertisers, each lane's chance, free time and `!` marks, and log.txt's times and refunds matched a model written for this review. So did every undo and restart.
+- Proposals on 400 drawn plans, most of them part-way through the event. Each gain and list of moves on the screen matched what accepting did, and one `u` took it back. On three plans, swapping one spot for another would have earned up to $9,000 more than the best proposal, which README.md allows. On 900 plans, the only showings added beyond both the promise and the plan's own count were there to part two spots.
+- 90 plans that were saved by three earlier versions after random keys. Each opened with the same totals.
+- Folders named `.`, `..` or `-x`, with spaces, behind a link or inside another event. A folder renamed or removed while open, and a file that can't grow: the screen said "Not saved", and the plan was printed at the end. Six signals while a spot was carried, and a closed terminal.
+- Keys typed ahead across several forms, a paste outside a form or with line ends, broken UTF-8, chances in odd spellings, and a best-of-one, three and seven.
+- Time: proposals took under 0.6 s on 150 plans of 24 advertisers with terms and 26 breaks, many with only one or two sectors. With 24 promises of 10,000 showings, a proposal took under 3 s, and the 30 MB plan.json opened again in under 2 s.
