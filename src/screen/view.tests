@@ -1009,3 +1009,55 @@ test "on drawn plans, X says how many spots it took out and left, and one u puts
   expect desk.press("u").contains(if gone > 0 { "Undone." } else { "There's nothing to undo." })
   expect desk.state.plan() == before
 }
+
+fn Desk.give_score(edit self, score: Str) -> Text { @press("g{score}\r") }
+
+test "g and Enter at 1–1, and again at 2–1, call no promise safe that a 3–1 would break" {
+  var desk = Desk(sample.plan())
+  for keys in ["ayayayayg\r", escape, "ayg\r", escape] { _ = desk.press(keys) }
+  for name in ["Fizz", "Roamer"] { expect desk.promise(name).contains("at risk") }
+}
+
+test "at 2–1 four and five games are left, and at 2–2 only five" {
+  var desk = Desk(sample.plan())
+  _ = desk.press("ay".repeat(4))
+  _ = desk.give_score("1-1")
+  _ = desk.press("ay")
+  screen = desk.give_score("2-1")
+  expect line_with(screen, "4 games") == "4 games 50% $634,000 │ 5 games 50% $745,000"
+  expect screen.contains("Expected earnings $689,500   Refund risk 50%")
+  for name in ["Fizz", "Roamer"] { expect line_with(screen, " {name}  ").contains("at risk") }
+
+  _ = desk.press("ayay")
+  decided = desk.give_score("2 – 2")
+  expect line_with(decided, "5 games") == "5 games 100% $745,000"
+  expect decided.contains("Refund risk 0%")
+}
+
+test "g refuses what isn't a score, and points to o if a side has won" {
+  var desk = Desk(sample.plan())
+  typed = each("", "4", "2-x", "-1-2", "3-1")
+  screen = desk.give_score(typed)
+  expect screen.contains(if typed == "3-1" { "press o" } else { "Score must be" })
+  expect desk.state.mode is :filling_in(_) and desk.state.plan() == sample.plan()
+}
+
+test "a score rules out only the endings that can't follow it, in any best-of" {
+  var desk = Desk(sample.plan())
+  expect endings_on(desk.give_score("2-0")).map(ending => ending.0) == [3, 4, 5]
+  expect desk.state.mode is :browsing and desk.earnings() == "$623,875"
+
+  _ = desk.press("c{clear}7\r{clear}25 25 25 25\r")
+  expect line_with(desk.give_score("3-2"), "6 games")
+    == "6 games 50% $745,000 │ 7 games 50% $745,000"
+}
+
+test "a score brings breaks back after a wrong ending, unless it's too late for an aired one" {
+  var desk = after_three_games()
+  _ = desk.end_match(3)
+  expect line_with(desk.give_score("1-2"), "back") == "3 breaks are back."
+  expect desk.earnings() == "$689,500"
+
+  _ = desk.press("ay")
+  expect desk.give_score("2-0").contains("It's too late for that: Comeback has aired.")
+}
