@@ -1061,3 +1061,31 @@ test "a score brings breaks back after a wrong ending, unless it's too late for 
   _ = desk.press("ay")
   expect desk.give_score("2-0").contains("It's too late for that: Comeback has aired.")
 }
+
+// The length of each way in which the match can be played out from that score.
+fn lengths_from(wins: Int, home: Int, away: Int) -> List<Int> {
+  if home == wins or away == wins { return [home + away] }
+  lengths_from(wins, home + 1, away) + lengths_from(wins, home, away + 1)
+}
+
+test "whatever was said before, g leaves exactly the endings that can follow the score" {
+  (wins, seed) = (each(1..=5), each(0..12))
+  var desk = Desk(Plan.new(), (120, 24)), rng = random.new(seed), home = 0, away = 0
+  _ = desk.press("c{clear}{2 * wins - 1}\r{clear}100{" 0".repeat(wins - 1)}\r")
+  while home < wins and away < wins {
+    match rng.below(4) {
+      0 => _ = desk.end_match(rng.between(wins, 2 * wins - 1))
+      1 => _ = desk.give_score("{rng.below(wins)}-{rng.below(wins)}")
+      else => {}
+    }
+
+    screen = desk.give_score("{home}-{away}")
+    expect desk.state.mode is :browsing
+    expect endings_on(screen).map(ending => ending.0)
+      == Set.of(lengths_from(wins, home, away)).keys().sorted()
+    if rng.chance(0.5) { home += 1 } else { away += 1 }
+  }
+
+  before = copy desk.state.plan()
+  expect desk.give_score("{home}-{away}").contains("press o") and desk.state.plan() == before
+}
