@@ -10,7 +10,7 @@
 4. A promise is called safe only if it's kept under every ending still possible.
 5. A proposal obeys every rule of a move by hand, and changes nothing until it's accepted.
 6. The scheduler's work is never lost without her being told.
-7. An ending is ruled out only by a break that airs or by the scheduler's word, and never by its chance. An ending of 0% is still possible.
+7. An ending is ruled out only by a break that airs or by the scheduler's word, and never by its chance. An ending of 0% is still possible. After `g`, every ending that can follow the score is still possible.
 8. Every spot in a break has its advertiser's current name and length, and until it airs its current sector. No two advertisers share a name.
 9. No break is open if a later one has aired, or if its game can't be played.
 10. Correcting an ending never brings back a break that the scheduler marked lost herself.
@@ -28,6 +28,7 @@
 - A lost break can be marked aired like an open one, even if later breaks have aired, and airs with the spots that it now holds. That's refused if no ending that's left has its game.
 - Airing asks for confirmation, and can't be undone. Undo doesn't outlast the program.
 - Losing a break rules out no ending. "Safe" is about endings, so a safe promise can still be broken by losing a break.
+- `g`'s Score starts blank, and takes only two whole numbers from 0 up with a dash between them. It isn't saved: only the endings that it leaves are.
 - Ending the match loses the later games' breaks. The others count as coming until they're marked.
 - When `o`, `g` or `c` makes a game possible again, the breaks that were lost only because it was ruled out are open again, with the spots that they now hold, and a notice says how many. That works after a restart too, and one `u` takes it all back.
 - A break stays lost if it was marked with `l`, if it's ahead of an aired break, or if it was lost in a plan from a version that didn't record why. In plan.json, one that an ending took is `ruled_out`. The screen and the log call it lost.

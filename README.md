@@ -35,10 +35,12 @@ To see a sweep in the demo, press `a` `y` five times to air the first five break
 | `t` | Enter the terms of the selected advertiser, or of the one whose spot is selected |
 | `c` | Enter the chance of each match length, for a best-of-five or any other odd number |
 | `a`, `l` | Mark a break aired, or lost. `l` again brings it back, and `a` works on a lost break too, even after later ones have aired |
-| `g`, `o` | Say that the match goes on to another game (as at 1–1), or is over. Correcting that, or the best-of, brings back the breaks that it lost |
+| `g`, `o` | Enter the score while the match goes on, or say that it's over. Correcting either, or the best-of, brings back the breaks that it lost |
 | `p` | Get proposals: to fill the gaps, to earn more, or to keep more promises. `p` again shows the next |
 | `w` | Write the log |
 | `u`, `?`, `q` | Undo, explain the keys and columns, quit |
+
+`g` asks for the score. Type each side's wins in either order, as 2-1 or 2–1, with or without spaces. The endings left are exactly those that can follow it: in a best-of-five, 2–0 leaves all three, 1–1 and 2–1 leave four and five games, and 2–2 only five. A score at which a side has won is refused, since that's for `o`. So is one that would let the match end before a break that has aired.
 
 Rivals are advertisers in one sector, and sectors are matched by their spelling. As you type one, capitals are ignored and a run of spaces counts as one, but one that's already saved stays as it is until you change it. The program doesn't guess at spellings, so "drink" and "drinks" aren't rivals. It gives a notice when you type a sector that no other advertiser has, but not when a slip matches another advertiser's sector, as the same slip made twice does.
 
@@ -79,7 +81,7 @@ The terms
 - `X` costs no advertiser a showing that already counts, in any break or under any ending. It changes only open breaks, and never overruns one or brings rivals together. That it takes out the right spots, and keeps one that has come into its Position, is only tested.
 
 The endings
-- Airing a game's break rules out just the matches that are too short to have that game. `g` and `o` leave just the lengths that they name. New chances rule nothing in or out, unless they're for another best-of, which starts with all its lengths. No other change touches the endings, not even losing a break.
+- Airing a game's break rules out just the matches that are too short to have that game. `g` leaves exactly the lengths that can follow the score, and refuses a score at which a side has won. `o` leaves just the length that it names. New chances rule nothing in or out, unless they're for another best-of, which starts with all its lengths. No other change touches the endings, not even losing a break.
 - No break is open if a later one has aired, or if its game can't be played. `g`, `o` and `c` bring back exactly the breaks that were lost only because their game was ruled out, if it's possible again and no later break has aired. They move no spot, and never bring back a break that was marked lost with `l`. No edit changes whether a break is lost, or why.
 - A promise is judged safe (or already kept) exactly when enough of its spots that count are in aired breaks or open ones that will come, under every ending that's left. It's short exactly when that's so under none.
 - A safe promise stays safe as breaks air and the endings narrow. It can still be broken by marking a break lost, bringing an ending back, editing the plan or accepting a proposal.

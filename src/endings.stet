@@ -33,6 +33,29 @@ pub fn Endings.between(self, fewest: Int, most: Int) -> Endings? {
   Endings { chances: @chances, fewest, most }
 }
 
+// The games that each side has won.
+pub data Score { one: Size, other: Size }
+
+// Whether the match can be played out from that score so as to last that many games.
+pub spec fn can_follow(wins_needed: Int, one: Int, other: Int, games: Int) -> Bool {
+  claim if 0 <= one < wins_needed and 0 <= other < wins_needed {
+    result == (wins_needed + min(one, other) <= games < 2 * wins_needed)
+  }
+
+  claim if one >= wins_needed or other >= wins_needed { result == (games == one + other) }
+  decreases max(2 * wins_needed - one - other, 0)
+
+  if one >= wins_needed or other >= wins_needed { return games == one + other }
+  can_follow(wins_needed, one + 1, other, games) or can_follow(wins_needed, one, other + 1, games)
+}
+
+// The length of the match if the side that's ahead wins every game from here, or none if it has
+// won already.
+pub fn Endings.shortest_after(self, score: Score) -> Int? {
+  if max(score.one, score.other) >= @shortest() { return none }
+  @shortest() + min(score.one, score.other)
+}
+
 // An ending's probability is its share of all the possible endings' weights.
 pub data Ending { games: Int, weight: Chance }
 

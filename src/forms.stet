@@ -2,7 +2,7 @@
 import unicode
 import ./breaks { Game, Stage }
 import ./deals { Deal, Dollars, Showings, max_dollars, max_showings }
-import ./endings { Chance, Chances, Endings }
+import ./endings { Chance, Chances, Endings, Score, can_follow }
 import ./history { Change }
 import ./plans { Plan }
 import ./spots { Name, Seconds, Sector, Spot, max_seconds }
@@ -103,10 +103,10 @@ pub fn chances(current: Endings) -> Form {
   Form { subject: :chances, title: "How long will the match be?", fields }
 }
 
-pub fn going_on(current: Endings) -> Form {
-  games =
-    field("At least", "games are sure to be played", "{min(current.fewest + 1, current.best_of())}")
-  Form { subject: :going_on, title: "The match goes on", fields: [games] }
+// The score starts blank, since a guess could rule out an ending that can still come.
+pub fn going_on() -> Form {
+  score = field("Score", "each side's wins, such as 2-1")
+  Form { subject: :going_on, title: "The match goes on", fields: [score] }
 }
 
 pub fn over(current: Endings) -> Form {
@@ -132,6 +132,18 @@ pub fn Form.change(self, plan: Plan) -> Change {
     }
   }
 
+  // **A score leaves exactly the endings that can follow it,** and is refused once a side has won.
+  claim if @subject is :going_on and @fields[0].score() returns score {
+    wins_needed = plan.endings.chances.size
+    if score.one >= wins_needed or score.other >= wins_needed {
+      fails
+    } else {
+      succeeds and result is :set_length(fewest, most) and every games: Int {
+        (fewest <= games <= most) == can_follow(wins_needed, score.one, score.other, games)
+      }
+    }
+  }
+
   // Terms survive the other edits of an advertiser.
   claim if succeeds and result is :edit_deal(at, deal) { plan.deals.get(at)?.terms == deal.terms }
 
@@ -148,7 +160,11 @@ pub fn Form.change(self, plan: Plan) -> Change {
     }
     :terms(at) => :set_terms(at, read_terms(@fields))
     :chances => :set_chances(read_chances(@fields[0], @fields[1]))
-    :going_on => :set_length(@fields[0].number(), plan.endings.best_of())
+    :going_on => {
+      fewest = plan.endings.shortest_after(@fields[0].score())
+        else fail @fields[0].mistake("means that a side has won. Close this with Esc, and press o")
+      :set_length(fewest, plan.endings.best_of())
+    }
     :over => :set_length(@fields[0].number(), @fields[0].number())
   }
 }
@@ -243,6 +259,13 @@ fn Field.stage(self) -> Stage {
   if text == "after" { return :after }
   if text.to_int() is some(number) and Game.of(number) is some(game) { return :game(game) }
   fail @mistake(`must be a game's number, "before" or "after"`)
+}
+
+// A number that's too large to hold is still a side's win.
+fn Field.score(self) -> Score {
+  sides = @value.replace("–", "-").split('-').map(side => unicode.trim(side).parse_size_clamped())
+  [some(one), some(other)] = sides else fail @mistake("must be each side's wins, such as 2-1")
+  Score { one, other }
 }
 
 fn Field.position(self) -> Position {

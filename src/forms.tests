@@ -71,10 +71,25 @@ test "there's a chance for each length, and they add up to 100" {
   expect submit(form, ["3", "40%, 60%"]) == :set_chances([4000, 6000])
 }
 
-test "the match goes on to at least the game that's typed, or is over at it" {
-  (endings, games) = (Plan.new().endings, each(3..=5))
-  expect submit(going_on(endings), ["{games}"]) == :set_length(games, 5)
-  expect submit(over(endings), ["{games}"]) == :set_length(games, games)
+test "the match is over at the game that's typed" {
+  games = each(3..=5)
+  expect submit(over(Plan.new().endings), ["{games}"]) == :set_length(games, games)
+}
+
+test "a score is read in either order, with either dash, and with or without spaces" {
+  (one, other, dash, gap) = (each(0..=2), each(0..=2), each("-", "–"), each("", " ", " \u{a0}"))
+  expect submit(going_on(), ["{gap}{one}{gap}{dash}{gap}{other}{gap}"])
+    == :set_length(3 + min(one, other), 5)
+}
+
+test "a score is two whole numbers from 0 up" {
+  typed = each("", "-", "2", "2-", "-1", "2 1", "2--1", "+2-1", "$2-1", "1.5-1", "1-1-1", "1 1-1")
+  expect complaint(going_on(), [typed]) == "Score must be each side's wins, such as 2-1."
+}
+
+test "a score at which a side has won is for o" {
+  expect complaint(going_on(), [each("3-0", "2-3", "3-3", "4-1", "0-99999999999999999999")])
+    == "Score means that a side has won. Close this with Esc, and press o."
 }
 
 fn blank_terms() -> Form { deal_terms(plan_with([[], [], [], []]), 0) }
@@ -107,5 +122,6 @@ test "any terms survive their own form, and the advertiser's" (terms: Terms) {
 test "nothing that's typed can crash a form" (a: Text, b: Text, number: Int) {
   _ = complaint(new_deal(), [a, b, "{number}", "{number}", "{number}", b])
   _ = complaint(chances(Plan.new().endings), ["{number}", "{a} {number}"])
+  _ = complaint(going_on(), ["{a}{number}-{b}"])
   _ = complaint(blank_terms(), [each(a, "{number}"), "", each(b, ""), "{number}"])
 }

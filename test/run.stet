@@ -66,6 +66,16 @@ fn sweep_with_a_restart() {
   }
 }
 
+fn scores_with_a_restart() {
+  start_event(sample.plan())
+  play([
+    ("ayayayayg1-1\ray", "Expected earnings $689,500"),
+    ("g3–1\r", "press o"),
+    ("\x152–1\r", "all keys"),
+  ])
+  play([("", "Refund risk 50%"), ("ayayg2 – 2\r", "Refund risk 0%")])
+}
+
 fn corrections_with_a_restart() {
   start_event(sample.plan())
   play([("ayl\x1b[Bayayayo\r", "Expected earnings $350,000")])
@@ -142,6 +152,7 @@ fn prompt_proposals() {
 
 fn main() {
   sweep_with_a_restart()
+  scores_with_a_restart()
   corrections_with_a_restart()
   terms_with_a_restart()
   clearing_with_a_restart()

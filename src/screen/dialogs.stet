@@ -56,7 +56,7 @@ pub const glossary: List<(Text, Text)> = [
   ("t", "enter the advertiser's terms: which showings it pays for"),
   ("c", "enter the chance of each match length"),
   ("a  l", "mark the break aired, or lost (l again brings it back)"),
-  ("g  o", "the match goes on to another game, or is over"),
+  ("g  o", "enter the score, such as 2-1, or say that the match is over"),
   ("p", "get proposals for the spots that have no place"),
   ("w", "write the log (the plan is saved as it changes)"),
   ("u  q", "undo, or quit"),

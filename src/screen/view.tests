@@ -183,7 +183,7 @@ test "l loses a break, and brings it back" {
 
 test "g rules out a sweep, and o takes the later breaks" {
   var desk = Desk(plan_with([[], [volt], [fizz], []]))
-  screen = desk.press("g\r")
+  screen = desk.give_score("1-1")
   expect line_with(screen, " cars ").contains("safe") and not screen.contains("3 games")
   expect line_with(screen, "Decider").contains("50%")
   expect line_with(desk.press("o\r"), "Decider").contains("lost")
@@ -202,7 +202,7 @@ test "all of the help fits on the screen" {
 }
 
 test "no run of keys crashes the screen or disturbs what has aired" (seed: u16) {
-  sequences: List<Text> = [up, down, left, right, escape, clear, "ay", "bB\r30\r4\r"]
+  sequences: List<Text> = [up, down, left, right, escape, clear, "ay", "bB\r30\r4\r", "g2-1\r"]
   corrections: List<Text> = [
     "l{down}ay{up.repeat(4)}",
     "\te{down}{clear}toys\r\r\r\r\r",
@@ -292,7 +292,7 @@ test "the endings on the screen are those that the keys have left possible" {
       drawn_chances(wins, edit rng).map(chance => "{chance / 100}.{(chance % 100).zero_pad(2)}")
     match rng.below(6) {
       0 if possible.has(2 * wins - 1) => {
-        _ = desk.press("g{clear}{chosen}\r")
+        _ = desk.give_score("{wins - 1}-{chosen - wins}")
         possible.retain(games => games >= chosen)
       }
       1 => {
@@ -526,7 +526,7 @@ test "a break that was marked lost stays lost when the match goes on, and one u 
   var desk = after_three_games()
   _ = desk.press(down + "l")
   _ = desk.end_match(3)
-  expect desk.press("g{clear}4\r").contains("Expected earnings $627,500")
+  expect desk.give_score("2-1").contains("Expected earnings $627,500")
   expect desk.lost_breaks() == ["Timeout 4"]
   expect desk.press("u").contains("Expected earnings $427,000")
   expect desk.lost_breaks() == ["Comeback", "Timeout 4", "Decider"]
@@ -569,7 +569,8 @@ test "whatever is corrected, a break is open exactly when it's unmarked and can 
     if key == 'r' { desk.restart() }
     screen = desk.press(match key {
       'a' => "ay"
-      'o' | 'g' => "{key}{clear}{games}\r"
+      'o' => "o{clear}{games}\r"
+      'g' => "g{games - before.endings.shortest()}-{before.endings.shortest() - 1}\r"
       'c' => "c{clear}{2 * wins - 1}\r{clear}100{" 0".repeat(wins - 1)}\r"
       else => "{key}"
     })
@@ -746,7 +747,7 @@ test "From alone takes in the breaks after the match, and Until leaves them out"
   _ = desk.press(" ")
   expect desk.promise("Zed").contains("75% at risk") and desk.earnings() == "$631,375"
 
-  _ = desk.press("g{clear}4\r")
+  _ = desk.give_score("2-1")
   expect desk.promise("Zed").contains("safe") and desk.earnings() == "$699,500"
 }
 
@@ -1055,7 +1056,7 @@ test "a score rules out only the endings that can't follow it, in any best-of" {
 test "a score brings breaks back after a wrong ending, unless it's too late for an aired one" {
   var desk = after_three_games()
   _ = desk.end_match(3)
-  expect line_with(desk.give_score("1-2"), "back") == "3 breaks are back."
+  expect line_with(desk.give_score("1-2"), " back") == "3 breaks are back."
   expect desk.earnings() == "$689,500"
 
   _ = desk.press("ay")
