@@ -5,6 +5,7 @@ import sockets { FakeSignals }
 import system { FakeDisk, FakeEnv, FakeLog, FakeStdin, FakeStdout }
 import tasks
 import unix { FakeTerminal }
+import extra/tui
 
 with Env = FakeEnv { vars: Map(), arguments: ["final", "--demo"] },
   Fs, Disk, FileInfo, FileControl = FakeDisk.new(),
@@ -296,4 +297,83 @@ test "each change is on the disk as soon as it's made, even while keys keep comi
   )
 
   expect exit_code == 0
+}
+
+const stale_warning = "The final log is out of date. Press w."
+const up = "\x1b[A"
+const down = "\x1b[B"
+
+// These keys play a sweep with no proposal, and air Trophy.
+const whole_sweep = "ayayayayayo\r\x1b[B\x1b[B\x1b[Bay"
+
+// These give Acorn From 1, when Trophy's first spot is selected.
+const acorn_from_1 = "t1\r\r\r\r"
+
+// What a terminal of 80 by 24 now shows.
+fn screen_text() -> Text {
+  var emulator = tui.Pane.new(80, 24, 0)
+  _ = emulator.push(Stdout.out)
+  emulator.frame(0).text()
+}
+
+// Runs the program, and types each step's keys, three seconds apart. Just after each, `look` gets
+// the step's number.
+fn play(steps: [Text], look: concurrent fn(Size)) {
+  start = Clock.monotonic()
+  for step, keys in steps {
+    if not keys.is_empty() { Stdin.after(1s + 3s * step, keys) }
+  }
+
+  Stdin.after(1s + 3s * steps.size, "\x03")
+  (exit_code, _) = tasks.all(
+    () => main(),
+    () => {
+      for step in 0..steps.size {
+        _ = tasks.sleep(start + 1300ms + 3s * step - Clock.monotonic())
+        look(step)
+      }
+    },
+  )
+
+  expect exit_code == 130
+}
+
+// Each step has its keys, and whether the warning shows after them.
+fn expect_warnings(steps: List<(Text, Bool)>) {
+  play(steps.map(step => copy step.0), at => {
+    expect screen_text().contains(stale_warning) == steps[at].1
+  })
+}
+
+fn saved_log() -> Text { Fs.files["final/log.txt"].utf8_lossy() }
+
+test "a final log that's out of date is flagged until it agrees again, even after a restart" {
+  run_as_written()
+  expect_warnings([
+    (whole_sweep + "w", false),
+    ("c\r\x1510 40 50\r", false),
+    (acorn_from_1, true),
+    (up, true),
+    ("u", false),
+    (down + acorn_from_1, true),
+  ])
+
+  expect_warnings([("", true)])
+  expect saved_log().contains("$318,000")
+  expect_warnings([("", true), ("w", false)])
+  expect saved_log().contains("$348,000")
+}
+
+test "a log that's out of date is flagged beside the notice of the change" {
+  run_as_written()
+  play([whole_sweep + "w" + acorn_from_1], _ => {
+    expect screen_text().contains("More spots off terms for Acorn.")
+    expect screen_text().contains(stale_warning)
+  })
+}
+
+test "a provisional log isn't flagged" {
+  run_as_written()
+  expect_warnings([("w", false), ("ay", false)])
+  expect saved_log().starts_with("PROVISIONAL")
 }
