@@ -377,3 +377,80 @@ test "a provisional log isn't flagged" {
   expect_warnings([("w", false), ("ay", false)])
   expect saved_log().starts_with("PROVISIONAL")
 }
+
+// What can happen to log.txt behind the program's back.
+type Meddling = removed | cut_short | added_to | older_copy | denied | allowed | saves_fail
+
+fn Meddling.happen(self) {
+  match self {
+    :removed => io.remove("final/log.txt")
+    :cut_short => put_log(log_on_disk()?.first_bytes(200) else "")
+    :added_to => put_log("{log_on_disk() else ""}Paid.\n")
+    :older_copy => put_log(log.text(plan_after([whole_sweep])))
+    :denied => Fs.denied = ["final/log.txt"]
+    :allowed => Fs.denied = []
+    :saves_fail => Fs.failing_changes = [5, 0]  // The first fails with the new file in place.
+  }
+}
+
+fn put_log(text: Str) { Fs.write_file("final/log.txt", text.bytes) }
+
+fn log_on_disk() -> Text? { Fs.files.get("final/log.txt")?.utf8_lossy() }
+
+fn expect_warning_if_stale(plan: Plan) {
+  is_stale = log_on_disk() is some(saved)
+    and Fs.denied.is_empty()
+    and saved.starts_with("FINAL LOG")
+    and saved != log.text(plan)
+  expect screen_text().contains(stale_warning) == is_stale
+}
+
+test "whatever changes the plan or the file, the warning shows just when a final log differs" {
+  set_time_limit(120s)
+  run_as_written()
+  choices: List<Text> = [
+    "w",
+    "w",
+    "u",
+    "u",
+    "?",
+    "e",
+    "a",
+    " ",
+    "x",
+    "l",
+    "D",
+    "\t",
+    up,
+    up + up,
+    "g2-1\r",
+    "o\x154\r",
+    "t\x15\r\r\r\r",
+    "t\x152\r\r\r\r",
+    "nZing\rtoys\r5\r1\r9\r\r",
+    "bRecap\r9\rafter\r",
+  ]
+
+  // Esc closes whatever the step before left open.
+  var rng = random.new(each(0..25)), steps: List<Text> = [whole_sweep + "w"]
+  for _ in 0..10 { steps.push("\x1b{choices[rng.below(choices.size)]}") }
+  meddlings = steps.map(_ => if rng.chance(0.3) { rng.choice(Meddling.all) } else { none })
+
+  play(steps, at => {
+    plan = plan_after(steps[..at + 1])
+    expect_warning_if_stale(plan)
+    if meddlings[at] is some(meddling) {
+      meddling.happen()
+      _ = tasks.sleep(1500ms)
+      expect_warning_if_stale(plan)
+    }
+  })
+}
+
+test "only w writes the log" {
+  run_as_written()
+  var rng = random.new(each(0..5))
+  put_log("FINAL LOG\n")
+  play(drawn_keys(5, edit rng) + [whole_sweep], _ => {})
+  expect log_on_disk() == "FINAL LOG\n"
+}
