@@ -19,6 +19,7 @@
 13. Changing terms never moves a spot, and no move by hand is refused because of terms.
 14. `X` never takes out a spot that counts, so no advertiser has fewer showings under any ending.
 15. One `u` puts back all that `X` took out.
+16. A final log never differs from the plan without the scheduler's being told.
 
 ## Other rules
 - Rivals are different advertisers in one sector, and one with no sector has none. Spots in neighboring breaks aren't back to back.
@@ -58,6 +59,8 @@
 - With 24 advertisers that all have terms, and 26 breaks, proposals come within a second.
 - Each proposal beats the plan, and the proposal before it, at its own aim. A tie is settled by fewer refunds, and then by fewer missed showings.
 - The log is headed provisional while any break is open, and changes only at `w`, which replaces the last.
+- The warning that the final log is out of date stays through other keys, notices, dialogs and restarts. It goes by the file, so it follows within a second if something else edits or removes that, and any byte that differs counts. It goes by the plan, and not by a carried spot or a proposal that's shown.
+- A log that's provisional, missing or unreadable gets no warning, and never stops the event from opening.
 - Money is in whole dollars, and chances have up to two decimals and add up to 100. To keep sums exact, a price or penalty is at most $1,000,000,000, a promise 10,000 showings, and a length 86,400 seconds.
 - A change is saved before the next key is handled, and a save that fails is tried again five times a second. If the plan still can't be saved at the end, it's printed, and the exit code is 1. A plan.json that's edited, replaced or removed while the event is open is written afresh at the next change, or at the end.
 - `--demo` has no effect on a folder that already has a plan.

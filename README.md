@@ -20,7 +20,7 @@ A full-screen terminal program for scheduling the commercials of a live final, w
     tmp/main tmp/demo --demo    # a made-up final, part of which is shown above
     tmp/main my-final           # your own, from nothing
 
-The argument is the event's folder. The plan is saved there as it changes, in plan.json, and the same command carries on from it. The log goes in log.txt.
+The argument is the event's folder. The plan is saved there as it changes, in plan.json, and the same command carries on from it. The log goes in log.txt, and only `w` writes it. Whenever that file is headed FINAL LOG and isn't what `w` would write now, the last row says "The final log is out of date. Press w."
 
 To see a sweep in the demo, press `a` `y` five times to air the first five breaks, and `o` Enter to end the match after three games. Then `p` proposes places for the displaced spots, and Enter accepts.
 
@@ -89,7 +89,7 @@ The endings
 The figures
 - A promise's odds come to "100%" exactly when it's safe or kept, and "0%" exactly when it's short. The refund risk comes to "0%" exactly when every promise is safe or kept, apart from any with no price and no penalty. Otherwise each is the exact chance that it happens, among the endings that are left. If those were all given 0%, they count as equally likely.
 - A refund is the price of each missed showing, plus the penalty once. The expected refunds are the average over the endings that are left, by their chances and to the nearest dollar. The earnings, expected or under one ending, are what was sold less the refunds.
-- The log's refunds follow the same rule, counting the spots that aired on terms. Once no break is open they equal the forecast's, so a promise that's still safe is refunded nothing. But log.txt changes only at `w`, so press it again after any correction.
+- The log's refunds follow the same rule, counting the spots that aired on terms. Once no break is open they equal the forecast's, so a promise that's still safe is refunded nothing. But log.txt changes only at `w`, and the warning that it's out of date is only tested.
 
 Adding, editing or deleting a break or an advertiser, bringing a break back, and `c`, `g` and `o` are proved to break none of these rules. Apart from a change of sector, it's only tested that they're accepted when they should be, and that an addition, edit or deletion does what you asked.
 
@@ -107,5 +107,6 @@ The proofs stop at the keys and at the screen. Which change a key makes, reading
 - That `X` takes out the spots of its two steps and no others, but for one wherever rivals would meet, that the rest keep their order, and that one `u` puts them back. On 600 drawn plans it matches doing those steps a spot at a time. Its notice is only tested too.
 - Reading typed terms, and naming the advertisers that are off terms in the status line, a notice or the question before airing.
 - The screen, the keys and the forms. Drawn events are played through the keys to each of their endings, and the final log is held against what the screen foretold.
+- The warning that the final log is out of date. Through drawn keys, and with the file edited, removed or unreadable, it shows exactly when the file is headed FINAL LOG and differs from what `w` would write.
 - The chance shown beside each break and each ending, and the count of spots that are waiting.
 - Saving: a plan reads back as it was, one from an earlier version keeps its sectors and its lost breaks and has no terms, a change is saved at once, a crash leaves the old plan or the new one, a failed save is shown and retried, and a second copy of the program is kept out of the folder. When you quit, or a signal stops the program, the plan ends up saved or printed, even if plan.json was removed or replaced meanwhile.

@@ -30,6 +30,8 @@ pub type App {
   pub notice: Notice? = none,
   // Why the latest changes aren't on the disk. It's shown until they are.
   pub save_problem: Text? = none,
+  // Whether the saved log is final, and isn't what would be written now. Main looks at the file.
+  pub is_log_stale: Bool = false,
   // Set by a key, and cleared by main, which writes the files.
   pub is_log_wanted: Bool = false,
   pub pane: Pane = :lanes,

@@ -5,6 +5,8 @@ import ./deals { Deal, dollars }
 import ./forecast { all_paid, is_always_kept, owed, owed_after, times_aired }
 import ./plans { Plan }
 
+pub const final_title = "FINAL LOG"
+
 pub fn open_breaks(plan: Plan) -> Size {
   claim (result == 0) == every lane in plan.breaks { lane.status is :aired | :lost | :ruled_out }
 
@@ -20,7 +22,7 @@ pub fn text(plan: Plan) -> Text {
 
 fn heading(plan: Plan) -> Text {
   title = match open_breaks(plan) {
-    0 => "FINAL LOG\n"
+    0 => "{final_title}\n"
     open => "PROVISIONAL LOG: {open.with_noun("break is", "breaks are")} still open, and only aired spots count.\n"
   }
 

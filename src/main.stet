@@ -25,6 +25,7 @@ Options is cli.Cli { folder as "FOLDER" }
 // How long the program has to finish after a signal such as SIGTERM.
 const time_to_stop = 5s
 const retry_delay = 200ms
+const log_check_period = 1s
 
 type Failure { message: LogLine }
 
@@ -91,10 +92,18 @@ fn write_log(folder: Path, edit state: App) {
   state.notice = :news("Saved the {kind} log in {folder.display()}/log.txt.")
 }
 
+// This goes by the file each time, since a save that fails may leave either log, and anyone can
+// replace it. The timer only makes the view run while no key is pressed.
+fn check_log(folder: Path, edit state: App) {
+  _ = ui.every("log", log_check_period)
+  state.is_log_stale = storage.has_stale_log(folder, state.plan())
+}
+
 fn run_on_screen(folder: Path, edit state: State) -> ui.Ending {
   options = ui.Options { uses_mouse: false, uses_alt: false }
   (ending, received) = terminal.full_screen(time_to_stop, screen => with ScreenIo = screen.io() {
     ui.run(edit state, options, (edit draft, edit provider) => with ui.View = edit provider {
+      check_log(folder, edit draft.app)
       view.show(edit draft.app)
       autosave(folder, edit draft)
       if replace(edit draft.app.is_log_wanted, false) { write_log(folder, edit draft.app) }

@@ -383,7 +383,7 @@ type Meddling = removed | cut_short | added_to | older_copy | denied | allowed |
 
 fn Meddling.happen(self) {
   match self {
-    :removed => io.remove("final/log.txt")
+    :removed => _ = Fs.files.swap_remove("final/log.txt")
     :cut_short => put_log(log_on_disk()?.first_bytes(200) else "")
     :added_to => put_log("{log_on_disk() else ""}Paid.\n")
     :older_copy => put_log(log.text(plan_after([whole_sweep])))

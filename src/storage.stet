@@ -59,3 +59,25 @@ pub fn encode(plan: Plan) -> Text { json.pretty(json.encode(plan)) + "\n" }
 pub fn save_plan(folder: Path, plan: Plan) { io.save("{folder}/plan.json", encode(plan)) }
 
 pub fn save_log(folder: Path, plan: Plan) { io.save("{folder}/log.txt", log.text(plan)) }
+
+// Some editors put this at the start of a file that they save.
+const byte_order_mark = "\u{feff}"
+
+// Whether log.txt is headed as final, and isn't what `save_log` would write now. It may be anything
+// that someone has put there, so this never waits on a pipe or reads more than a log's worth.
+pub fn has_stale_log(folder: Path, plan: Plan) -> Bool {
+  path: Path = "{folder}/log.txt"
+  {
+    if io.stat(path)?.kind != :file { return false }
+    file = io.open(path)
+    is_final = [log.final_title, byte_order_mark + log.final_title].any(
+      start => file.read_exact(0, start.size) == start.bytes
+    )
+    if not is_final { return false }
+
+    current = log.text(plan)
+    file.size() != current.size or file.read_exact(0, current.size) != current.bytes
+  } catch _ {
+    false  // A log that can't be read gets no warning.
+  }
+}

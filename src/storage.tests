@@ -126,3 +126,25 @@ test "a crash or a failing disk leaves the old plan or the new one"
   Disk.restart(Sim.below(9))
   expect load_plan("final") is some(found) and (found == Plan.new() or found == under_way())
 }
+
+test "a log is stale if it's headed as final, and isn't the plan's to the byte"
+    with Fs, Disk, FileInfo, FileControl = FakeDisk.new() {
+  plan = Plan.new()
+  io.make_folders("final")
+  expect not has_stale_log("final", plan)
+
+  current = log.text(plan)
+  (saved, is_stale) = each(
+    (current, false),
+    ("", false),
+    ("FINAL", false),
+    (log.text(under_way()), false),
+    ("FINAL LOG", true),
+    ("\u{feff}FINAL LOG\r\n", true),
+    (current + "\n", true),
+    (current.replace("$0", "$1"), true),
+  )
+
+  io.save("final/log.txt", saved)
+  expect has_stale_log("final", plan) == is_stale
+}

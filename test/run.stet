@@ -82,6 +82,19 @@ fn corrections_with_a_restart() {
   play([("o\x154\r", "2 breaks are back"), ("\x1b[Bay", "Expected earnings $634,000")])
 }
 
+fn stale_log_with_a_restart() {
+  warning = "The final log is out of date. Press w."
+  start_event(sample.plan())
+  play([("ayayayayayo\r\x1b[B\x1b[B\x1b[Bayw", "Saved the final log"), ("t1\r\r\r\r", warning)])
+  play([("", warning), ("w", "Saved the final log")])
+  if not io.read_text("final/log.txt").contains("$348,000") { panic("the log wasn't replaced") }
+
+  io.remove("final/log.txt")
+  io.make_folders("final/log.txt")
+  play([("w", "The log wasn't saved")])
+  io.remove("final/log.txt")
+}
+
 // Every number is at its limit, and there are 80,000 spots to place.
 fn largest_numbers() {
   var plan = Plan.new()
@@ -125,6 +138,8 @@ fn largest_clearing() {
   plan.rearrange([List.filled_by(max_seconds, at => plan.deals[[0, 2, 2, 1, 2, 2][at % 6]].spot)])
   start_event(plan)
   play([("X", "Took out 28,801 spots"), ("", "Left 28,799 spots"), ("u", "Undone.")])
+  play([("ayw", "Saved the final log"), ("t\r\r\r1\r", "The final log is out of date.")])
+  io.remove("final/log.txt")
 }
 
 // There are 24 advertisers that all have terms, and 26 breaks.
@@ -154,6 +169,7 @@ fn main() {
   sweep_with_a_restart()
   scores_with_a_restart()
   corrections_with_a_restart()
+  stale_log_with_a_restart()
   terms_with_a_restart()
   clearing_with_a_restart()
   prompt_proposals()

@@ -26,6 +26,13 @@ pub fn show(edit state: App) {
   })
 
   keys.handle(edit state)
+  if state.is_log_stale { stale_log_warning() }
+}
+
+// It has the last row to itself, and floats there so that no tall dialog or notice can hide it.
+fn stale_log_warning() {
+  ui.label("")
+  ui.overlay(:bottom_left, () => ui.label(" The final log is out of date. Press w. ", style: bad))
 }
 
 fn summary(plan: Plan) {

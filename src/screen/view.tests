@@ -1090,3 +1090,25 @@ test "whatever was said before, g leaves exactly the endings that can follow the
   before = copy desk.state.plan()
   expect desk.give_score("{home}-{away}").contains("press o") and desk.state.plan() == before
 }
+
+test "nothing on the screen hides the warning about the log, and it hides no notice or key" {
+  var plan = sample.plan()
+  plan.edit_break(0, "Walk-on", 9000)
+  plan.rearrange([List.filled(600, plan.deals[1].spot)] + plan.lineups()[1..])
+  var desk = Desk(plan)
+  desk.state.is_log_stale = true
+  desk.state.save_problem = "the disk is full"
+  (keys, shown) = each(
+    ("u", "There's nothing to undo."),
+    ("", "q quit"),
+    ("", "Not saved"),
+    (" ", "Moving Pop"),
+    ("?", "close"),
+    ("n", "Esc cancel"),
+    ("a", "Has Walk-on aired?"),
+    ("nZing\r\x1b[200~{"z".repeat(2000)}\x1b[201~\r1\r1\r1\r\r", "No other advertiser"),
+  )
+
+  screen = desk.press(keys)
+  expect screen.contains("The final log is out of date. Press w.") and screen.contains(shown)
+}
