@@ -1112,3 +1112,38 @@ test "nothing on the screen hides the warning about the log, and it hides no not
   screen = desk.press(keys)
   expect screen.contains("The final log is out of date. Press w.") and screen.contains(shown)
 }
+
+test "an invisible character in a sector doesn't let rivals play back to back" {
+  var desk = Desk(sample.plan())
+  expect not desk.add_advertiser("Zing", each("drinks\u{200b}", "dri\u{ad}nks"))
+    .contains("No other")
+  _ = desk.retype(2, "10")
+  _ = desk.carry_to(2, 3)
+  expect desk.press(" ").contains("Rivals Fizz and Zing would play back to back in Changeover.")
+  expect desk.state.plan().breaks == sample.plan().breaks
+}
+
+test "an invisible character makes no second name, and isn't a name by itself" {
+  var desk = Desk(sample.plan())
+  (name, problem) = each(
+    ("Fizz\u{200b}", "There's already an advertiser called Fizz."),
+    ("\u{200b}", "Name must be filled in"),
+  )
+
+  expect desk.add_advertiser(name, "toys").contains(problem) and desk.state.plan() == sample.plan()
+}
+
+test "a plan that was saved with invisible characters opens, and keeps them as a price changes" {
+  saved = storage.encode(sample.plan())
+    .replace("Pop", "Fizz\u{200b}")
+    .replace("Volt", "\u{200b}")
+    .replace("snacks", "drinks\u{200b}")
+  Fs.write_file("final/plan.json", saved.bytes)
+  opened = storage.load_plan("final") else panic("it was just saved")
+
+  var desk = Desk(opened)
+  at = each(0, 1, 2, 6)
+  _ = desk.press("\t" + down.repeat(at))
+  _ = desk.retype(4, "7")
+  expect desk.state.plan().deals[at] == Deal { ..opened.deals[at], price: 7 }
+}
