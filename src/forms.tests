@@ -1,4 +1,5 @@
 import ./fixtures { fizz, plan_with }
+import ./history { History }
 
 fn submit(form: Form, values: List<Text>, plan: Plan = Plan.new()) -> Change {
   Form { ..form, fields: filled(form.fields, values) }.change(plan)
@@ -124,4 +125,48 @@ test "nothing that's typed can crash a form" (a: Text, b: Text, number: Int) {
   _ = complaint(chances(Plan.new().endings), ["{number}", "{a} {number}"])
   _ = complaint(going_on(), ["{a}{number}-{b}"])
   _ = complaint(blank_terms(), [each(a, "{number}"), "", each(b, ""), "{number}"])
+}
+
+// Every invisible character, but just one in 64 of the 4,096 in the block of tags.
+fn invisible_chars() -> List<Char> {
+  codes = List.filled_by(0x20000, code => code) + List.filled_by(64, at => 0xe0001 + 64 * at)
+  codes.filter_map(code => Char.of(u32(code))).filter(char => unicode.is_default_ignorable(char))
+}
+
+// The name and sector that an advertiser is saved with, or why its form is refused.
+fn outcome(plan: Plan, form: Form, name: Str, sector: Str) -> Text {
+  var history = History.new(plan)
+  change = submit(form, [name, sector, "15", "1", "1"], plan) catch mistake {
+    return mistake.message
+  }
+
+  history.apply(change) catch refusal { return refusal.message() }
+  spot = history.plan.deals[history.plan.deals.size - 1].spot
+  "{spot.advertiser}/{spot.sector}"
+}
+
+test "no invisible character, wherever it's typed, makes a new sector or a second name" {
+  var plan = plan_with([[], [], [], []])
+  plan.edit_deal(0, Deal { ..plan.deals[0], spot: Spot { ..fizz, advertiser: "Café Co" } })
+  plan.edit_deal(1, Deal { ..plan.deals[1], spot: Spot { ..fizz, advertiser: "Po\u{2060}p" } })
+  form = each(new_deal(), existing_deal(plan, 2))
+  for char in invisible_chars() {
+    if char.is_unsafe_to_print() {
+      expect outcome(plan, form, "Zing{char}", "") == "Name must be filled in, with printable text."
+      expect outcome(plan, form, "Zing", "toys{char}") == "Sector must be printable text."
+      continue
+    }
+
+    for text in ["{char} Café Co", "CAFE{char}\u{301} CO", "Café {char}{char}Co {char}"] {
+      expect outcome(plan, form, "Zing", text) == "Zing/café co"
+      expect outcome(plan, form, text, "") == "There's already an advertiser called Café Co."
+    }
+
+    expect outcome(plan, form, "Zing", "café {char} co") == "Zing/café co"
+    expect outcome(plan, form, "Z{char}ing{char}", "{char} {char}") == "Z{char}ing{char}/"
+    expect outcome(plan, form, "{char} {char}", "")
+      == "Name must be filled in, with printable text."
+  }
+
+  expect outcome(plan, form, "Pop", "") == "There's already an advertiser called Po\u{2060}p."
 }

@@ -6,7 +6,7 @@ import ./breaks { Break, Stage }
 import ./deals { Deal }
 import ./endings { Chances, Endings, even_best_of_five }
 import ./refusals { Refusal }
-import ./spots { Name, Seconds, Spot, keeps_rivals_apart }
+import ./spots { Name, Seconds, Spot, keeps_rivals_apart, visible_key }
 import ./terms { Breach, Terms }
 
 pub type Plan {
@@ -50,6 +50,17 @@ pub type Plan {
   // reader's claim can't call `name_key`, so storage tests the plan that it starts from.
   claim every method {
     if names_differ((old self).deals) { names_differ(@deals) }
+  }
+  // **No second name.** Two names look alike only if both were there before, as they may be in a
+  // plan from an earlier version.
+  claim every method {
+    every one in @deals {
+      every other in @deals {
+        one.spot.advertiser == other.spot.advertiser
+          or visible_key(one.spot.advertiser) != visible_key(other.spot.advertiser)
+          or any earlier in (old self).deals { earlier.spot.advertiser == one.spot.advertiser }
+      }
+    }
   }
   // **Aired spots never move.** An aired break keeps its place, and all that's in it.
   claim every method { keeps_aired((old self).breaks, @breaks) }
