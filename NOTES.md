@@ -20,6 +20,7 @@
 14. `X` never takes out a spot that counts, so no advertiser has fewer showings under any ending.
 15. One `u` puts back all that `X` took out.
 16. A final log never differs from the plan without the scheduler's being told.
+17. Typing an invisible character never makes a new sector or a second name.
 
 ## Other rules
 - Rivals are different advertisers in one sector, and one with no sector has none. Spots in neighboring breaks aren't back to back.
@@ -40,7 +41,8 @@
 - An advertiser has one commercial, which the scheduler may play twice in a row by hand. Once it has aired, its name and length are fixed and the advertiser can't be deleted, but its promise, price, penalty and terms can still change.
 - A sector can be corrected even after a spot has aired. That's refused only if it would put rivals together in a break that hasn't aired, open or lost. The aired spots keep their old sector, and still count toward the promise.
 - Advertisers' names and sectors are compared without regard to case, on the screen and in plan.json.
-- In a sector that's typed, a run of spaces counts as one. A sector that's already saved opens as it is, and stays so until its field is changed.
+- In a sector that's typed, a run of spaces counts as one, and invisible characters are dropped. A typed name of an advertiser keeps them, but is judged taken or blank without them. Marks that change the direction of text are refused in both.
+- A name or sector that's already saved opens as it is, and stays so until its field is changed. So a saved sector with an invisible character is no rival of the one without it until it's retyped.
 - When an advertiser is added with a sector, or its sector is changed, and no other advertiser has that sector, it's saved and a notice says so. The notice lists the other advertisers' sectors, once each, alphabetically. A blank sector gets no notice, and isn't listed.
 - From and Until go by the order of the broadcast, so From 4 alone takes in the breaks after the match. From can't come after Until, a game beyond the best-of is accepted, and Per break is from 1 to 10,000.
 - Terms survive other edits of the advertiser, and the present terms judge the spots that have aired too. A plan that was saved without terms has none.

@@ -42,7 +42,9 @@ To see a sweep in the demo, press `a` `y` five times to air the first five break
 
 `g` asks for the score. Type each side's wins in either order, as 2-1 or 2–1, with or without spaces. The endings left are exactly those that can follow it: in a best-of-five, 2–0 leaves all three, 1–1 and 2–1 leave four and five games, and 2–2 only five. A score at which a side has won is refused, since that's for `o`. So is one that would let the match end before a break that has aired.
 
-Rivals are advertisers in one sector, and sectors are matched by their spelling. As you type one, capitals are ignored and a run of spaces counts as one, but one that's already saved stays as it is until you change it. The program doesn't guess at spellings, so "drink" and "drinks" aren't rivals. It gives a notice when you type a sector that no other advertiser has, but not when a slip matches another advertiser's sector, as the same slip made twice does.
+Rivals are advertisers in one sector, and sectors are matched by their spelling. As you type one, capitals are ignored, a run of spaces counts as one and invisible characters are dropped, but one that's already saved stays as it is until you change it. The program doesn't guess at spellings, so "drink" and "drinks" aren't rivals. It gives a notice when you type a sector that no other advertiser has, but not when a slip matches another advertiser's sector, as the same slip made twice does.
+
+Invisible characters are those that Unicode calls default ignorable, such as zero-width spaces, joiners and soft hyphens. The marks among them that change the direction of text are refused. An advertiser's name keeps the others, but it's refused if it matches another's once they're ignored, or if nothing else shows. A saved plan opens as it is, even with two such names, and a name stays until you change it. Look-alike letters still differ: "cars" with a Cyrillic "с" is another sector, and the same goes for a name.
 
 ## Terms
 
@@ -65,7 +67,7 @@ Proposals go by the showings that count. In no break does one leave an advertise
 ## What's proved
 
 The breaks
-- The spots in a break never add up to more than its length, and two advertisers of one sector are never next to each other in it. Every spot has its advertiser's current name and length, and until it airs its current sector. An aired break is judged by the sectors that it aired with. No change gives two advertisers the same name, whatever its capitals.
+- The spots in a break never add up to more than its length, and two advertisers of one sector are never next to each other in it. Every spot has its advertiser's current name and length, and until it airs its current sector. An aired break is judged by the sectors that it aired with. No change gives two advertisers the same name, whatever its capitals, or makes a new pair of names that match once invisible characters are ignored. Which characters those are is only tested.
 - No change to the plan, undo included, alters or moves a break that has aired, or the spots in it.
 - A move is accepted exactly when it keeps the rules above and leaves no lost break with more spots. A change that's refused leaves the plan as it was.
 - A change of sector is accepted, even after a spot has aired, exactly when it puts no rivals together in a break that hasn't aired.
@@ -103,7 +105,7 @@ The proofs stop at the keys and at the screen. Which change a key makes, reading
 ## What's only tested
 
 - The search behind proposals. On 300 drawn plans, of up to eight advertisers, with terms and without, it breaks no rule, each proposal serves its aim better than the plan does, and "fill the gaps" only adds spots. For earnings and for promises, it matches trying every arrangement on 120 plans of three advertisers, with terms and without, but it can miss the best one. It's timed on one plan of 24 advertisers with terms and 26 breaks, where it has to answer within a second.
-- Tidying a typed sector, the notice about one that no other advertiser has, and the notice of how many breaks are back.
+- Tidying a typed sector, refusing a name of which nothing shows, the notice about a sector that no other advertiser has, and the notice of how many breaks are back.
 - That `X` takes out the spots of its two steps and no others, but for one wherever rivals would meet, that the rest keep their order, and that one `u` puts them back. On 600 drawn plans it matches doing those steps a spot at a time. Its notice is only tested too.
 - Reading typed terms, and naming the advertisers that are off terms in the status line, a notice or the question before airing.
 - The screen, the keys and the forms. Drawn events are played through the keys to each of their endings, and the final log is held against what the screen foretold.

@@ -5,7 +5,7 @@ import ./deals { Deal, Dollars, Showings, max_dollars, max_showings }
 import ./endings { Chance, Chances, Endings, Score, can_follow }
 import ./history { Change }
 import ./plans { Plan }
-import ./spots { Name, Seconds, Sector, Spot, max_seconds }
+import ./spots { Name, Seconds, Sector, Spot, max_seconds, visible_key, without_invisible }
 import ./terms { PerBreak, Position, Terms, is_in_order, max_per_break }
 
 pub type Subject =
@@ -156,7 +156,7 @@ pub fn Form.change(self, plan: Plan) -> Change {
     :new_deal => :add_deal(read_deal(@fields))
     :existing_deal(at) => {
       saved = plan.deals[at]
-      :edit_deal(at, Deal { ..read_deal(@fields, saved.spot.sector), terms: saved.terms })
+      :edit_deal(at, Deal { ..read_deal(@fields, saved.spot), terms: saved.terms })
     }
     :terms(at) => :set_terms(at, read_terms(@fields))
     :chances => :set_chances(read_chances(@fields[0], @fields[1]))
@@ -169,11 +169,11 @@ pub fn Form.change(self, plan: Plan) -> Change {
   }
 }
 
-fn read_deal(fields: [Field], saved_sector: Sector = "") -> Deal {
+fn read_deal(fields: [Field], saved: Spot? = none) -> Deal {
   Deal {
     spot: Spot {
-      advertiser: fields[0].name(),
-      sector: fields[1].sector(saved_sector),
+      advertiser: fields[0].advertiser(saved?.advertiser),
+      sector: fields[1].sector(saved?.sector else ""),
       seconds: fields[2].seconds(),
     },
     promised: Showings.of(fields[3].number()) else fail fields[3].out_of_range(1, max_showings),
@@ -222,15 +222,23 @@ fn Field.out_of_range(self, low: Int, high: Int) -> Mistake {
   @mistake("must be from {low} to {high.with_commas()}")
 }
 
-fn Field.name(self) -> Name {
-  Name.of(unicode.trim(@value)) else fail @mistake("must be filled in, with printable text")
+fn Field.not_a_name(self) -> Mistake { @mistake("must be filled in, with printable text") }
+
+fn Field.name(self) -> Name { Name.of(unicode.trim(@value)) else fail @not_a_name() }
+
+// A saved name stays as it is unless the field is changed, even if nothing of it shows.
+fn Field.advertiser(self, saved: Name?) -> Name {
+  if saved is some(name) and @value == name { return name }
+  if visible_key(@value).is_empty() { fail @not_a_name() }
+  @name()
 }
 
-// A run of spaces counts as one. A saved sector may still have such a run, and keeps it unless the
-// field is changed, or editing a price could take an advertiser out of its rivals' sector.
+// A run of spaces counts as one, and invisible characters are dropped. A saved sector may still
+// have either, and keeps them unless the field is changed, or editing a price could take an
+// advertiser out of its rivals' sector.
 fn Field.sector(self, saved: Sector) -> Sector {
   if @value == saved { return saved }
-  Sector.of(unicode.name_key(unicode.words(@value).join(" ")))
+  Sector.of(unicode.name_key(unicode.words(without_invisible(@value)).join(" ")))
     else fail @mistake("must be printable text")
 }
 

@@ -195,11 +195,13 @@ fn check_none_aired(lanes: [Break], is_later: fn(Break) -> Bool) {
   }
 }
 
+// A plan with two names of one `name_key` wouldn't open again, so that's tested in its own right.
 fn check_name_is_free(signed: [Deal], name: Name, except: Size?) {
   for at, deal in signed {
-    if some(at) != except and unicode.name_key(deal.spot.advertiser) == unicode.name_key(name) {
-      fail Refusal.name_taken(deal.spot.advertiser)
-    }
+    other = deal.spot.advertiser
+    is_same =
+      unicode.name_key(other) == unicode.name_key(name) or visible_key(other) == visible_key(name)
+    if some(at) != except and is_same { fail Refusal.name_taken(other) }
   }
 }
 
@@ -225,8 +227,7 @@ pub fn Plan.edit_deal(edit self, at: Size, deal: Deal) {
   require at < @deals.size
 
   // **A sector can be corrected,** unless rivals would then meet in a break that hasn't aired.
-  claim if names_differ(old @deals)
-      and deal.spot.advertiser == (old @deals)[at].spot.advertiser
+  claim if deal.spot.advertiser == (old @deals)[at].spot.advertiser
       and deal.spot.seconds == (old @deals)[at].spot.seconds {
     succeeds == every lane in old @breaks {
       lane.status is :aired or not meets_rival(lane.lineup, deal.spot.advertiser, deal.spot.sector)
@@ -235,8 +236,9 @@ pub fn Plan.edit_deal(edit self, at: Size, deal: Deal) {
 
   claim if succeeds { @deals[at] == deal }
 
-  check_name_is_free(@deals, deal.spot.advertiser, except: at)
+  // A name that's left as it was may look like another, in a plan from an earlier version.
   former = @deals[at].spot.advertiser
+  if deal.spot.advertiser != former { check_name_is_free(@deals, deal.spot.advertiser, except: at) }
   lineups = @breaks.map(lane => lane.lineup.map(spot => {
     if spot.advertiser != former { return spot }
     if lane.status is :aired { Spot { ..deal.spot, sector: spot.sector } } else { deal.spot }

@@ -14,11 +14,14 @@ pub type Sector = Text
 
 fn is_printable(text: Str) -> Bool { text.chars.all(char => not char.is_unsafe_to_print()) }
 
-// Drops the characters that Unicode calls default ignorable, such as zero-width spaces.
+// Drops the characters that Unicode calls default ignorable, such as zero-width spaces. Those that
+// are unsafe to print stay, so that a name or a sector is still refused for them.
 pub fn without_invisible(text: Str) -> Text {
   var visible = ""
   for char in text.chars {
-    if not unicode.is_default_ignorable(char) { visible.push_char(char) }
+    if char.is_unsafe_to_print() or not unicode.is_default_ignorable(char) {
+      visible.push_char(char)
+    }
   }
 
   visible
