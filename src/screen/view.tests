@@ -1147,3 +1147,19 @@ test "a plan that was saved with invisible characters opens, and keeps them as a
   _ = desk.retype(4, "7")
   expect desk.state.plan().deals[at] == Deal { ..opened.deals[at], price: 7 }
 }
+
+test "X takes out a spot that's over Per break in step 1, even if it's out of Position too" {
+  (per_break, left_in, notice, verdict, earnings) = each(
+    ("1", "Mint Roamer Chip", "3 spots that were off terms: Mint.", "safe", "$570,625"),
+    ("2", "Mint Roamer", "4 spots that were off terms: Mint, Chip.", "short", "$558,625"),
+  )
+
+  var desk = Desk(sample.plan())
+  _ = desk.give("Chip", position: "last")
+  _ = desk.give("Mint", position: "first", per_break: per_break)
+  _ = desk.carry_to(4, 3)
+  expect desk.press(" ").contains("Off terms: not first in the break")
+  expect line_with(desk.press("X"), "Took") == "Took out {notice}"
+  expect desk.spots_in("Timeout 3") == left_in
+  expect desk.promise("Chip").contains(verdict) and desk.earnings() == earnings
+}
