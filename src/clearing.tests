@@ -3,7 +3,7 @@ import ./breaks { Stage }
 import ./deals { Deal }
 import ./fixtures { drawn_plan, fizz, plan_with, pop, volt, with_drawn_terms }
 import ./forecast
-import ./terms { Terms }
+import ./terms { Position, Terms }
 
 test "a spot stays if taking others out puts it in its Position" {
   var plan = plan_with([[fizz, volt], [volt, fizz], [], []])
@@ -65,15 +65,16 @@ fn terms_of(signed: [Deal], spot: Spot) -> Terms {
 
 // The ticket's two steps, a spot at a time. Returns where each spot that's left was in the break.
 fn left_by_two_steps(signed: [Deal], stage: Stage, lineup: [Spot]) -> List<Int> {
-  var left = List<Int>()
+  var left = List<Int>(), counting = List<Spot>()
   for at, spot in lineup {
     Terms { from, until, position, per_break } = terms_of(signed, spot)
     is_outside = stage.precedes(from else :before) or (until else :after).precedes(stage)
+    is_over = per_break is some(limit) and counting.count(other => other == spot) >= limit
+    if is_outside or is_over { continue }
 
-    // A spot that's out of Position doesn't use up Per break, and at most one is in Position.
-    earlier = lineup[..at].count(other => other == spot)
-    is_over = position is none and per_break is some(limit) and earlier >= limit
-    if not is_outside and not is_over { left.push(at) }
+    left.push(at)
+    is_misplaced = (position == :first and at > 0) or (position == :last and at < lineup.size - 1)
+    if not is_misplaced { counting.push(spot) }
   }
 
   for at in copy left {
@@ -131,6 +132,25 @@ test "each open break is cleared by the two steps, but for one spot wherever riv
   }
 
   expect spacers >= 50
+}
+
+// Drawn plans seldom have several terms bear on one break, so this tries them all on short ones.
+test "any break of five spots is cleared by the two steps, under any Positions and Per breaks" {
+  var plan = plan_with([[], [], [], []])
+  plan.edit_break(0, "Opener", 150)
+  plan.edit_deal(1, Deal { ..plan.deals[1], spot: Spot { ..pop, sector: "" } })
+  for at in 0..2 {
+    position: Position? = each(none, :first, :last)
+    plan.set_terms(at, Terms { position, per_break: each(none, 1, 2) })
+  }
+
+  plan.set_terms(2, Terms { from: each(:before, :after) })
+  for number in 0..3.pow(5) {
+    lineup = List.filled_by(5, at => plan.deals[number / 3.pow(at) % 3].spot)
+    plan.rearrange([lineup, [], [], []])
+    left = left_by_two_steps(plan.deals, plan.breaks[0].stage, lineup)
+    expect lineups(plan)[0] == left.map(at => copy lineup[at])
+  }
 }
 
 test "what's cleared obeys the rules, costs no showing, and has nothing more to clear" {
