@@ -1,7 +1,7 @@
 # Notes
 
 ## Open questions
-- What should `X` do with an off-terms spot that parts two rivals? The ticket has it go, but rule 2 forbids that. In the demo, give Acorn the Position "first": without it, Fizz and Pop would meet in Walk-on. For now `X` leaves one such spot between the rivals, clears the rest, and says what it left.
+None.
 
 ## Rules that must always hold
 1. The spots in a break never add up to more than its length, in whole seconds.
@@ -51,6 +51,7 @@
 - A spot in a lost break has no `!` and no reason, but the question before airing that break names those that are off terms in it.
 - A spot can't be taken out if that would bring two rivals together.
 - `X` clears each open break in two steps. First the spots go that are outside From and Until, or over Per break. Then, from front to back, each goes that's still out of its Position when its turn comes. The rest keep their order.
+- A spot is over Per break when that many of its advertiser's earlier spots there count, whatever else it breaks. `X` judges that on the break as it was before it took anything out. The screen and the log still give one reason for a spot: From or Until, or else Position, or else Per break.
 - Where those two steps would leave rivals together, `X` keeps one of the spots that were between them: the shortest that's a rival of neither, and the earliest of equals. It keeps its `!`, and the notice names it and its break.
 - The notice after `X` counts the spots taken out, and names their advertisers once each, in the table's order. If none was taken out, there's no change for `u` to take back. `X` does nothing while a spot is carried or a proposal is shown.
 - A lost break keeps its spots as a record. They can be moved out, and none can be moved in.

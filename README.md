@@ -60,7 +60,7 @@ Any other spot is *off terms*. It takes up time, meets or parts rivals and airs,
 
 No move of yours is refused because of terms, but you're told who would have more spots off them as you carry a spot or change the terms, and who's off them before a break airs. The log gives the reason beside each such spot that aired, and counts them under Off terms and not under Aired.
 
-`X` clears them out of every open break, and one `u` puts them all back. First the spots go that are outside From and Until, or over Per break. Then, from the front of the break to the back, each goes that's still out of its Position, so one that has come into its Position stays. Where that would bring two rivals together, the shortest spot that can part them stays too, with its `!`, and the notice says where.
+`X` clears them out of every open break, and one `u` puts them all back. First the spots go that are outside From and Until, or over Per break, as a spot is when that many of its advertiser's earlier spots there count, whatever else it breaks. Then, from the front of the break to the back, each goes that's still out of its Position, so one that has come into its Position stays. Where that would bring two rivals together, the shortest spot that can part them stays too, with its `!`, and the notice says where.
 
 Proposals go by the showings that count. In no break does one leave an advertiser with more spots off terms, or playing twice running more often, than it has now. "Fill the gaps" only adds spots, and the others may also move or bump them, or reorder a break.
 
@@ -106,7 +106,7 @@ The proofs stop at the keys and at the screen. Which change a key makes, reading
 
 - The search behind proposals. On 300 drawn plans, of up to eight advertisers, with terms and without, it breaks no rule, each proposal serves its aim better than the plan does, and "fill the gaps" only adds spots. For earnings and for promises, it matches trying every arrangement on 120 plans of three advertisers, with terms and without, but it can miss the best one. It's timed on one plan of 24 advertisers with terms and 26 breaks, where it has to answer within a second.
 - Tidying a typed sector, refusing a name of which nothing shows, the notice about a sector that no other advertiser has, and the notice of how many breaks are back.
-- That `X` takes out the spots of its two steps and no others, but for one wherever rivals would meet, that the rest keep their order, and that one `u` puts them back. On 600 drawn plans it matches doing those steps a spot at a time. Its notice is only tested too.
+- That `X` takes out the spots of its two steps and no others, but for one wherever rivals would meet, that the rest keep their order, and that one `u` puts them back. On 600 drawn plans, and on every break of five spots from three advertisers under a range of terms, it matches doing those steps a spot at a time. Its notice is only tested too.
 - Reading typed terms, and naming the advertisers that are off terms in the status line, a notice or the question before airing.
 - The screen, the keys and the forms. Drawn events are played through the keys to each of their endings, and the final log is held against what the screen foretold.
 - The warning that the final log is out of date. Through drawn keys, and with the file edited, removed or unreadable, it shows exactly when the file is headed FINAL LOG and differs from what `w` would write.

@@ -26,7 +26,7 @@ pub spec fn loses_no_showing(deal: Deal, lane: Break, left: [Spot]) -> Bool {
 fn lineup_of(plan: Plan, lane: Break) -> List<Spot> {
   claim every deal in plan.deals { loses_no_showing(deal, lane, result) }
 
-  breaches = plan.breaches(lane.stage, lane.lineup)
+  breaches = per_break_first(plan.deals, lane.lineup, plan.breaches(lane.stage, lane.lineup))
   left = cleared(lane.lineup, breaches)
   prove every deal in plan.deals { loses_no_showing(deal, lane, left) } by {
     unmarked_are_counted(deal, lane, breaches, lane.lineup.size)
@@ -35,6 +35,31 @@ fn lineup_of(plan: Plan, lane: Break) -> List<Spot> {
   }
 
   left
+}
+
+// A spot's reason is only the first term that it breaks. But it's over Per break when that many of
+// its advertiser's earlier spots count, whatever else it breaks, and that decides when it goes.
+fn per_break_first(signed: [Deal], lineup: [Spot], breaches: [Breach?]) -> List<Breach?> {
+  require breaches.size == lineup.size
+
+  claim result.size == breaches.size
+  claim every at, breach in breaches { (result[at] is none) == (breach is none) }
+
+  var revised = copy breaches
+  for deal in signed {
+    limit = deal.terms.per_break else continue
+    var counted = 0
+    for at, spot in lineup {
+      if spot.advertiser != deal.spot.advertiser { continue }
+      if breaches[at] is none {
+        counted += 1
+      } else if counted >= limit {
+        revised[at] = :over_limit(limit)
+      }
+    }
+  }
+
+  revised
 }
 
 // How many of an advertiser's spots before `end` have no reason to be off terms.
