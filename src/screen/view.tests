@@ -1163,3 +1163,19 @@ test "X takes out a spot that's over Per break in step 1, even if it's out of Po
   expect desk.spots_in("Timeout 3") == left_in
   expect desk.promise("Chip").contains(verdict) and desk.earnings() == earnings
 }
+
+test "no spot has a + while a Chip is carried ahead of another" {
+  var desk = Desk(sample.plan(), (80, 30))
+  _ = if each(true, false) { desk.select_advertiser("Chip") } else { desk.select_spot(0, 3) }
+  studio = line_with(desk.carry_to(3, 0), "Game 2")
+  expect studio.contains("▶Chip") and studio.contains("▏Chip") and not studio.contains("+")
+}
+
+test "a proposal's new spot has the +, even ahead of one of its own that counts" {
+  var plan = plan_with([[], [], [], [volt, pop]])
+  plan.air(0)
+  plan.set_length(3, 3)
+  plan.remove_deal(0)
+  plan.edit_deal(0, Deal { ..plan.deals[0], promised: 2 })
+  expect line_with(Desk(plan).press("p"), "After").contains("+Pop 15 ▏Volt 15 ▏Pop 15")
+}
