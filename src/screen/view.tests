@@ -8,6 +8,7 @@ import /src/fixtures {
   with_or_without_terms,
 }
 import /src/log
+import /src/proposals
 import /src/sample
 import /src/spots { Spot }
 import /src/storage
@@ -1178,4 +1179,50 @@ test "a proposal's new spot has the +, even ahead of one of its own that counts"
   plan.remove_deal(0)
   plan.edit_deal(0, Deal { ..plan.deals[0], promised: 2 })
   expect line_with(Desk(plan).press("p"), "After").contains("+Pop 15 ▏Volt 15 ▏Pop 15")
+}
+
+// The advertiser of each block in a break of a drawn plan, and whether it has a "+".
+fn blocks_in(screen: Str, break_name: Str) -> List<(Text, Bool)> {
+  parts = line_with(screen, break_name).split_text("Ad").map(part => "{part}")
+  List.filled_by(
+    parts.size - 1,
+    at => ("Ad{parts[at + 1].first_bytes(1)}", parts[at].ends_with("+")),
+  )
+}
+
+test "whatever is carried, and wherever to, no spot has a +" {
+  seed = each(0..30)
+  plan = with_or_without_terms(drawn_plan(seed), seed)
+  var desk = Desk(plan, (200, 30)), rng = random.new(seed)
+  _ = desk.press(if rng.chance(0.5) { "\t" } else { down.repeat(8) })
+  _ = desk.press(down.repeat(rng.below(3)) + right.repeat(rng.below(3)) + " ")
+  for _ in 0..8 {
+    screen = desk.select_spot(rng.below(plan.breaks.size), rng.below(3))
+    for lane in plan.breaks {
+      expect blocks_in(screen, lane.name).all(block => not block.1)
+    }
+  }
+}
+
+test "in a proposal, what a break gains has the +, and where it only gains, the rest is the plan" {
+  seed = each(0..30)
+  plan = with_or_without_terms(drawn_plan(seed), seed)
+  var desk = Desk(plan, (200, 30))
+  desk.state.pane = :promises
+  for proposal in proposals.find(plan, rounds: 100) {
+    desk.state.mode = :choosing([proposal], 0)
+    screen = desk.press("")
+    for at, lane in plan.breaks {
+      blocks = blocks_in(screen, lane.name)
+      for deal in plan.deals {
+        gain = deal.spots_in(proposal.lineups[at]) - deal.spots_in(lane.lineup)
+        expect blocks.count(block => block.0 == deal.spot.advertiser and block.1) == max(gain, 0)
+      }
+
+      if proposal.aim is :fill_gaps {
+        expect blocks.filter(block => not block.1).map(block => copy block.0)
+          == lane.lineup.map(spot => "{spot.advertiser}")
+      }
+    }
+  }
 }
