@@ -58,6 +58,7 @@ None.
 - The rules apply in a lost break. So a spot that parts two rivals there can't be moved out, and a lost break that's full keeps its advertisers' spots from being lengthened.
 - A refusal for rivals names them, and the break where they'd meet.
 - "Fill the gaps" only adds spots, and may add one for a showing that's off terms. The other proposals may reorder a break, and move or bump any spot that hasn't aired, even for a promise that was safe. A break whose order is all that changes is listed as "reordered".
+- A `+` marks a spot that the proposal on the screen adds to its break. While a spot is carried, none has one.
 - A proposal may give a showing away, beyond its promise, to part two rivals or two showings of one commercial.
 - With 24 advertisers that all have terms, and 26 breaks, proposals come within a second.
 - Each proposal beats the plan, and the proposal before it, at its own aim. A tie is settled by fewer refunds, and then by fewer missed showings.

@@ -81,30 +81,49 @@ fn Scale.column_at(self, second: Int) -> Int { (second * @columns + @seconds / 2
 
 table Mark  | edge: Str {
   unmarked  | "▏"
-  new       | "+"  // The plan doesn't have this spot in this break.
+  new       | "+"  // A proposal adds this spot to this break.
   off_terms | "!"
 }
 
+// Only a proposal has new spots to point out. One that's carried is marked by the cursor.
 fn marks_of(plan: Plan, lane: Break, lineup: [Spot], is_proposal: Bool) -> List<Mark> {
-  var booked = Map<Text, Int>()
-  for spot in lane.lineup { booked.increment(spot.advertiser) }
+  var marks: List<Mark> = plan.breaches(lane.stage, lineup).map(breach => {
+    if breach is none or lane.status.is_lost() { :unmarked } else { :off_terms }
+  })
 
-  breaches = plan.breaches(lane.stage, lineup)
-
-  // A proposal adds no spot that's off terms, so those are the plan's own, wherever they come.
-  for at, spot in lineup {
-    if is_proposal and breaches[at] is not none { booked.get_or_insert(spot.advertiser, 0) -= 1 }
-  }
-
-  var marks = List<Mark>()
-  for at, spot in lineup {
-    edit unmatched = booked.get_or_insert(spot.advertiser, 0)
-    if not is_proposal or breaches[at] is none { unmatched -= 1 }
-    is_off_terms = breaches[at] is not none and not lane.status.is_lost()
-    marks.push(if is_off_terms { :off_terms } else if unmatched < 0 { :new } else { :unmarked })
-  }
-
+  if is_proposal { mark_new(lane.lineup, lineup, edit marks) }
   marks
+}
+
+// An advertiser's spots are all alike, so its new ones are those that interrupt the plan's order,
+// or else its last. A proposal adds no spot that's off terms, so those are the plan's own.
+fn mark_new(booked: [Spot], proposed: [Spot], edit marks: [Mark]) {
+  var gains = Map<Text, Int>(), candidates = Map<Text, Int>()
+  for spot in booked { gains.get_or_insert(spot.advertiser, 0) -= 1 }
+  for at, spot in proposed {
+    gains.increment(spot.advertiser)
+    if marks[at] is :unmarked { candidates.increment(spot.advertiser) }
+  }
+
+  var staying = List<Spot>(), next = 0
+  for spot in booked {
+    if gains[spot.advertiser] < 0 { gains[spot.advertiser] += 1 } else { staying.push(spot) }
+  }
+
+  for at, spot in proposed {
+    if marks[at] is :unmarked {
+      edit gain = gains[spot.advertiser]
+      edit left = candidates[spot.advertiser]
+      if gain > 0 and (staying.get(next) != spot or gain == left) {
+        marks[at] = :new
+        gain -= 1
+      }
+
+      left -= 1
+    }
+
+    if marks[at] is not :new { next += 1 }
+  }
 }
 
 // A very short spot is drawn wider than its time, so a track may have to scroll to the selection.
