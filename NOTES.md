@@ -30,7 +30,7 @@ None.
 - A lost break can be marked aired like an open one, even if later breaks have aired, and airs with the spots that it now holds. That's refused if no ending that's left has its game.
 - Airing asks for confirmation, and can't be undone. Undo doesn't outlast the program.
 - Losing a break rules out no ending. "Safe" is about endings, so a safe promise can still be broken by losing a break.
-- `g`'s Score starts blank, and takes only two whole numbers from 0 up with a dash between them. It isn't saved: only the endings that it leaves are.
+- `g`'s Score starts blank, and takes only two whole numbers from 0 up with a hyphen or an en dash between them. Each score replaces what `g` or `o` said before, so a lower one brings endings back.
 - Ending the match loses the later games' breaks. The others count as coming until they're marked.
 - When `o`, `g` or `c` makes a game possible again, the breaks that were lost only because it was ruled out are open again, with the spots that they now hold, and a notice says how many. That works after a restart too, and one `u` takes it all back.
 - A break stays lost if it was marked with `l`, if it's ahead of an aired break, or if it was lost in a plan from a version that didn't record why. In plan.json, one that an ending took is `ruled_out`. The screen and the log call it lost.

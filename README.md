@@ -60,14 +60,14 @@ Any other spot is *off terms*. It takes up time, meets or parts rivals and airs,
 
 No move of yours is refused because of terms, but you're told who would have more spots off them as you carry a spot or change the terms, and who's off them before a break airs. The log gives the reason beside each such spot that aired, and counts them under Off terms and not under Aired.
 
-`X` clears them out of every open break, and one `u` puts them all back. First the spots go that are outside From and Until, or over Per break, as a spot is when that many of its advertiser's earlier spots there count, whatever else it breaks. Then, from the front of the break to the back, each goes that's still out of its Position, so one that has come into its Position stays. Where that would bring two rivals together, the shortest spot that can part them stays too, with its `!`, and the notice says where.
+`X` clears them out of every open break, and one `u` puts them all back. First the spots go that are outside From and Until, or over Per break. A spot is over it when that many of its advertiser's earlier spots there count, whatever else it breaks. Then, from the front of the break to the back, each goes that's still out of its Position, so one that has come into its Position stays. Where that would bring two rivals together, the shortest spot that can part them stays too, with its `!`, and the notice says where.
 
 Proposals go by the showings that count. In no break does one leave an advertiser with more spots off terms, or playing twice running more often, than it has now. "Fill the gaps" only adds spots, and the others may also move or bump them, or reorder a break.
 
 ## What's proved
 
 The breaks
-- The spots in a break never add up to more than its length, and two advertisers of one sector are never next to each other in it. Every spot has its advertiser's current name and length, and until it airs its current sector. An aired break is judged by the sectors that it aired with. No change gives two advertisers the same name, whatever its capitals, or makes a new pair of names that match once invisible characters are ignored. Which characters those are is only tested.
+- The spots in a break never add up to more than its length, and two advertisers of one sector are never next to each other in it. Every spot has its advertiser's current name and length, and until it airs its current sector. An aired break is judged by the sectors that it aired with. No change gives two advertisers the same name, whatever its capitals, or makes a new pair of names that match once invisible characters are ignored. Finding and dropping those characters is only tested.
 - No change to the plan, undo included, alters or moves a break that has aired, or the spots in it.
 - A move is accepted exactly when it keeps the rules above and leaves no lost break with more spots. A change that's refused leaves the plan as it was.
 - A change of sector is accepted, even after a spot has aired, exactly when it puts no rivals together in a break that hasn't aired.

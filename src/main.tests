@@ -345,7 +345,7 @@ fn expect_warnings(steps: List<(Text, Bool)>) {
   })
 }
 
-fn saved_log() -> Text { Fs.files["final/log.txt"].utf8_lossy() }
+fn log_on_disk() -> Text? { Fs.files.get("final/log.txt")?.utf8_lossy() }
 
 test "a final log that's out of date is flagged until it agrees again, even after a restart" {
   run_as_written()
@@ -359,9 +359,9 @@ test "a final log that's out of date is flagged until it agrees again, even afte
   ])
 
   expect_warnings([("", true)])
-  expect saved_log().contains("$318,000")
+  expect log_on_disk() is some(stale) and stale.contains("$318,000")
   expect_warnings([("", true), ("w", false)])
-  expect saved_log().contains("$348,000")
+  expect log_on_disk() is some(fresh) and fresh.contains("$348,000")
 }
 
 test "a log that's out of date is flagged beside the notice of the change" {
@@ -375,7 +375,7 @@ test "a log that's out of date is flagged beside the notice of the change" {
 test "a provisional log isn't flagged" {
   run_as_written()
   expect_warnings([("w", false), ("ay", false)])
-  expect saved_log().starts_with("PROVISIONAL")
+  expect log_on_disk() is some(saved) and saved.starts_with("PROVISIONAL")
 }
 
 // What can happen to log.txt behind the program's back.
@@ -394,8 +394,6 @@ fn Meddling.happen(self) {
 }
 
 fn put_log(text: Str) { Fs.write_file("final/log.txt", text.bytes) }
-
-fn log_on_disk() -> Text? { Fs.files.get("final/log.txt")?.utf8_lossy() }
 
 fn expect_warning_if_stale(plan: Plan) {
   is_stale = log_on_disk() is some(saved)
