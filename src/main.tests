@@ -6,6 +6,7 @@ import system { FakeDisk, FakeEnv, FakeLog, FakeStdin, FakeStdout }
 import tasks
 import unix { FakeTerminal }
 import extra/tui
+import /test/keystrokes { acorn_from_1, clear, ctrl_c, ctrl_z, down, escape, sweep_and_trophy, up }
 
 with Env = FakeEnv { vars: Map(), arguments: ["final", "--demo"] },
   Fs, Disk, FileInfo, FileControl = FakeDisk.new(),
@@ -25,7 +26,7 @@ test "q quits, and the terminal is put back" {
 
 test "Ctrl-C isn't a success" {
   run_as_written()
-  Stdin.after(1s, "\x03")
+  Stdin.after(1s, ctrl_c)
   expect main() == 130
 }
 
@@ -43,7 +44,7 @@ test "it says so if there's no terminal" {
 
 test "a change made just before the end is saved, and --demo doesn't replace it" {
   run_as_written()
-  Stdin.after(1s, "ay" + each("q", "\x03"))
+  Stdin.after(1s, "ay" + each("q", ctrl_c))
   _ = main()
   Stdin.after(1s, "q")
   expect main() == 0
@@ -156,7 +157,7 @@ test "a plan.json that's removed while the event is open is put back at the end"
 
 // Keys that change the demo's plan, undo a change, or move the selection.
 fn drawn_keys(count: Size, edit rng: Rng) -> List<Text> {
-  choices: List<Text> = ["l", "x", "D", "ay", "u", "u", "u", "\x1b[B"]
+  choices: List<Text> = ["l", "x", "D", "ay", "u", "u", "u", down]
   List.filled_by(count, _ => copy choices[rng.below(choices.size)])
 }
 
@@ -187,7 +188,7 @@ test "whatever befalls the folder, the program ends with the plan either saved o
   for step, key in keys { Stdin.after(1s + 1s * step, key) }
   match each("quit", "interrupt", "hang up") {
     "quit" => Stdin.after(6s, "q")
-    "interrupt" => Stdin.after(6s, "\x03")
+    "interrupt" => Stdin.after(6s, ctrl_c)
     else => Signals.after(6s, :hup)
   }
 
@@ -271,7 +272,7 @@ Shell is Terminal {
 test "a change made just before Ctrl-Z is saved before the program stops" with Terminal = Shell {} {
   run_as_written()
   Stdin.after(1s, "ay")
-  Stdin.after(1100ms, "\x1a")
+  Stdin.after(1100ms, ctrl_z)
   Stdin.after(2s, "q")
   expect main() == 0 and Terminal.plan_when_stopped == storage.encode(plan_after(["ay"]))
 }
@@ -300,14 +301,6 @@ test "each change is on the disk as soon as it's made, even while keys keep comi
 }
 
 const stale_warning = "The final log is out of date. Press w."
-const up = "\x1b[A"
-const down = "\x1b[B"
-
-// These keys play a sweep with no proposal, and air Trophy.
-const whole_sweep = "ayayayayayo\r\x1b[B\x1b[B\x1b[Bay"
-
-// These give Acorn From 1, when Trophy's first spot is selected.
-const acorn_from_1 = "t1\r\r\r\r"
 
 // What a terminal of 80 by 24 now shows.
 fn screen_text() -> Text {
@@ -324,7 +317,7 @@ fn play(steps: [Text], look: concurrent fn(Size)) {
     if not keys.is_empty() { Stdin.after(1s + 3s * step, keys) }
   }
 
-  Stdin.after(1s + 3s * steps.size, "\x03")
+  Stdin.after(1s + 3s * steps.size, ctrl_c)
   (exit_code, _) = tasks.all(
     () => main(),
     () => {
@@ -350,8 +343,8 @@ fn log_on_disk() -> Text? { Fs.files.get("final/log.txt")?.utf8_lossy() }
 test "a final log that's out of date is flagged until it agrees again, even after a restart" {
   run_as_written()
   expect_warnings([
-    (whole_sweep + "w", false),
-    ("c\r\x1510 40 50\r", false),
+    (sweep_and_trophy + "w", false),
+    ("c\r{clear}10 40 50\r", false),
     (acorn_from_1, true),
     (up, true),
     ("u", false),
@@ -366,7 +359,7 @@ test "a final log that's out of date is flagged until it agrees again, even afte
 
 test "a log that's out of date is flagged beside the notice of the change" {
   run_as_written()
-  play([whole_sweep + "w" + acorn_from_1], _ => {
+  play([sweep_and_trophy + "w" + acorn_from_1], _ => {
     expect screen_text().contains("More spots off terms for Acorn.")
     expect screen_text().contains(stale_warning)
   })
@@ -386,7 +379,7 @@ fn Meddling.happen(self) {
     :removed => _ = Fs.files.swap_remove("final/log.txt")
     :cut_short => put_log(log_on_disk()?.first_bytes(200) else "")
     :added_to => put_log("{log_on_disk() else ""}Paid.\n")
-    :older_copy => put_log(log.text(plan_after([whole_sweep])))
+    :older_copy => put_log(log.text(plan_after([sweep_and_trophy])))
     :denied => Fs.denied = ["final/log.txt"]
     :allowed => Fs.denied = []
     :saves_fail => Fs.failing_changes = [5, 0]  // The first fails with the new file in place.
@@ -422,16 +415,16 @@ test "whatever changes the plan or the file, the warning shows just when a final
     up,
     up + up,
     "g2-1\r",
-    "o\x154\r",
-    "t\x15\r\r\r\r",
-    "t\x152\r\r\r\r",
+    "o{clear}4\r",
+    "t{clear}\r\r\r\r",
+    "t{clear}2\r\r\r\r",
     "nZing\rtoys\r5\r1\r9\r\r",
     "bRecap\r9\rafter\r",
   ]
 
   // Esc closes whatever the step before left open.
-  var rng = random.new(each(0..25)), steps: List<Text> = [whole_sweep + "w"]
-  for _ in 0..10 { steps.push("\x1b{choices[rng.below(choices.size)]}") }
+  var rng = random.new(each(0..25)), steps: List<Text> = [sweep_and_trophy + "w"]
+  for _ in 0..10 { steps.push(escape + choices[rng.below(choices.size)]) }
   meddlings = steps.map(_ => if rng.chance(0.3) { rng.choice(Meddling.all) } else { none })
 
   play(steps, at => {
@@ -449,6 +442,6 @@ test "only w writes the log" {
   run_as_written()
   var rng = random.new(each(0..5))
   put_log("FINAL LOG\n")
-  play(drawn_keys(5, edit rng) + [whole_sweep], _ => {})
+  play(drawn_keys(5, edit rng) + [sweep_and_trophy], _ => {})
   expect log_on_disk() == "FINAL LOG\n"
 }

@@ -12,6 +12,7 @@ import /src/sample
 import /src/spots { Spot, max_seconds }
 import /src/storage
 import /src/terms { Terms }
+import ./keystrokes { acorn_from_1, clear, down, right, sweep, sweep_and_trophy }
 
 // Plays the program's output on `screen`, which is a terminal emulator, until that shows `text`.
 fn wait_for(terminal: net.Conn, edit screen: tui.Pane, text: Str) {
@@ -58,9 +59,9 @@ fn start_event(plan: Plan) {
 
 fn sweep_with_a_restart() {
   start_event(sample.plan())
-  play([("ayayayayayo\r", "6 spots have no place")])
+  play([(sweep, "6 spots have no place")])
   play([("p", "Proposal 1 of"), ("\r", "all keys")])
-  play([("\x1b[B".repeat(8) + "ayw", "Saved the final log")])
+  play([(down.repeat(8) + "ayw", "Saved the final log")])
   if not io.read_text("final/log.txt").contains("After, Trophy (120s): aired") {
     panic("the log lacks the last break")
   }
@@ -71,21 +72,21 @@ fn scores_with_a_restart() {
   play([
     ("ayayayayg1-1\ray", "Expected earnings $689,500"),
     ("g3–1\r", "press o"),
-    ("\x152–1\r", "all keys"),
+    ("{clear}2–1\r", "all keys"),
   ])
   play([("", "Refund risk 50%"), ("ayayg2 – 2\r", "Refund risk 0%")])
 }
 
 fn corrections_with_a_restart() {
   start_event(sample.plan())
-  play([("ayl\x1b[Bayayayo\r", "Expected earnings $350,000")])
-  play([("o\x154\r", "2 breaks are back"), ("\x1b[Bay", "Expected earnings $634,000")])
+  play([("ayl{down}ayayayo\r", "Expected earnings $350,000")])
+  play([("o{clear}4\r", "2 breaks are back"), ("{down}ay", "Expected earnings $634,000")])
 }
 
 fn stale_log_with_a_restart() {
   warning = "The final log is out of date. Press w."
   start_event(sample.plan())
-  play([("ayayayayayo\r\x1b[B\x1b[B\x1b[Bayw", "Saved the final log"), ("t1\r\r\r\r", warning)])
+  play([(sweep_and_trophy + "w", "Saved the final log"), (acorn_from_1, warning)])
   play([("", warning), ("w", "Saved the final log")])
   if not io.read_text("final/log.txt").contains("$348,000") { panic("the log wasn't replaced") }
 
@@ -113,8 +114,8 @@ fn largest_numbers() {
 
 fn terms_with_a_restart() {
   start_event(sample.plan())
-  play([("\x1b[Ct1\r5\r\r\r", "More spots off terms for Acorn.")])
-  play([("", "Expected earnings $563,875"), ("\x1b[C", "Off terms: too early for From 1")])
+  play([("{right}t1\r5\r\r\r", "More spots off terms for Acorn.")])
+  play([("", "Expected earnings $563,875"), (right, "Off terms: too early for From 1")])
 }
 
 fn clearing_with_a_restart() {

@@ -13,16 +13,10 @@ import /src/sample
 import /src/spots { Spot }
 import /src/storage
 import /src/terms { Terms }
+import /test/keystrokes { clear, down, escape, left, right, up }
 import ./dialogs
 
 with Fs, Disk, FileInfo, FileControl = FakeDisk.new()
-
-const up = "\x1b[A"
-const down = "\x1b[B"
-const right = "\x1b[C"
-const left = "\x1b[D"
-const escape = "\x1b"
-const clear = "\x15"
 
 type Desk { state: App, session: ui.Session }
 
