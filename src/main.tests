@@ -7,6 +7,7 @@ import tasks
 import unix { FakeTerminal }
 import extra/tui
 import /test/keystrokes { acorn_from_1, clear, ctrl_c, ctrl_z, down, escape, sweep_and_trophy, up }
+import ./screen/tests/desk { Desk }
 
 with Env = FakeEnv { vars: Map(), arguments: ["final", "--demo"] },
   Fs, Disk, FileInfo, FileControl = FakeDisk.new(),
@@ -163,10 +164,9 @@ fn drawn_keys(count: Size, edit rng: Rng) -> List<Text> {
 
 // The plan that the scheduler sees after these keys, worked out with no disk.
 fn plan_after(keys: [Text]) -> Plan {
-  var state = App.new(sample.plan()), session = ui.Session.new((80, 24))
-  session.send_keys(keys.join(""), uses_alt: false)
-  _ = session.render((edit provider) => with ui.View = edit provider { view.show(edit state) })
-  copy state.plan()
+  var desk = Desk(sample.plan())
+  _ = desk.press(keys.join(""))
+  copy desk.state.plan()
 }
 
 type Mishap = file_removed | folder_removed | cut_short | replaced | disk_filled

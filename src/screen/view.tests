@@ -1,5 +1,3 @@
-// A Session runs the view with no terminal.
-import io
 import random
 import system { FakeDisk }
 import /src/deals { Deal }
@@ -15,26 +13,11 @@ import /src/storage
 import /src/terms { Terms }
 import /test/keystrokes { clear, down, escape, left, right, up }
 import ./dialogs
+import ./tests/desk {
+  Desk, after_three_games, blocks_in, endings_on, line_with, marked_in, row_of, warned_about,
+}
 
 with Fs, Disk, FileInfo, FileControl = FakeDisk.new()
-
-type Desk { state: App, session: ui.Session }
-
-fn Desk.new(plan: Plan, size: (Int, Int) = (80, 24)) -> Desk {
-  Desk { state: App.new(plan), session: ui.Session.new(size) }
-}
-
-// Returns the text on the screen after these keys are typed.
-fn Desk.press(edit self, keys: Str) -> Text {
-  @session.send_keys(keys, uses_alt: false)
-  @session.render((edit provider) => with ui.View = edit provider { show(edit @state) }).text()
-}
-
-// The first line that has the text, with single spaces between its words.
-fn line_with(screen: Str, text: Str) -> Text {
-  line = screen.lines().first_where(each_line => each_line.contains(text)) else return screen
-  line.words().list().join(" ")
-}
 
 test "the screen shows the earnings, the endings and each break's chance" {
   var desk = Desk(plan_with([[fizz], [fizz], [pop], [volt]]))
@@ -246,22 +229,6 @@ test "the last break brings a reminder to save the log" {
   expect desk.press("ay").contains("Press w to save the final log.")
 }
 
-// The words of the first line that starts with this one.
-fn row_of(text: Str, first_word: Str) -> List<Text> {
-  rows = text.lines().map(line => line.trim_prefix("▶").words().map(word => "{word}"))
-  rows.first_where(row => row.first() == first_word) else panic("no {first_word} in {text}")
-}
-
-// The match lengths on the screen's second line, each with its earnings.
-fn endings_on(screen: Str) -> List<(Int, Text)> {
-  screen.lines()[1].split_text("│").map(part => {
-    [games, _, _, earnings] = part.words().list() else panic("{part} isn't an ending")
-    (games.to_int() else panic("{games} isn't a number"), "{earnings}")
-  })
-}
-
-fn Desk.go_to(edit self, lane: Size) { _ = @press(up.repeat(9) + down.repeat(lane)) }
-
 test "the endings on the screen are those that the keys have left possible" {
   seed = each(0..40)
   start = drawn_plan(seed)
@@ -291,7 +258,7 @@ test "the endings on the screen are those that the keys have left possible" {
         possible.retain(games => games >= chosen)
       }
       1 => {
-        _ = desk.press("o{clear}{chosen}\r")
+        _ = desk.end_match(chosen)
         possible = [chosen]
       }
       else => _ = desk.press("c\r{clear}{percents.join(" ")}\r")
@@ -310,7 +277,7 @@ test "however the match ends, the final log bears out what the screen foretold" 
   var is_ever_refunded = false
   for column, (games, earnings) in endings {
     var desk = Desk(start, (160, 30))
-    _ = desk.press("o{clear}{games}\r")
+    _ = desk.end_match(games)
     while desk.state.plan().breaks.find_where(lane => lane.status is :open) is some(at) {
       desk.go_to(at)
       _ = desk.press("ay")
@@ -371,14 +338,6 @@ test "on crowded plans, p shows each proposal, and Enter makes the one that's sh
   }
 }
 
-// Adds an advertiser with one spot of 15 seconds, and selects it.
-fn Desk.add_advertiser(edit self, name: Str, sector: Str) -> Text {
-  @press("n{name}\r{sector}\r15\r1\r1000\r\r")
-}
-
-// Takes a new spot from the selected advertiser, and drops it last in the last break.
-fn Desk.drop_last(edit self) -> Text { @press(" " + down.repeat(9) + right.repeat(9) + " ") }
-
 test "a doubled space in a sector doesn't let rivals play back to back" {
   var desk = Desk(sample.plan())
   _ = desk.add_advertiser("Cola", "soft drinks")
@@ -388,11 +347,6 @@ test "a doubled space in a sector doesn't let rivals play back to back" {
   _ = desk.press("\t" + down)
   expect desk.drop_last().contains("Rivals Cola and Lemo would play back to back in Trophy.")
   expect desk.state.plan().breaks[8].lineup.map(spot => spot.advertiser) == ["Acorn", "Pop", "Cola"]
-}
-
-// Types over one field of the selected advertiser's form, and saves it.
-fn Desk.retype(edit self, field: Size, value: Str) -> Text {
-  @press("e" + down.repeat(field) + clear + value + "\r".repeat(6 - field))
 }
 
 test "a sector that no other advertiser has is saved, with a notice that lists theirs" {
@@ -446,13 +400,6 @@ test "the notice lists every other sector, even when there are dozens" {
   for number in 10..50 { expect screen.contains("business{number}") }
 }
 
-// Leaves only what plan.json holds, as quitting and starting again does.
-fn Desk.restart(edit self) {
-  io.make_folders("final")
-  storage.save_plan("final", @state.plan())
-  @state = App.new(storage.load_plan("final") else panic("it was just saved"))
-}
-
 test "a sector can be corrected after a spot has aired, and nothing else about the spot can" {
   var desk = Desk(sample.plan())
   _ = desk.press("ay\t" + down.repeat(6))
@@ -488,22 +435,6 @@ test "a break that was marked lost by mistake can be aired after a later one" {
   expect desk.press("u").contains("A break that has aired can't be undone.")
 }
 
-fn Desk.end_match(edit self, games: Int) -> Text { @press("o{clear}{games}\r") }
-
-// The breaks that the screen shows as lost.
-fn Desk.lost_breaks(edit self) -> List<Text> {
-  lines = @press("").lines().map(line => "{line}")
-  names = @state.plan().breaks.map(lane => copy lane.name)
-  names.filter(name => lines.any(line => line.contains(name) and line.contains(" lost ")))
-}
-
-// The demo after its first five breaks, with room on the screen for all nine.
-fn after_three_games() -> Desk {
-  var desk = Desk(sample.plan(), (100, 30))
-  _ = desk.press("ay".repeat(5))
-  desk
-}
-
 test "correcting the ending brings back the breaks that it lost, even after a restart" {
   var desk = after_three_games()
   _ = desk.end_match(3)
@@ -529,8 +460,8 @@ test "a break that was marked lost stays lost when the match goes on, and one u 
 
 test "correcting the best-of brings back the breaks that it lost" {
   var desk = Desk(sample.plan(), (100, 30))
-  _ = desk.press("c{clear}3\r{clear}50 50\r")
-  screen = desk.press("c{clear}5\r{clear}25 37.5 37.5\r")
+  _ = desk.give_chances(3, "50 50")
+  screen = desk.give_chances(5, "25 37.5 37.5")
   expect screen.contains("Expected earnings $623,875") and screen.contains("3 breaks are back.")
   expect desk.state.plan() == sample.plan()
 }
@@ -562,13 +493,13 @@ test "whatever is corrected, a break is open exactly when it's unmarked and can 
     desk.go_to(if key == 'a' and rng.chance(0.6) { first_open } else { at })
     selected = copy desk.state.lane
     if key == 'r' { desk.restart() }
-    screen = desk.press(match key {
-      'a' => "ay"
-      'o' => "o{clear}{games}\r"
-      'g' => "g{games - before.endings.shortest()}-{before.endings.shortest() - 1}\r"
-      'c' => "c{clear}{2 * wins - 1}\r{clear}100{" 0".repeat(wins - 1)}\r"
-      else => "{key}"
-    })
+    screen = match key {
+      'a' => desk.press("ay")
+      'o' => desk.end_match(games)
+      'g' => desk.give_score("{games - before.endings.shortest()}-{before.endings.shortest() - 1}")
+      'c' => desk.give_chances(2 * wins - 1, "100{" 0".repeat(wins - 1)}")
+      else => desk.press("{key}")
+    }
 
     _ = desk.press(escape)
     plan = copy desk.state.plan()
@@ -597,55 +528,6 @@ test "whatever is corrected, a break is open exactly when it's unmarked and can 
       expect not screen.contains(" back.")
     }
   }
-}
-
-fn Desk.select_advertiser(edit self, name: Str) -> Text {
-  at = @state.plan().deals.find_where(deal => deal.spot.advertiser == name) else panic("no {name}")
-  if @state.pane is :lanes { _ = @press("\t") }
-  @press(up.repeat(9) + down.repeat(at))
-}
-
-fn Desk.select_spot(edit self, lane: Size, position: Size) -> Text {
-  if @state.pane is :promises { _ = @press("\t") }
-  @go_to(lane)
-  @press(left.repeat(9) + right.repeat(position))
-}
-
-// Types over all four of an advertiser's terms, and saves them.
-fn Desk.give(
-  edit self,
-  name: Str,
-  from: Str = "",
-  until: Str = "",
-  position: Str = "",
-  per_break: Str = "",
-) -> Text {
-  _ = @select_advertiser(name)
-  @press("t{clear}{from}\r{clear}{until}\r{clear}{position}\r{clear}{per_break}\r")
-}
-
-// Picks up what's selected, and carries it to a position in a break.
-fn Desk.carry_to(edit self, lane: Size, position: Size) -> Text {
-  _ = @press(" ")
-  @select_spot(lane, position)
-}
-
-fn Desk.earnings(edit self) -> Text { row_of(@press(""), "Expected")[2] }
-
-// An advertiser's row in the table of promises.
-fn Desk.promise(edit self, name: Str) -> Text { line_with(@select_advertiser(name), "▶{name}") }
-
-// The first word of each block in a break that has a "!".
-fn marked_in(screen: Str, break_name: Str) -> List<Text> {
-  parts = line_with(screen, break_name).split('!').list()
-  parts[1..].map(part => "{part.cut(' ').0}")
-}
-
-// Who the status line says would have more spots off terms. It may have wrapped.
-fn warned_about(screen: Str) -> Text? {
-  words = screen.words().list().join(" ")
-  rest = try words.cut_text("More spots off terms for ").1
-  "{rest.cut('.').0}"
 }
 
 test "t opens the terms of the selected advertiser or spot" {
@@ -682,9 +564,9 @@ test "a Position counts only the spots that hold it, and doesn't stop another fr
   _ = desk.give("Volt", position: "First")
   expect desk.promise("Volt").contains("short") and desk.earnings() == "$480,125"
 
-  for (lane, position) in [(3, 2), (5, 1)] {
-    _ = desk.select_spot(lane, position)
-    _ = desk.carry_to(lane, 0)
+  for (lane_index, spot_index) in [(3, 2), (5, 1)] {
+    _ = desk.select_spot(lane_index, spot_index)
+    _ = desk.carry_to(lane_index, 0)
     _ = desk.press(" ")
   }
 
@@ -875,13 +757,6 @@ test "the question before airing names who's off terms, however many spots the b
   expect Desk(plan).press("a").contains("Off terms: Volt")
 }
 
-// The advertisers of a break's spots, in order.
-fn Desk.spots_in(self, break_name: Str) -> Text {
-  lane = @state.plan().breaks.first_where(each_lane => each_lane.name == break_name)
-    else panic("no {break_name}")
-  lane.lineup.map(spot => spot.advertiser).join(" ")
-}
-
 test "X takes out the spots that are off terms, and one u puts them all back" {
   var desk = Desk(sample.plan(), (80, 30))
   _ = desk.give("Volt", position: "first")
@@ -1006,8 +881,6 @@ test "on drawn plans, X says how many spots it took out and left, and one u puts
   expect desk.state.plan() == before
 }
 
-fn Desk.give_score(edit self, score: Str) -> Text { @press("g{score}\r") }
-
 test "g and Enter at 1–1, and again at 2–1, call no promise safe that a 3–1 would break" {
   var desk = Desk(sample.plan())
   for keys in ["ayayayayg\r", escape, "ayg\r", escape] { _ = desk.press(keys) }
@@ -1043,7 +916,7 @@ test "a score rules out only the endings that can't follow it, in any best-of" {
   expect endings_on(desk.give_score("2-0")).map(ending => ending.0) == [3, 4, 5]
   expect desk.state.mode is :browsing and desk.earnings() == "$623,875"
 
-  _ = desk.press("c{clear}7\r{clear}25 25 25 25\r")
+  _ = desk.give_chances(7, "25 25 25 25")
   expect line_with(desk.give_score("3-2"), "6 games")
     == "6 games 50% $745,000 │ 7 games 50% $745,000"
 }
@@ -1067,7 +940,7 @@ fn lengths_from(wins: Int, home: Int, away: Int) -> List<Int> {
 test "whatever was said before, g leaves exactly the endings that can follow the score" {
   (wins, seed) = (each(1..=5), each(0..12))
   var desk = Desk(Plan.new(), (120, 24)), rng = random.new(seed), home = 0, away = 0
-  _ = desk.press("c{clear}{2 * wins - 1}\r{clear}100{" 0".repeat(wins - 1)}\r")
+  _ = desk.give_chances(2 * wins - 1, "100{" 0".repeat(wins - 1)}")
   while home < wins and away < wins {
     match rng.below(4) {
       0 => _ = desk.end_match(rng.between(wins, 2 * wins - 1))
@@ -1173,15 +1046,6 @@ test "a proposal's new spot has the +, even ahead of one of its own that counts"
   plan.remove_deal(0)
   plan.edit_deal(0, Deal { ..plan.deals[0], promised: 2 })
   expect line_with(Desk(plan).press("p"), "After").contains("+Pop 15 ▏Volt 15 ▏Pop 15")
-}
-
-// The advertiser of each block in a break of a drawn plan, and whether it has a "+".
-fn blocks_in(screen: Str, break_name: Str) -> List<(Text, Bool)> {
-  parts = line_with(screen, break_name).split_text("Ad").map(part => "{part}")
-  List.filled_by(
-    parts.size - 1,
-    at => ("Ad{parts[at + 1].first_bytes(1)}", parts[at].ends_with("+")),
-  )
 }
 
 test "whatever is carried, and wherever to, no spot has a +" {
