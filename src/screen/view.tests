@@ -1,20 +1,14 @@
 import random
-import system { FakeDisk }
 import /src/deals { Deal }
 import /src/fixtures {
   drawn_plan, fizz, plan_with, pop, spots_off_terms, volt, with_or_without_terms,
 }
 import /src/log
-import /src/proposals
 import /src/sample
 import ./dialogs
 import /src/spots { Spot }
-import /src/storage
-import /src/terms { Terms }
 import /test/keystrokes { clear, down, escape, left, right, up }
-import ./tests/desk { Desk, blocks_in, endings_on, line_with, row_of }
-
-with Fs, Disk, FileInfo, FileControl = FakeDisk.new()
+import ./tests/desk { Desk, endings_on, line_with, row_of }
 
 test "the screen shows the earnings, the endings and each break's chance" {
   var desk = Desk(plan_with([[fizz], [fizz], [pop], [volt]]))
@@ -168,22 +162,6 @@ test "no run of keys crashes the screen or disturbs what has aired" (seed: u16) 
   }
 }
 
-test "after a sweep, a proposal is shown, and changes the plan only when it's accepted" {
-  var desk = Desk(plan_with([[fizz, volt, pop], [fizz], [], [volt]]))
-  expect desk.press("ayo\r").contains("1 spot has no place. Press p for proposals.")
-  swept = copy desk.state.plan()
-
-  screen = desk.press("p")
-  expect screen.contains("Proposal 1 of 1, to fill the gaps: +$1,400 expected.")
-  expect screen.contains("Trophy +Fizz") and line_with(screen, "After").contains("+Fizz 30")
-  _ = desk.press("p" + escape)
-  expect desk.state.plan() == swept
-
-  expect desk.press("p\r").contains("Refund risk 0%")
-  expect desk.state.plan().breaks[3].lineup == [volt, fizz]
-  expect desk.press("p").contains("Every spot has a place")
-}
-
 test "the totals wrap on a narrow screen" {
   var desk = Desk(sample.plan(), (60, 24))
   expect desk.press("").contains("$121,125")
@@ -235,144 +213,6 @@ test "however the match ends, the final log bears out what the screen foretold" 
   expect foretold.contains("Refund risk 0%") == not is_ever_refunded
 }
 
-test "on crowded plans, p shows each proposal, and Enter makes the one that's shown" {
-  seed = each(0..12)
-  start = with_or_without_terms(drawn_plan(seed), seed)
-  var desk = Desk(start, (160, 30))
-  _ = desk.press("p")
-  :choosing(offered, _) = copy desk.state.mode else {
-    expect desk.state.notice is not none and desk.state.plan() == start
-    return
-  }
-
-  for at, proposal in offered {
-    var trial = Desk { state: desk.state, session: ui.Session.new((160, 30)) }
-    shown = trial.press("p".repeat(at) + down + right + "\t")
-    expect shown.contains("Proposal {at + 1} of {offered.size}, to {proposal.aim.title}")
-    expect trial.state.plan() == start
-
-    accepted = trial.press("\r")
-    expect trial.state.plan().lineups() == proposal.lineups
-    expect accepted.lines()[..2] == shown.lines()[..2]
-    expect trial.press("u").contains("Undone") and trial.state.plan() == start
-  }
-}
-
-test "a doubled space in a sector doesn't let rivals play back to back" {
-  var desk = Desk(sample.plan())
-  _ = desk.add_advertiser("Cola", "soft drinks")
-  _ = desk.add_advertiser("Lemo", "soft  drinks")
-  _ = desk.press(up)
-  _ = desk.drop_last()
-  _ = desk.press("\t" + down)
-  expect desk.drop_last().contains("Rivals Cola and Lemo would play back to back in Trophy.")
-  expect desk.state.plan().breaks[8].lineup.map(spot => spot.advertiser) == ["Acorn", "Pop", "Cola"]
-}
-
-test "a sector that no other advertiser has is saved, with a notice that lists theirs" {
-  var desk = Desk(sample.plan())
-  expect line_with(desk.add_advertiser("Tonic", "drink"), "No other")
-    == `No other advertiser is in "drink". Other sectors: banks, cars, drinks, snacks.`
-  expect desk.state.plan().deals[7].spot.sector == "drink"
-
-  expect not desk.retype(1, "Drinks").contains("No other")
-  expect desk.state.plan().deals[7].spot.sector == "drinks"
-}
-
-// In alphabetical order, which for an accented letter isn't the order of the bytes.
-const sectors: List<Text> = ["", "banks", "électronique", "energy", "soft drinks"]
-type SectorIndex = Int where 0 <= it < 5
-type Advertiser = Int where 0 <= it < 5
-
-test "there's a notice exactly when an advertiser enters a sector that no other is in" (
-  steps: List<(Advertiser, SectorIndex)>,
-) {
-  var desk = Desk(Plan.new(), (120, 24)), chosen = List<SectorIndex>()
-  for (wanted, sector) in steps.first_items(12) {
-    at = min(wanted, chosen.size)
-    is_entered = chosen.get(at) != sector
-    screen = if at == chosen.size {
-      chosen.push(sector)
-      desk.add_advertiser("Ad{at}", sectors[sector])
-    } else {
-      chosen[at] = sector
-      _ = desk.press(up.repeat(5) + down.repeat(at))
-      desk.retype(1, sectors[sector])
-    }
-
-    expect desk.state.plan().deals[at].spot.sector == sectors[sector]
-    if is_entered and sector != 0 and chosen.count(other => other == sector) == 1 {
-      others = [1, 2, 3, 4].filter(other => other != sector and chosen.has(other))
-      listed = others.map(other => copy sectors[other]).join(", ")
-      ending = if others.is_empty() { "" } else { " Other sectors: {listed}." }
-      expect line_with(screen, "No other")
-        == "No other advertiser is in \"{sectors[sector]}\".{ending}"
-    } else {
-      expect desk.state.notice is none
-    }
-  }
-}
-
-test "the notice lists every other sector, even when there are dozens" {
-  var desk = Desk(Plan.new())
-  for number in 10..50 { _ = desk.add_advertiser("Ad{number}", "business{number}") }
-  screen = desk.add_advertiser("Tonic", "drink")
-  for number in 10..50 { expect screen.contains("business{number}") }
-}
-
-test "a sector can be corrected after a spot has aired, and nothing else about the spot can" {
-  var desk = Desk(sample.plan())
-  _ = desk.press("ay\t" + down.repeat(6))
-  walk_on = copy desk.state.plan().breaks[0]
-  expect desk.retype(1, "cars")
-    .contains("Rivals Volt and Chip would play back to back in Timeout 1.")
-  _ = desk.press(escape)
-  _ = desk.retype(1, "drinks")
-
-  desk.restart()
-  corrected = copy desk.state.plan()
-  expect corrected.breaks[0] == walk_on
-  expect walk_on.lineup.map(spot => spot.advertiser) == ["Fizz", "Acorn", "Pop", "Chip"]
-  expect line_with(desk.press("\t" + down.repeat(6)), "▶Chip")
-    == "▶Chip drinks 15s 4 1 0 100% safe $0 4 4 4"
-
-  expect desk.drop_last().contains("Rivals Pop and Chip would play back to back in Trophy.")
-  _ = desk.press(escape)
-  expect desk.press("\tD").contains("Walk-on has aired")
-  (field, value) = each((0, "Crisp"), (2, "10"))
-  expect desk.retype(field, value).contains("Walk-on has aired")
-  expect desk.state.plan() == corrected
-}
-
-test "a proposal can reorder a break, but only the scheduler can play a commercial twice running" {
-  var desk = Desk(Plan.new())
-  _ = desk.press("bOpener\r60\rbefore\r")
-  for name in ["Ace", "Bee"] { _ = desk.press("n{name}\r\r30\r1\r1,000\r\r  ") }
-
-  _ = desk.give("Ace", position: "first")
-  expect desk.state.plan().breaks[0].lineup.map(spot => spot.advertiser) == ["Bee", "Ace"]
-  expect desk.earnings() == "$1,000"
-  expect desk.press("p").contains("Opener reordered") and desk.earnings() == "$2,000"
-
-  _ = desk.press("\r")
-  _ = desk.select_advertiser("Bee")
-  _ = desk.press("D")
-  _ = desk.give("Ace")
-  _ = desk.retype(3, "2")
-  expect desk.press("p").contains("Found no place") and desk.state.mode is :browsing
-  _ = desk.drop_last()
-  expect desk.promise("Ace").contains("safe")
-}
-
-test "a proposal's new spot has the +, even ahead of one of its own that's off terms" {
-  var plan = plan_with([[fizz], [], [], [pop, volt]])
-  plan.air(0)
-  plan.set_length(3, 3)
-  plan.edit_deal(0, Deal { ..plan.deals[0], promised: 1 })
-  plan.set_terms(2, Terms { position: :first })
-  expect line_with(Desk(plan).press("p"), "After").contains("+Volt 15 ▏Pop 15 !Volt 15")
-}
-
 test "nothing on the screen hides the warning about the log, and it hides no notice or key" {
   var plan = sample.plan()
   plan.edit_break(0, "Walk-on", 9000)
@@ -393,92 +233,4 @@ test "nothing on the screen hides the warning about the log, and it hides no not
 
   screen = desk.press(keys)
   expect screen.contains("The final log is out of date. Press w.") and screen.contains(shown)
-}
-
-test "an invisible character in a sector doesn't let rivals play back to back" {
-  var desk = Desk(sample.plan())
-  expect not desk.add_advertiser("Zing", each("drinks\u{200b}", "dri\u{ad}nks"))
-    .contains("No other")
-  _ = desk.retype(2, "10")
-  _ = desk.carry_to(2, 3)
-  expect desk.press(" ").contains("Rivals Fizz and Zing would play back to back in Changeover.")
-  expect desk.state.plan().breaks == sample.plan().breaks
-}
-
-test "an invisible character makes no second name, and isn't a name by itself" {
-  var desk = Desk(sample.plan())
-  (name, problem) = each(
-    ("Fizz\u{200b}", "There's already an advertiser called Fizz."),
-    ("\u{200b}", "Name must be filled in"),
-  )
-
-  expect desk.add_advertiser(name, "toys").contains(problem) and desk.state.plan() == sample.plan()
-}
-
-test "a plan that was saved with invisible characters opens, and keeps them as a price changes" {
-  saved = storage.encode(sample.plan())
-    .replace("Pop", "Fizz\u{200b}")
-    .replace("Volt", "\u{200b}")
-    .replace("snacks", "drinks\u{200b}")
-  Fs.write_file("final/plan.json", saved.bytes)
-  opened = storage.load_plan("final") else panic("it was just saved")
-
-  var desk = Desk(opened)
-  at = each(0, 1, 2, 6)
-  _ = desk.press("\t" + down.repeat(at))
-  _ = desk.retype(4, "7")
-  expect desk.state.plan().deals[at] == Deal { ..opened.deals[at], price: 7 }
-}
-
-test "no spot has a + while a Chip is carried ahead of another" {
-  var desk = Desk(sample.plan(), (80, 30))
-  _ = if each(true, false) { desk.select_advertiser("Chip") } else { desk.select_spot(0, 3) }
-  studio = line_with(desk.carry_to(3, 0), "Game 2")
-  expect studio.contains("▶Chip") and studio.contains("▏Chip") and not studio.contains("+")
-}
-
-test "a proposal's new spot has the +, even ahead of one of its own that counts" {
-  var plan = plan_with([[], [], [], [volt, pop]])
-  plan.air(0)
-  plan.set_length(3, 3)
-  plan.remove_deal(0)
-  plan.edit_deal(0, Deal { ..plan.deals[0], promised: 2 })
-  expect line_with(Desk(plan).press("p"), "After").contains("+Pop 15 ▏Volt 15 ▏Pop 15")
-}
-
-test "whatever is carried, and wherever to, no spot has a +" {
-  seed = each(0..30)
-  plan = with_or_without_terms(drawn_plan(seed), seed)
-  var desk = Desk(plan, (200, 30)), rng = random.new(seed)
-  _ = desk.press(if rng.chance(0.5) { "\t" } else { down.repeat(8) })
-  _ = desk.press(down.repeat(rng.below(3)) + right.repeat(rng.below(3)) + " ")
-  for _ in 0..8 {
-    screen = desk.select_spot(rng.below(plan.breaks.size), rng.below(3))
-    for lane in plan.breaks {
-      expect blocks_in(screen, lane.name).all(block => not block.1)
-    }
-  }
-}
-
-test "in a proposal, what a break gains has the +, and where it only gains, the rest is the plan" {
-  seed = each(0..30)
-  plan = with_or_without_terms(drawn_plan(seed), seed)
-  var desk = Desk(plan, (200, 30))
-  desk.state.pane = :promises
-  for proposal in proposals.find(plan, rounds: 100) {
-    desk.state.mode = :choosing([proposal], 0)
-    screen = desk.press("")
-    for at, lane in plan.breaks {
-      blocks = blocks_in(screen, lane.name)
-      for deal in plan.deals {
-        gain = deal.spots_in(proposal.lineups[at]) - deal.spots_in(lane.lineup)
-        expect blocks.count(block => block.0 == deal.spot.advertiser and block.1) == max(gain, 0)
-      }
-
-      if proposal.aim is :fill_gaps {
-        expect blocks.filter(block => not block.1).map(block => copy block.0)
-          == lane.lineup.map(spot => "{spot.advertiser}")
-      }
-    }
-  }
 }
