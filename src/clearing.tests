@@ -63,7 +63,8 @@ fn terms_of(signed: [Deal], spot: Spot) -> Terms {
   signed.first_where(deal => deal.spot == spot)?.terms else panic("every spot has a deal")
 }
 
-// The ticket's two steps, a spot at a time. Returns where each spot that's left was in the break.
+// A slow model of `X`'s two steps, a spot at a time, which is kept apart from the code in order to
+// check it. Returns where each spot that's left was in the break.
 fn left_by_two_steps(signed: [Deal], stage: Stage, lineup: [Spot]) -> List<Int> {
   var left = List<Int>(), counting = List<Spot>()
   for at, spot in lineup {
@@ -87,8 +88,8 @@ fn left_by_two_steps(signed: [Deal], stage: Stage, lineup: [Spot]) -> List<Int> 
   left
 }
 
-// A break of up to ten spots, of two pairs of rivals and one that has none, with drawn terms.
-fn crowded_plan(seed: Int) -> Plan {
+// Its second break has up to ten spots, drawn from two pairs of rivals and one that has none.
+fn plan_with_long_break(seed: Int) -> Plan {
   var plan = plan_with([[], [], [], []]), rng = random.new(seed)
   for (advertiser, sector) in [("Roamer", "cars"), ("Mint", "")] {
     spot = Spot { advertiser, sector, seconds: rng.between(14, 16) }
@@ -108,7 +109,7 @@ fn crowded_plan(seed: Int) -> Plan {
 test "each open break is cleared by the two steps, but for one spot wherever rivals would meet" {
   var spacers = 0
   for seed in 0..300 {
-    for start in [drawn_plan(seed), crowded_plan(seed)] {
+    for start in [drawn_plan(seed), plan_with_long_break(seed)] {
       plan = with_drawn_terms(start, seed)
       after = lineups(plan)
       for at, lane in plan.breaks {
@@ -155,7 +156,7 @@ test "any break of five spots is cleared by the two steps, under any Positions a
 
 test "what's cleared obeys the rules, costs no showing, and has nothing more to clear" {
   seed = each(0..300)
-  before = with_drawn_terms(each(drawn_plan(seed), crowded_plan(seed)), seed)
+  before = with_drawn_terms(each(drawn_plan(seed), plan_with_long_break(seed)), seed)
   var after = copy before
   after.rearrange(lineups(before))
   for deal in before.deals {

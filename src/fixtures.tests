@@ -78,6 +78,12 @@ pub fn with_or_without_terms(plan: Plan, seed: Int) -> Plan {
   if each(false, true) { with_drawn_terms(plan, seed) } else { plan }
 }
 
+// A test that calls this runs on 300 drawn plans, each with terms and without.
+pub fn each_drawn_plan() -> Plan {
+  seed = each(0..300)
+  with_or_without_terms(drawn_plan(seed), seed)
+}
+
 // Some of them are 0%.
 pub fn drawn_chances(lengths: Size, edit rng: Rng) -> Chances {
   var chances = List<Chance>()
@@ -97,13 +103,24 @@ fn drawn_deal(advertiser: Str, edit rng: Rng) -> Deal {
   Deal { spot, promised: rng.between(1, 4), price: rng.below(9) * 333, penalty: rng.below(3) * 701 }
 }
 
+// Whether a break still has all of its spots, in their order, with any others among them.
+pub fn only_adds(before: [Spot], after: [Spot]) -> Bool {
+  var found = 0
+  for spot in after {
+    if before.get(found) == spot { found += 1 }
+  }
+
+  found == before.size
+}
+
 // How often an advertiser's spot comes straight after itself.
 pub fn doubles(deal: Deal, lineup: [Spot]) -> Int {
   runs = lineup.chunks_by(spot => spot.advertiser == deal.spot.advertiser)
   runs.list().sum(run => if run[0].advertiser == deal.spot.advertiser { run.size - 1 } else { 0 })
 }
 
-// How many of an advertiser's spots would be off terms in the break, by the ticket's words.
+// How many of an advertiser's spots would be off terms in the break. This is a slow model, which
+// calls none of the program's code in order to check it.
 pub fn spots_off_terms(deal: Deal, stage: Stage, lineup: [Spot]) -> Int {
   Terms { from, until, position, per_break } = deal.terms
   is_outside = not (rank(from else :before) <= rank(stage) <= rank(until else :after))

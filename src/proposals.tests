@@ -1,5 +1,5 @@
 import ./forecast
-import ./fixtures { doubles, drawn_plan, fizz, plan_with, pop, volt, with_or_without_terms }
+import ./fixtures { doubles, drawn_plan, each_drawn_plan, fizz, only_adds, plan_with, pop, volt }
 import ./sample
 import ./spots { Spot }
 import ./terms { Terms }
@@ -67,14 +67,9 @@ fn is_better(then: Losses, now: Losses, aim: Aim) -> Bool {
   (then.refunds, then.missed_showings) < (now.refunds, now.missed_showings)
 }
 
-fn crowded_plan() -> Plan {
-  seed = each(0..300)
-  with_or_without_terms(drawn_plan(seed), seed)
-}
-
 // A large plan gets few rounds, as these do.
 test "each proposal serves its aim better than the plan as it stands, and the one before it" {
-  (plan, rounds) = (crowded_plan(), each(10, 100))
+  (plan, rounds) = (each_drawn_plan(), each(10, 100))
   now = losses(plan, plan.lineups())
   var previous = copy now
   for proposal in find(plan, rounds) {
@@ -95,17 +90,11 @@ test "keeping more promises isn't measured only against earning more" {
 }
 
 test "a proposal leaves lost breaks as they are, and filling the gaps only adds spots" {
-  plan = crowded_plan()
+  plan = each_drawn_plan()
   for proposal in find(plan, rounds: 30) {
     for at, lane in plan.breaks {
       if lane.status.is_lost() { expect proposal.lineups[at] == lane.lineup }
-      if proposal.aim is not :fill_gaps { continue }
-      var found = 0
-      for spot in proposal.lineups[at] {
-        if lane.lineup.get(found) == spot { found += 1 }
-      }
-
-      expect found == lane.lineup.size
+      if proposal.aim is :fill_gaps { expect only_adds(lane.lineup, proposal.lineups[at]) }
     }
   }
 }
@@ -125,7 +114,7 @@ test "two displaced rivals share the last break, if a spare showing of another s
 }
 
 test "a proposal adds no showing beyond a promise that it could do without" {
-  expect_no_needless_showing(crowded_plan(), rounds: each(10, 100))
+  expect_no_needless_showing(each_drawn_plan(), rounds: each(10, 100))
 }
 
 test "a spacer is taken back when the spare showing that it parted is" {

@@ -1,5 +1,6 @@
 import ./fixtures {
-  doubles, drawn_plan, fizz, plan_with, pop, spots_off_terms, volt, with_or_without_terms,
+  doubles, each_drawn_plan, fizz, only_adds, plan_with, pop, spots_off_terms, volt,
+  with_or_without_terms,
 }
 
 // Whether a proposal may give a break these spots, though a move by hand always could.
@@ -119,20 +120,14 @@ test "the advertiser that fills the surest breaks needn't have first pick of the
 test "filling the gaps keeps the other spots in their breaks and their order" {
   plan = small_plan(each(0..60))
   for at, lane in improved(plan, :fill_gaps).breaks {
-    var found = 0
-    for spot in lane.lineup {
-      if plan.breaks[at].lineup.get(found) == spot { found += 1 }
-    }
-
-    expect found == plan.breaks[at].lineup.size
+    expect only_adds(plan.breaks[at].lineup, lane.lineup)
   }
 }
 
 // Proposals leave out an answer that breaks a rule, so only this test would show it. A search
 // that's cut short returns arrangements that a longer one would have passed over.
 test "on crowded plans the search breaks no rule, for any aim" {
-  seed = each(0..300)
-  plan = with_or_without_terms(drawn_plan(seed), seed)
+  plan = each_drawn_plan()
   for aim in Aim.all {
     for rounds in [1, 3, 30] {
       lineups = Problem(plan).improve(plan.lineups(), aim, rounds) else continue
