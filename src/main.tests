@@ -6,8 +6,10 @@ import system { FakeDisk, FakeEnv, FakeLog, FakeStdin, FakeStdout }
 import tasks
 import unix { FakeTerminal }
 import extra/tui
-import /test/keystrokes { acorn_from_1, clear, ctrl_c, ctrl_z, down, escape, sweep_and_trophy, up }
-import ./screen/tests/desk { Desk }
+import /test/keystrokes {
+  acorn_from_1, clear, ctrl_c, ctrl_z, down, escape, sweep, sweep_and_trophy, up,
+}
+import ./screen/tests/desk { Desk, row_of }
 
 with Env = FakeEnv { vars: Map(), arguments: ["final", "--demo"] },
   Fs, Disk, FileInfo, FileControl = FakeDisk.new(),
@@ -16,6 +18,37 @@ with Env = FakeEnv { vars: Map(), arguments: ["final", "--demo"] },
   Stdin = FakeStdin { input: [], stays_open: true },
   Stdout, Console = FakeStdout.new(),
   Terminal = FakeTerminal.new()
+
+// What a terminal of 80 by 24 now shows.
+fn screen_text() -> Text {
+  var emulator = tui.Pane.new(80, 24, 0)
+  _ = emulator.push(Stdout.out)
+  emulator.frame(0).text()
+}
+
+// Runs the program, and types each step's keys, three seconds apart. Just after each, `look` gets
+// the step's number.
+fn play(steps: [Text], look: concurrent fn(Size)) {
+  start = Clock.monotonic()
+  for step, keys in steps {
+    if not keys.is_empty() { Stdin.after(1s + 3s * step, keys) }
+  }
+
+  Stdin.after(1s + 3s * steps.size, ctrl_c)
+  (exit_code, _) = tasks.all(
+    () => main(),
+    () => {
+      for step in 0..steps.size {
+        _ = tasks.sleep(start + 1300ms + 3s * step - Clock.monotonic())
+        look(step)
+      }
+    },
+  )
+
+  expect exit_code == 130
+}
+
+fn log_on_disk() -> Text? { Fs.files.get("final/log.txt")?.utf8_lossy() }
 
 test "q quits, and the terminal is put back" {
   // If the q were lost, the program would rightly keep running.
@@ -41,6 +74,30 @@ test "the terminal is put back after SIGTERM" {
 test "it says so if there's no terminal" {
   Terminal.attached = false
   expect main() == 1 and Log.lines.any(line => line.contains("can't use the terminal"))
+}
+
+test "it needs a folder" {
+  Env.arguments = []
+  expect main() == 2
+}
+
+test "it says so if the folder is an ordinary file" {
+  run_as_written()
+  Fs.write_file("final", "shopping list")
+  expect main() == 1 and Log.lines.any(line => line.contains("can't use the folder"))
+}
+
+test "without --demo, an event starts from nothing" {
+  run_as_written()
+  Env.arguments = ["final"]
+  play(["", "bAnthem\r60\rbefore\ra"], step => {
+    screen = screen_text()
+    if step == 0 {
+      expect screen.contains("No advertisers yet. Press n to add one.")
+    } else {
+      expect screen.contains("Has Anthem aired?") and screen.contains("It has no spots.")
+    }
+  })
 }
 
 test "a change made just before the end is saved, and --demo doesn't replace it" {
@@ -91,6 +148,27 @@ test "w saves the log, even straight before q" {
   Stdin.after(1s, "ay".repeat(9) + "wq")
   expect main() == 0
   expect Fs.files["final/log.txt"].starts_with("FINAL LOG\nA match of 5 games.")
+}
+
+test "while a break is open, w saves a provisional log of what has aired" {
+  run_as_written()
+  play([sweep + "w"], _ => {
+    expect screen_text().lines().any(line => line.starts_with(" Saved the provisional log in"))
+  })
+
+  saved = log_on_disk() else panic("there's no log")
+  expect saved.starts_with("""
+    PROVISIONAL LOG: 1 break is still open, and only aired spots count.
+    A match of 3 games.
+
+    Before, Walk-on (90s): aired
+       0:00  Fizz (30s)
+       0:30  Acorn (30s)
+       1:00  Pop (15s)
+       1:15  Chip (15s)
+
+    """)
+  expect row_of(saved, "Total") == ["Total", "$745,000", "$366,000", "$379,000"]
 }
 
 test "it says so if the log can't be saved" {
@@ -302,43 +380,12 @@ test "each change is on the disk as soon as it's made, even while keys keep comi
 
 const stale_warning = "The final log is out of date. Press w."
 
-// What a terminal of 80 by 24 now shows.
-fn screen_text() -> Text {
-  var emulator = tui.Pane.new(80, 24, 0)
-  _ = emulator.push(Stdout.out)
-  emulator.frame(0).text()
-}
-
-// Runs the program, and types each step's keys, three seconds apart. Just after each, `look` gets
-// the step's number.
-fn play(steps: [Text], look: concurrent fn(Size)) {
-  start = Clock.monotonic()
-  for step, keys in steps {
-    if not keys.is_empty() { Stdin.after(1s + 3s * step, keys) }
-  }
-
-  Stdin.after(1s + 3s * steps.size, ctrl_c)
-  (exit_code, _) = tasks.all(
-    () => main(),
-    () => {
-      for step in 0..steps.size {
-        _ = tasks.sleep(start + 1300ms + 3s * step - Clock.monotonic())
-        look(step)
-      }
-    },
-  )
-
-  expect exit_code == 130
-}
-
 // Each step has its keys, and whether the warning shows after them.
 fn expect_warnings(steps: List<(Text, Bool)>) {
   play(steps.map(step => copy step.0), at => {
     expect screen_text().contains(stale_warning) == steps[at].1
   })
 }
-
-fn log_on_disk() -> Text? { Fs.files.get("final/log.txt")?.utf8_lossy() }
 
 test "a final log that's out of date is flagged until it agrees again, even after a restart" {
   run_as_written()

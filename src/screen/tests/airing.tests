@@ -17,6 +17,10 @@ test "a break airs only after y, and then its spots stay put" {
   expect desk.state.notice is some(:warning(_)) and desk.state.plan() == aired
 }
 
+test "a and l need a break to be selected" {
+  expect Desk(sample.plan()).press("\t" + each("a", "l")).contains("Select a break first.")
+}
+
 test "the last break brings a reminder to save the log" {
   var desk = Desk(plan_with([[], [], [], []]))
   expect not desk.press("ayayay").contains("final log")
@@ -27,6 +31,15 @@ test "l loses a break, and brings it back" {
   var desk = Desk(plan_with([[volt], [], [], []]))
   expect line_with(desk.press("l"), " cars ").contains("short")
   expect line_with(desk.press("l"), " cars ").contains("safe")
+}
+
+test "losing a break leaves its spots waiting, and no other can be put in it" {
+  var desk = Desk(sample.plan())
+  expect line_with(desk.press("l"), "no place") == "4 spots have no place. Press p for proposals."
+  expect desk.earnings() == "$510,750"
+
+  _ = desk.select_advertiser("Pop")
+  expect line_with(desk.carry_to(0, 0), " is lost") == "Walk-on is lost, so nothing can air in it."
 }
 
 test "a break that was marked lost by mistake can be aired after a later one" {

@@ -1,6 +1,7 @@
 // Moving spots by hand, and adding, editing or deleting a break or an advertiser.
 import /src/fixtures { fizz, plan_with, pop, volt }
 import /src/plans { Plan }
+import /src/sample
 import /src/spots { Spot }
 import /test/keystrokes { clear, down, escape, left, right, up }
 import ./desk { Desk, line_with }
@@ -18,6 +19,17 @@ test "a carried spot shows what it would earn, and moves only when it's dropped"
   expect desk.state.plan().lineups() == [[fizz], [], [], [fizz]]
   expect desk.press("u").contains("Undone") and desk.state.plan() == start
   expect not desk.press(up).contains("Undone")
+}
+
+test "a carried spot shows what it would lose, until Esc puts it back" {
+  var desk = Desk(sample.plan())
+  _ = desk.select_spot(4, 1)
+  expect line_with(desk.carry_to(7, 0), "Moving")
+    == "Moving Roamer with the arrows. Here: -$22,500 expected."
+  expect desk.earnings() == "$601,375"
+
+  _ = desk.press(escape)
+  expect desk.earnings() == "$623,875"
 }
 
 test "a spot can't be dropped beside a rival or where it doesn't fit, and Esc puts it back" {

@@ -94,6 +94,15 @@ test "whatever was said before, g leaves exactly the endings that can follow the
 
 // Ending the match, and correcting what was said
 
+test "o refuses a length that the match can't have, and its form stays open" {
+  var desk = Desk(sample.plan())
+  _ = desk.press("o")
+  for games in [2, 6] {
+    expect desk.press("{clear}{games}\r").contains("The match lasts from 3 to 5 games.")
+    expect desk.state.mode is :filling_in(_)
+  }
+}
+
 test "ending the match points out a break that was never marked" {
   var desk = Desk(plan_with([[], [], [], []]))
   expect desk.press("o\r").contains("Opener is still open.")

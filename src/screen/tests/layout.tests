@@ -30,6 +30,11 @@ test "each promise has its odds, its expected refund and its showings under each
   expect line_with(screen, " Volt ") == "Volt cars 15s 1 0 0 100% safe $0 1 1 1"
 }
 
+test "the status line gives the selected spot's deal" {
+  expect line_with(Desk(sample.plan()).press(""), "a showing")
+    == "Fizz (drinks): 30s, $40,000 a showing, $25,000 penalty if any is missed"
+}
+
 // Selecting and scrolling
 
 test "the arrows select a spot, and stop at the edges" {
@@ -52,6 +57,12 @@ test "the lanes scroll down and across to the selection" {
   expect desk.press(right.repeat(45)).contains("▏B▶V")
 }
 
+test "the lanes' heading points to the breaks that are out of sight" {
+  var desk = Desk(sample.plan(), (80, 12))
+  (lane_index, arrow) = each((0, "↓"), (4, "↕"), (8, "↑"))
+  expect line_with(desk.select_spot(lane_index, 0), "When").starts_with(arrow)
+}
+
 test "Tab moves the selection to the promises, which scroll too" {
   var desk = Desk(sample.plan(), (80, 12))
   expect desk.press("\t" + down.repeat(9)).contains("▶Chip")
@@ -62,6 +73,12 @@ test "Tab moves the selection to the promises, which scroll too" {
 test "the totals wrap on a narrow screen" {
   var desk = Desk(sample.plan(), (60, 24))
   expect desk.press("").contains("$121,125")
+}
+
+test "a column of the promises that doesn't fit is left out whole" {
+  screen = Desk(sample.plan(), (60, 24)).press("")
+  expect line_with(screen, "Advertiser") == "↓Advertiser Sector Spot Sold Aired Wait Odds Promise"
+  expect line_with(screen, " Fizz  ") == "Fizz drin… 30s 4 0 0 37.5% at risk"
 }
 
 test "a screen of any size can be drawn" (columns: u8, rows: u8) {

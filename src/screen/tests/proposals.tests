@@ -7,7 +7,7 @@ import /src/plans { Plan }
 import /src/proposals
 import /src/sample
 import /src/terms { Terms }
-import /test/keystrokes { down, escape, right }
+import /test/keystrokes { down, escape, right, sweep }
 import ./desk { Desk, blocks_in, line_with }
 
 // Showing and accepting a proposal
@@ -26,6 +26,26 @@ test "after a sweep, a proposal is shown, and changes the plan only when it's ac
   expect desk.press("p\r").contains("Refund risk 0%")
   expect desk.state.plan().breaks[3].lineup == [volt, fizz]
   expect desk.press("p").contains("Every spot has a place")
+}
+
+test "after the demo's sweep, p goes round three proposals, and Esc takes none of them" {
+  offered = [
+    ("Proposal 1 of 3, to fill the gaps: +$151,000", "Trophy +Roamer +Volt"),
+    ("Proposal 2 of 3, to earn more: +$162,000", "Trophy +2×Fizz +Volt -Acorn -Pop"),
+    ("Proposal 3 of 3, to keep more promises: +$108,000", "Trophy +Mint +Pop +Roamer"),
+  ]
+
+  var desk = Desk(sample.plan())
+  _ = desk.press(sweep)
+  for turn in 0..4 {
+    (title, moves) = offered[turn % 3]
+    screen = desk.press("p")
+    expect line_with(screen, "Proposal") == "{title} expected."
+    expect line_with(screen, "Trophy +") == moves
+  }
+
+  _ = desk.press(escape)
+  expect desk.earnings() == "$427,000"
 }
 
 test "a proposal can reorder a break, but only the scheduler can play a commercial twice running" {
