@@ -1,11 +1,11 @@
 // The state of the interface, and what the scheduler can do to it. This knows nothing about the
-// screen or the keys.
-import text_search
+// screen or the keys, and leaves the wording of its notices to notices.stet.
 import ./breaks { Break }
 import ./clearing
 import ./forecast
 import ./forms { Form }
 import ./history { Change, History }
+import ./notices { Notice }
 import ./plans { Lineups, Plan, keeps_aired }
 import ./proposals { Proposal }
 import ./refusals { Refusal }
@@ -21,8 +21,6 @@ pub type Mode =
   | filling_in(Form)
   | confirming_air
   | reading_help
-
-pub type Notice = news(Text) | warning(Text)
 
 pub type App {
   pub readonly history: History,
@@ -136,7 +134,7 @@ fn App.attempt(edit self, change: Change) {
 pub fn App.undo(edit self) {
   @history.undo() catch refusal { return @refuse(refusal) }
   @browse()
-  @notice = :news("Undone.")
+  @notice = notices.undone
 }
 
 // From a lane this lifts the selected spot. From the promises it takes a new one.
@@ -187,46 +185,7 @@ pub fn App.clear_off_terms(edit self) {
   before = copy @plan()
   @history.apply(:rearrange(clearing.lineups(before))) catch refusal { return @refuse(refusal) }
   @browse()
-  @notice = clearing_notice(before, @plan())
-}
-
-fn clearing_notice(before: Plan, after: Plan) -> Notice {
-  match (taken_out(before, after), left_off_terms(after)) {
-    (none, none) => :news("No open break has a spot that's off terms.")
-    (some(taken), none) => :news(taken)
-    (none, some(left)) => :warning(left)
-    (some(taken), some(left)) => :warning("{taken}\n{left}")
-  }
-}
-
-fn taken_out(before: Plan, after: Plan) -> Text? {
-  var count = 0, names = List<Text>()
-  for deal in before.deals {
-    gone = before.breaks.sum(lane => deal.spots_in(lane.lineup))
-      - after.breaks.sum(lane => deal.spots_in(lane.lineup))
-    count += gone
-    if gone > 0 { names.push(deal.spot.advertiser) }
-  }
-
-  if count == 0 { return none }
-  "Took out {count.with_noun("spot that was", "spots that were")} off terms: {names.join(", ")}."
-}
-
-// After clearing, the only spots that are off terms in an open break are those that part rivals.
-fn left_off_terms(plan: Plan) -> Text? {
-  var count = 0, places = List<Text>()
-  for lane in plan.breaks {
-    if lane.status is not :open { continue }
-    for deal in plan.deals {
-      left = deal.off_terms_in(lane.stage, lane.lineup)
-      count += left
-      if left > 0 { places.push("{deal.spot.advertiser} in {lane.name}") }
-    }
-  }
-
-  if count == 0 { return none }
-  "Left {count.with_noun("spot that's", "spots that are")} off terms, to keep rivals apart: "
-    + "{places.join(", ")}."
+  @notice = notices.after_clearing(before, @plan())
 }
 
 pub fn App.open(edit self, form: Form) { @mode = :filling_in(form) }
@@ -260,49 +219,25 @@ pub fn App.submit(edit self) -> Text? {
     return mistake.label
   }
 
-  // The cursor goes to what has been added.
-  (pane, lane, deal) = match change {
-    :add_break(_, stage, _, near) => (Pane.lanes, @plan().position_for(stage, near), @deal)
-    :add_deal(_) => (Pane.promises, @lane, @plan().deals.size)
-    else => (@pane, @lane, @deal)
-  }
-
-  notice = lone_sector_notice(@plan(), change)
-  ruled_out = @ruled_out_breaks()
-  before: Plan? = if change is :set_terms(_, _) { copy @plan() } else { none }
+  before = copy @plan()
   @history.apply(change) catch refusal {
     @open(Form { ..form, problem: refusal.message() })
     return none
   }
 
-  (@pane, @lane, @deal, @notice) = (pane, lane, deal, notice)
+  @select_addition(change, before)
   @browse()
-  if before is some(earlier) and off_terms_warning(earlier, @plan()) is some(text) {
-    @notice = :warning(text)
-  }
-
-  if form.subject is :over { @report_ending() }
-  @report_brought_back(ruled_out - @ruled_out_breaks())
+  @notice = notices.after_form(form.subject, before, @plan())
   none
 }
 
-pub fn off_terms_warning(before: Plan, after: Plan) -> Text? {
-  names = forecast.more_off_terms(before, after)
-  if names.is_empty() { none } else { "More spots off terms for {names.join(" and ")}." }
-}
-
-// Sectors are matched by their spelling, so one that's new to the plan may be a slip of the hand.
-fn lone_sector_notice(before: Plan, change: Change) -> Notice? {
-  :add_deal(entered) | :edit_deal(_, entered) = change else return none
-  sector = entered.spot.sector
-  var others = before.deals.map(deal => copy deal.spot.sector)
-  if sector.is_empty() or others.has(sector) { return none }
-
-  if change is :edit_deal(at, _) { others.remove(at) }
-  others.retain(other => not other.is_empty())
-  listed = Set.of(others).keys().sorted_by(other => text_search.fold(other))
-  choices = if listed.is_empty() { "" } else { " Other sectors: {listed.join(", ")}." }
-  :warning("No other advertiser is in \"{sector}\".{choices}")
+// If the change added a break or an advertiser, the cursor goes to it.
+fn App.select_addition(edit self, change: Change, before: Plan) {
+  match change {
+    :add_break(_, stage, _, near) => (@pane, @lane) = (:lanes, before.position_for(stage, near))
+    :add_deal(_) => (@pane, @deal) = (:promises, before.deals.size)
+    else => {}
+  }
 }
 
 // Airing can't be undone, so it has to be confirmed.
@@ -316,50 +251,21 @@ pub fn App.ask_to_air(edit self) {
 pub fn App.air(edit self) {
   @attempt(:air(@lane))
   @select(@plan().breaks.find_where(lane => lane.status is :open) else @lane, 0)
-  if @plan().breaks.all(lane => lane.status is not :open) {
-    @notice = :news("That was the last break. Press w to save the final log.")
-  }
+  if notices.after_airing(@plan()) is some(notice) { @notice = notice }
 }
 
 pub fn App.toggle_lost(edit self) {
   lane = @selected_break() else return @refuse(:no_break_selected)
   @attempt(if lane.status.is_lost() { :reopen(@lane) } else { :lose(@lane) })
-  if lane.status is :open { @report_waiting() }
-}
-
-// The forecast counts on every open break, so one from a finished match has to be marked.
-fn App.report_ending(edit self) {
-  unmarked = @plan().breaks.first_where(lane => lane.status is :open and lane.stage is not :after)
-    else return @report_waiting()
-  @notice =
-    :warning("{unmarked.name} is still open. If its time has passed, mark it aired or lost.")
-}
-
-fn App.ruled_out_breaks(self) -> Size { @plan().breaks.count(lane => lane.status is :ruled_out) }
-
-// This goes ahead of any warning about the same change.
-fn App.report_brought_back(edit self, count: Int) {
-  if count <= 0 { return }
-  back = "{count.with_noun("break is", "breaks are")} back."
-  @notice = if @notice is some(:warning(text)) { :warning("{back} {text}") } else { :news(back) }
-}
-
-fn App.report_waiting(edit self) {
-  waiting = forecast.all_waiting(@plan())
-  if waiting > 0 {
-    @notice =
-      :warning("{waiting.with_noun("spot has", "spots have")} no place. Press p for proposals.")
-  }
+  if lane.status is :open and notices.after_losing(@plan()) is some(notice) { @notice = notice }
 }
 
 pub fn App.propose(edit self) {
   offered = proposals.find(@plan())
-  if not offered.is_empty() {
-    @mode = :choosing(offered, 0)
-  } else if forecast.all_waiting(@plan()) > 0 {
-    @notice = :warning("Found no place for the waiting spots that would be worth making.")
+  if offered.is_empty() {
+    @notice = notices.no_proposal(@plan())
   } else {
-    @notice = :news("Every spot has a place, and no better arrangement was found.")
+    @mode = :choosing(offered, 0)
   }
 }
 

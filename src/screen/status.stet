@@ -1,8 +1,9 @@
 // The line that says what has just happened, or what's selected.
 import extra/tui { Run }
-import /src/app { App, off_terms_warning }
+import /src/app { App }
 import /src/deals { Deal, dollars }
 import /src/forecast
+import /src/notices
 import /src/plans { Plan }
 import /src/proposals { Proposal }
 import /src/spots { Spot }
@@ -24,7 +25,8 @@ pub fn line(state: App) -> Run {
 fn about_move(state: App, spot: Spot) -> Run {
   preview = state.preview() catch refusal { return Run { text: refusal.message(), style: bad } }
   text = "Moving {spot.advertiser} with the arrows. Here: {gain(state.plan(), preview)}."
-  warning = off_terms_warning(state.plan(), preview) else return Run { text, style: focused }
+  warning = notices.describe_more_off_terms(state.plan(), preview)
+    else return Run { text, style: focused }
   Run { text: "{text} {warning}", style: doubtful }
 }
 
