@@ -1,4 +1,5 @@
 // The arrangements that the scheduler is offered.
+import ./gains
 import ./plans { Lineups, Plan }
 import ./search { Aim, Problem, most_rounds }
 
@@ -60,11 +61,9 @@ pub fn Proposal.describe(self, plan: Plan) -> Text {
   var parts = List<Text>()
   for at, lane in plan.breaks {
     if @lineups[at] == lane.lineup { continue }
-    var gains = Map<Text, Int>()
-    for spot in @lineups[at] { gains.increment(spot.advertiser) }
-    for spot in lane.lineup { gains.get_or_insert(spot.advertiser, 0) -= 1 }
-    gains.retain((_, gain) => gain != 0)
-    moves = gains.map((name, gain) => signed(name, gain)).sorted()
+    moves = gains.by_advertiser(lane.lineup, @lineups[at])
+      .filter_map((name, gain) => describe_gain(name, gain))
+      .sorted()
     parts.push(
       if moves.is_empty() { "{lane.name} reordered" } else { "{lane.name} {moves.join(" ")}" }
     )
@@ -73,7 +72,8 @@ pub fn Proposal.describe(self, plan: Plan) -> Text {
   parts.join("; ")
 }
 
-fn signed(name: Str, gain: Int) -> Text {
+fn describe_gain(name: Str, gain: Int) -> Text? {
+  if gain == 0 { return none }
   sign = if gain > 0 { "+" } else { "-" }
   if gain.abs() == 1 { "{sign}{name}" } else { "{sign}{gain.abs()}×{name}" }
 }

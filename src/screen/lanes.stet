@@ -4,6 +4,7 @@ import extra/tui { Frame, Run, Style }
 import /src/app { App }
 import /src/breaks { Break }
 import /src/forecast
+import /src/gains
 import /src/plans { Plan }
 import /src/spots { Spot }
 import ./styles { bad, doubtful, focused, good, muted, plain }
@@ -87,43 +88,16 @@ table Mark  | edge: Str {
 
 // Only a proposal has new spots to point out. One that's carried is marked by the cursor.
 fn marks_of(plan: Plan, lane: Break, lineup: [Spot], is_proposal: Bool) -> List<Mark> {
-  var marks: List<Mark> = plan.breaches(lane.stage, lineup).map(breach => {
+  breaches = plan.breaches(lane.stage, lineup)
+  var marks: List<Mark> = breaches.map(breach => {
     if breach is none or lane.status.is_lost() { :unmarked } else { :off_terms }
   })
 
-  if is_proposal { mark_new(lane.lineup, lineup, edit marks) }
+  if is_proposal {
+    for at in gains.added_spots(lane.lineup, lineup, breaches) { marks[at] = :new }
+  }
+
   marks
-}
-
-// An advertiser's spots are all alike, so its new ones are those that interrupt the plan's order,
-// or else its last. A proposal adds no spot that's off terms, so those are the plan's own.
-fn mark_new(booked: [Spot], proposed: [Spot], edit marks: [Mark]) {
-  var gains = Map<Text, Int>(), candidates = Map<Text, Int>()
-  for spot in booked { gains.get_or_insert(spot.advertiser, 0) -= 1 }
-  for at, spot in proposed {
-    gains.increment(spot.advertiser)
-    if marks[at] is :unmarked { candidates.increment(spot.advertiser) }
-  }
-
-  var staying = List<Spot>(), next = 0
-  for spot in booked {
-    if gains[spot.advertiser] < 0 { gains[spot.advertiser] += 1 } else { staying.push(spot) }
-  }
-
-  for at, spot in proposed {
-    if marks[at] is :unmarked {
-      edit gain = gains[spot.advertiser]
-      edit left = candidates[spot.advertiser]
-      if gain > 0 and (staying.get(next) != spot or gain == left) {
-        marks[at] = :new
-        gain -= 1
-      }
-
-      left -= 1
-    }
-
-    if marks[at] is not :new { next += 1 }
-  }
 }
 
 // A very short spot is drawn wider than its time, so a track may have to scroll to the selection.
