@@ -62,7 +62,10 @@ pub fn Break.new(name: Name, stage: Stage, seconds: Seconds) -> Break {
   Break { name, stage, seconds }
 }
 
-pub fn Break.free_seconds(self) -> Int { @seconds - @lineup.sum(spot => spot.seconds) }
+// The time that these spots would leave. It's negative if they'd run over, as a carried one may.
+pub fn Break.free_seconds(self, lineup: [Spot]) -> Int {
+  @seconds - lineup.sum(spot => spot.seconds)
+}
 
 // Returns this break with other spots in it.
 pub fn Break.with_lineup(self, lineup: [Spot]) -> Break {

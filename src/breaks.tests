@@ -4,7 +4,7 @@ const minute = Break.new("Opener", :before, 60)
 
 test "a break can be filled to the second, and no further" {
   full = minute.with_lineup([fizz, volt, pop])
-  expect full.free_seconds() == 0
+  expect full.free_seconds(full.lineup) == 0 and full.free_seconds([fizz, fizz, volt]) == -15
   expect full.revised("Opener", 59, full.lineup) fails :too_long("Opener", 1)
   expect minute.with_lineup([fizz, fizz, volt]) fails :too_long("Opener", 15)
 }

@@ -14,54 +14,85 @@ const odds_width = 6
 const free_width = 7
 const narrowest_block = 2
 
+// The columns that grow with the screen. The track is the part of a lane that holds its spots.
+data Layout { name_width: Int, track_start: Int, track_width: Int }
+
+fn Layout.new(columns: Size) -> Layout {
+  name_width = max(columns / 7, 8)
+  track_start = 1 + stage_width + name_width + odds_width + 2
+  Layout { name_width, track_start, track_width: max(columns - track_start - free_width, 1) }
+}
+
+fn Layout.free_start(self) -> Int { @track_start + @track_width }
+
+// One lane as it's drawn. With a carried spot or a proposal, `lineup` differs from the break's own.
+data Row {
+  lane: read Break,
+  lineup: [Spot],
+  marks: List<Mark>,
+  selected_spot: Size?,  // none unless the cursor is in this lane
+  shows_stage: Bool,
+}
+
 pub fn draw(edit frame: Frame, state: App) {
   plan = state.plan()
-  name_width = max(frame.columns / 7, 8)
-  track_start = 1 + stage_width + name_width + odds_width + 2
-  track_width = max(frame.columns - track_start - free_width, 1)
-  heading = if state.pane is :lanes { focused } else { muted }
-  frame.put(
-    1,
-    0,
-    "When".pad_end(stage_width) + "Break".pad_end(name_width) + "  Comes Spots",
-    heading,
-  )
-  frame.put(track_start + track_width, 0, "Free".pad_start(free_width), heading)
+  layout = Layout(frame.columns)
+  draw_heading(edit frame, layout, if state.pane is :lanes { focused } else { muted })
 
   longest = plan.breaks.map(lane => lane.seconds).max()
     else return frame.put(1, 1, "No breaks yet. Press b to add one.", muted)
+  scale = Scale { columns: layout.track_width, seconds: longest }
   lineups = state.shown_lineups()
-  scale = Scale { columns: track_width, seconds: longest }
   (first, end) = styles.visible_rows(plan.breaks.size, state.lane, frame.rows - 1)
   styles.mark_hidden_rows(edit frame, first, end, plan.breaks.size)
   for at in first..end {
-    lane = plan.breaks[at]
-    lineup = lineups[at]
-    row = 1 + at - first
-    is_selected = state.pane is :lanes and at == state.lane
-    starts_stage = at == first or plan.breaks[at - 1].stage != lane.stage
-    status = status_of(plan, lane)
-    frame.put_row(0, row, [
-      Run { text: if is_selected { "▶" } else { " " }, style: focused },
-      Run { text: unicode.fit(if starts_stage { lane.stage.title() } else { "" }, stage_width) },
-      Run {
-        text: unicode.fit(lane.name, name_width),
-        style: if is_selected { focused } else { plain },
-      },
-      Run { ..status, text: status.text.pad_start(odds_width + 1) },
-    ])
-
-    selected: Size? = if is_selected { state.position } else { none }
-    marks = marks_of(plan, lane, lineup, is_proposal: state.mode is :choosing(_, _))
-    frame.put_frame(track_start, row, track(plan, lane, lineup, marks, selected, scale))
-    free = lane.seconds - lineup.sum(spot => spot.seconds)
-    frame.put(
-      track_start + track_width,
-      row,
-      "{free}s".pad_start(free_width),
-      if free < 0 { bad } else { muted },
-    )
+    row = row_of(state, at, lineups[at], is_top: at == first)
+    line = 1 + at - first
+    frame.put_row(0, line, labels(plan, row, layout))
+    frame.put_frame(layout.track_start, line, track(plan, row, scale))
+    draw_free_time(edit frame, layout, line, row)
   }
+}
+
+fn draw_heading(edit frame: Frame, layout: Layout, style: Style) {
+  titles = "When".pad_end(stage_width) + "Break".pad_end(layout.name_width) + "  Comes Spots"
+  frame.put(1, 0, titles, style)
+  frame.put(layout.free_start(), 0, "Free".pad_start(free_width), style)
+}
+
+fn draw_free_time(edit frame: Frame, layout: Layout, line: Int, row: Row) {
+  free = row.lane.free_seconds(row.lineup)
+  style = if free < 0 { bad } else { muted }
+  frame.put(layout.free_start(), line, "{free}s".pad_start(free_width), style)
+}
+
+fn row_of(state: App, at: Size, lineup: [Spot], is_top: Bool) -> Row {
+  plan = state.plan()
+  lane = plan.breaks[at]
+  Row {
+    lane,
+    lineup,
+    marks: marks_of(plan, lane, lineup, is_proposal: state.mode is :choosing(_, _)),
+    selected_spot: if state.pane is :lanes and at == state.lane { state.position } else { none },
+    shows_stage: is_top or plan.breaks[at - 1].stage != lane.stage,
+  }
+}
+
+// What comes before the track: the cursor, the stage, the name and the chance that it comes.
+fn labels(plan: Plan, row: Row, layout: Layout) -> List<Run> {
+  is_selected = row.selected_spot is not none
+  status = status_of(plan, row.lane)
+  [
+    Run { text: if is_selected { "▶" } else { " " }, style: focused },
+    Run {
+      text: unicode.fit(if row.shows_stage { row.lane.stage.title() } else { "" }, stage_width),
+    },
+    Run {
+      text: unicode.fit(row.lane.name, layout.name_width),
+      style: if is_selected { focused } else { plain },
+    },
+    Run { ..status, text: status.text.pad_start(odds_width + 1) },
+  ]
 }
 
 fn status_of(plan: Plan, lane: Break) -> Run {
@@ -101,26 +132,20 @@ fn marks_of(plan: Plan, lane: Break, lineup: [Spot], is_proposal: Bool) -> List<
 }
 
 // A very short spot is drawn wider than its time, so a track may have to scroll to the selection.
-fn track(
-  plan: Plan,
-  lane: Break,
-  lineup: [Spot],
-  marks: [Mark],
-  selected: Size?,
-  scale: Scale,
-) -> Frame {
+fn track(plan: Plan, row: Row, scale: Scale) -> Frame {
+  Row { lane, lineup, marks, selected_spot, .. } = row
   var blocks = List<Run>(), second = 0, column = 0, scroll = 0
   for at, spot in lineup {
     second += spot.seconds
     width = max(scale.column_at(second) - column, narrowest_block)
     column += width
-    if selected == at {
+    if selected_spot == at {
       // The ellipsis for the spots that follow would cover a narrow block's "!".
       needs_margin = marks[at] is :off_terms and width == narrowest_block and at + 1 < lineup.size
       scroll = max(column - scale.columns + if needs_margin { 1 } else { 0 }, 0)
     }
 
-    blocks.push(block(plan, lane, spot, width, marks[at], is_selected: selected == at))
+    blocks.push(block(plan, lane, spot, width, marks[at], is_selected: selected_spot == at))
   }
 
   if second < lane.seconds {
