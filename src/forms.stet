@@ -1,6 +1,6 @@
 // The forms that the scheduler fills in, and how what she types becomes a change to the plan.
 import unicode
-import ./breaks { Game, Stage }
+import ./breaks { Break, Game, Stage }
 import ./deals { Deal, Dollars, Showings, max_dollars, max_showings }
 import ./endings { Chance, Chances, Endings, Score, can_follow }
 import ./history { Change }
@@ -15,41 +15,69 @@ pub type Subject =
   | existing_deal(at: Size)
   | terms(at: Size)
   | chances
-  | going_on
+  | score
   | over
 
-pub data Field { label: Text, hint: Text, value: Text }
+const stage_hint = `a number, "before" or "after"`
+
+// Every field of every form. A form lists its own in the order that they're shown, and is read by
+// these names.
+pub table FieldId | label: Str  | hint: Str {
+  name            | "Name"      | ""
+  break_length    | "Length"    | "in seconds"
+  game            | "Game"      | stage_hint
+  sector          | "Sector"    | "shared with its rivals, if any"
+  spot_length     | "Length"    | "of its spot, in seconds"
+  showings        | "Showings"  | "that were promised"
+  price           | "Price"     | "$ a showing, refunded if missed"
+  penalty         | "Penalty"   | "$ owed once, if any is missed"
+  from            | "From"      | stage_hint
+  until           | "Until"     | stage_hint
+  position        | "Position"  | `"first" or "last" in the break`
+  per_break       | "Per break" | "the most showings that count"
+  best_of         | "Best of"   | "an odd number of games"
+  chances         | "Chances"   | "% of each length, shortest first"
+  score           | "Score"     | "each side's wins, such as 2-1"
+  games           | "Games"     | "that were played"
+}
+
+pub data Field { id: FieldId, value: Text }
 pub data Form { subject: Subject, title: Text, fields: List<Field>, problem: Text = "" }
 
 pub data Mistake { label: Text, message: Text }
 
 type Percent = Decimal(2)
 
-const stage_hint = `a number, "before" or "after"`
+fn text_field(id: FieldId, text: Str? = none) -> Field { Field { id, value: text else "" } }
 
-fn field(label: Str, hint: Str, value: Str = "") -> Field { Field { label, hint, value } }
+fn number_field(id: FieldId, number: Int?) -> Field {
+  Field { id, value: if number is some(shown) { "{shown}" } else { "" } }
+}
 
-fn break_fields() -> List<Field> { [field("Name", ""), field("Length", "in seconds")] }
+fn break_fields(saved: read Break? = none) -> List<Field> {
+  [text_field(:name, saved?.name), number_field(:break_length, saved?.seconds)]
+}
 
 pub fn new_break(near: Size) -> Form {
-  fields = break_fields() + [field("Game", stage_hint)]
-  Form { subject: :new_break(near), title: "New break", fields }
+  Form {
+    subject: :new_break(near),
+    title: "New break",
+    fields: break_fields() + [text_field(:game)],
+  }
 }
 
 pub fn existing_break(plan: Plan, at: Size) -> Form {
-  lane = plan.breaks[at]
-  fields = filled(break_fields(), [lane.name, "{lane.seconds}"])
-  Form { subject: :existing_break(at), title: "Edit break", fields }
+  Form { subject: :existing_break(at), title: "Edit break", fields: break_fields(plan.breaks[at]) }
 }
 
-fn deal_fields() -> List<Field> {
+fn deal_fields(saved: Deal? = none) -> List<Field> {
   [
-    field("Name", ""),
-    field("Sector", "shared with its rivals, if any"),
-    field("Length", "of its spot, in seconds"),
-    field("Showings", "that were promised"),
-    field("Price", "$ a showing, refunded if missed"),
-    field("Penalty", "$ owed once, if any is missed"),
+    text_field(:name, saved?.spot.advertiser),
+    text_field(:sector, saved?.spot.sector),
+    number_field(:spot_length, saved?.spot.seconds),
+    number_field(:showings, saved?.promised),
+    number_field(:price, saved?.price),
+    number_field(:penalty, saved?.penalty),
   ]
 }
 
@@ -58,33 +86,20 @@ pub fn new_deal() -> Form {
 }
 
 pub fn existing_deal(plan: Plan, at: Size) -> Form {
-  Deal { spot, promised, price, penalty, .. } = plan.deals[at]
-  values: List<Text> = [
-    spot.advertiser,
-    spot.sector,
-    "{spot.seconds}",
-    "{promised}",
-    "{price}",
-    "{penalty}",
-  ]
   Form {
     subject: :existing_deal(at),
     title: "Edit advertiser",
-    fields: filled(deal_fields(), values),
+    fields: deal_fields(plan.deals[at]),
   }
 }
 
 pub fn deal_terms(plan: Plan, at: Size) -> Form {
   Deal { spot, terms, .. } = plan.deals[at]
   fields: List<Field> = [
-    field("From", stage_hint, terms.from?.as_typed() else ""),
-    field("Until", stage_hint, terms.until?.as_typed() else ""),
-    field("Position", `"first" or "last" in the break`, terms.position?.name else ""),
-    field(
-      "Per break",
-      "the most showings that count",
-      terms.per_break.map(most => "{most}") else "",
-    ),
+    text_field(:from, terms.from?.as_typed()),
+    text_field(:until, terms.until?.as_typed()),
+    text_field(:position, terms.position?.name),
+    number_field(:per_break, terms.per_break),
   ]
 
   Form { subject: :terms(at), title: "Terms for {spot.advertiser} (blank for none)", fields }
@@ -92,40 +107,42 @@ pub fn deal_terms(plan: Plan, at: Size) -> Form {
 
 pub fn chances(current: Endings) -> Form {
   fields: List<Field> = [
-    field("Best of", "an odd number of games", "{current.best_of()}"),
-    field(
-      "Chances",
-      "% of each length, shortest first",
-      current.chances.map(chance => percent(chance)).join(" "),
-    ),
+    number_field(:best_of, current.best_of()),
+    text_field(:chances, current.chances.map(chance => percent(chance)).join(" ")),
   ]
 
   Form { subject: :chances, title: "How long will the match be?", fields }
 }
 
 // The score starts blank, since a guess could rule out an ending that can still come.
-pub fn going_on() -> Form {
-  score = field("Score", "each side's wins, such as 2-1")
-  Form { subject: :going_on, title: "The match goes on", fields: [score] }
+pub fn score() -> Form {
+  Form { subject: :score, title: "The match goes on", fields: [text_field(:score)] }
 }
 
 pub fn over(current: Endings) -> Form {
-  games = field("Games", "that were played", "{current.fewest}")
-  Form { subject: :over, title: "The match is over", fields: [games] }
-}
-
-fn filled(take fields: List<Field>, values: [Text]) -> List<Field> {
-  for at, value in values { fields[at].value = value }
-  fields
+  Form {
+    subject: :over,
+    title: "The match is over",
+    fields: [number_field(:games, current.fewest)],
+  }
 }
 
 fn percent(hundredths: Int) -> Text { Percent.units(hundredths).text().without_trailing_zeros() }
+
+fn Form.field(self, id: FieldId) -> read Field {
+  @fields.first_where(field => field.id == id) else panic("a form reads only its own fields")
+}
+
+fn Form.unless_blank(self, id: FieldId) -> read Field? {
+  field = @field(id)
+  if field.value.is_blank() { none } else { field }
+}
 
 pub fn Form.change(self, plan: Plan) -> Change {
   // Only two forms speak of the match's length, and one that goes on may still go all the way.
   claim if succeeds {
     match @subject {
-      :going_on => result is :set_length(_, most) and most == 2 * plan.endings.chances.size - 1
+      :score => result is :set_length(_, most) and most == 2 * plan.endings.chances.size - 1
       :over => result is :set_length(fewest, most) and fewest == most
       :chances => result is :set_chances(_)
       else => result is not :set_length(_, _) | :set_chances(_) | :air(_)
@@ -133,13 +150,13 @@ pub fn Form.change(self, plan: Plan) -> Change {
   }
 
   // **A score leaves exactly the endings that can follow it,** and is refused once a side has won.
-  claim if @subject is :going_on and @fields[0].score() returns score {
+  claim if @subject is :score and @field(:score).score() returns typed {
     wins_needed = plan.endings.chances.size
-    if score.one >= wins_needed or score.other >= wins_needed {
+    if typed.one >= wins_needed or typed.other >= wins_needed {
       fails
     } else {
       succeeds and result is :set_length(fewest, most) and every games: Int {
-        (fewest <= games <= most) == can_follow(wins_needed, score.one, score.other, games)
+        (fewest <= games <= most) == can_follow(wins_needed, typed.one, typed.other, games)
       }
     }
   }
@@ -149,49 +166,53 @@ pub fn Form.change(self, plan: Plan) -> Change {
 
   match @subject {
     :new_break(near) => {
-      (name, seconds) = (@fields[0].name(), @fields[1].seconds())
-      :add_break(name, @fields[2].stage(), seconds, near)
+      (name, seconds) = (@field(:name).name(), @field(:break_length).seconds())
+      :add_break(name, @field(:game).stage(), seconds, near)
     }
-    :existing_break(at) => :edit_break(at, @fields[0].name(), @fields[1].seconds())
-    :new_deal => :add_deal(read_deal(@fields))
+    :existing_break(at) => :edit_break(at, @field(:name).name(), @field(:break_length).seconds())
+    :new_deal => :add_deal(@read_deal())
     :existing_deal(at) => {
       saved = plan.deals[at]
-      :edit_deal(at, Deal { ..read_deal(@fields, saved.spot), terms: saved.terms })
+      :edit_deal(at, Deal { ..@read_deal(saved.spot), terms: saved.terms })
     }
-    :terms(at) => :set_terms(at, read_terms(@fields))
-    :chances => :set_chances(read_chances(@fields[0], @fields[1]))
-    :going_on => {
-      fewest = plan.endings.shortest_after(@fields[0].score())
-        else fail @fields[0].mistake("means that a side has won. Close this with Esc, and press o")
+    :terms(at) => :set_terms(at, @read_terms())
+    :chances => :set_chances(read_chances(@field(:best_of), @field(:chances)))
+    :score => {
+      field = @field(:score)
+      fewest = plan.endings.shortest_after(field.score())
+        else fail field.mistake("means that a side has won. Close this with Esc, and press o")
       :set_length(fewest, plan.endings.best_of())
     }
-    :over => :set_length(@fields[0].number(), @fields[0].number())
+    :over => {
+      games = @field(:games).number()
+      :set_length(games, games)
+    }
   }
 }
 
-fn read_deal(fields: [Field], saved: Spot? = none) -> Deal {
+fn Form.read_deal(self, saved: Spot? = none) -> Deal {
   Deal {
     spot: Spot {
-      advertiser: fields[0].advertiser(saved?.advertiser),
-      sector: fields[1].sector(saved?.sector else ""),
-      seconds: fields[2].seconds(),
+      advertiser: @field(:name).advertiser(saved?.advertiser),
+      sector: @field(:sector).sector(saved?.sector else ""),
+      seconds: @field(:spot_length).seconds(),
     },
-    promised: Showings.of(fields[3].number()) else fail fields[3].out_of_range(1, max_showings),
-    price: fields[4].dollars(),
-    penalty: if fields[5].value.is_blank() { 0 } else { fields[5].dollars() },
+    promised: @field(:showings).showings(),
+    price: @field(:price).dollars(),
+    penalty: @unless_blank(:penalty)?.dollars() else 0,
   }
 }
 
-fn read_terms(fields: [Field]) -> Terms {
-  from: Stage? = if fields[0].value.is_blank() { none } else { fields[0].stage() }
-  until: Stage? = if fields[1].value.is_blank() { none } else { fields[1].stage() }
-  if not is_in_order(from, until) { fail fields[0].mistake("can't come after Until") }
+fn Form.read_terms(self) -> Terms {
+  from = @unless_blank(:from)?.stage()
+  until = @unless_blank(:until)?.stage()
+  if not is_in_order(from, until) { fail @field(:from).mistake("can't come after Until") }
 
   Terms {
     from,
     until,
-    position: if fields[2].value.is_blank() { none } else { fields[2].position() },
-    per_break: if fields[3].value.is_blank() { none } else { fields[3].per_break() },
+    position: @unless_blank(:position)?.position(),
+    per_break: @unless_blank(:per_break)?.per_break(),
   }
 }
 
@@ -215,7 +236,7 @@ fn read_chances(length: Field, percents: Field) -> Chances {
 }
 
 fn Field.mistake(self, rule: Str) -> Mistake {
-  Mistake { label: @label, message: "{@label} {rule}." }
+  Mistake { label: @id.label, message: "{@id.label} {rule}." }
 }
 
 fn Field.out_of_range(self, low: Int, high: Int) -> Mistake {
@@ -255,6 +276,10 @@ fn Field.number(self) -> Int {
 
 fn Field.seconds(self) -> Seconds {
   Seconds.of(@number()) else fail @out_of_range(1, max_seconds)
+}
+
+fn Field.showings(self) -> Showings {
+  Showings.of(@number()) else fail @out_of_range(1, max_showings)
 }
 
 fn Field.dollars(self) -> Dollars {

@@ -1,8 +1,11 @@
 import ./fixtures { fizz, plan_with }
 import ./history { History }
 
+// Types over the form's first fields, from the top down, and saves it.
 fn submit(form: Form, values: List<Text>, plan: Plan = Plan.new()) -> Change {
-  Form { ..form, fields: filled(form.fields, values) }.change(plan)
+  var filled = copy form
+  for at, value in values { filled.fields[at].value = value }
+  filled.change(plan)
 }
 
 fn complaint(form: Form, values: List<Text>) -> Text {
@@ -79,17 +82,17 @@ test "the match is over at the game that's typed" {
 
 test "a score is read in either order, with either dash, and with or without spaces" {
   (one, other, dash, gap) = (each(0..=2), each(0..=2), each("-", "–"), each("", " ", " \u{a0}"))
-  expect submit(going_on(), ["{gap}{one}{gap}{dash}{gap}{other}{gap}"])
+  expect submit(score(), ["{gap}{one}{gap}{dash}{gap}{other}{gap}"])
     == :set_length(3 + min(one, other), 5)
 }
 
 test "a score is two whole numbers from 0 up" {
   typed = each("", "-", "2", "2-", "-1", "2 1", "2--1", "+2-1", "$2-1", "1.5-1", "1-1-1", "1 1-1")
-  expect complaint(going_on(), [typed]) == "Score must be each side's wins, such as 2-1."
+  expect complaint(score(), [typed]) == "Score must be each side's wins, such as 2-1."
 }
 
 test "a score at which a side has won is for o" {
-  expect complaint(going_on(), [each("3-0", "2-3", "3-3", "4-1", "0-99999999999999999999")])
+  expect complaint(score(), [each("3-0", "2-3", "3-3", "4-1", "0-99999999999999999999")])
     == "Score means that a side has won. Close this with Esc, and press o."
 }
 
@@ -123,7 +126,7 @@ test "any terms survive their own form, and the advertiser's" (terms: Terms) {
 test "nothing that's typed can crash a form" (a: Text, b: Text, number: Int) {
   _ = complaint(new_deal(), [a, b, "{number}", "{number}", "{number}", b])
   _ = complaint(chances(Plan.new().endings), ["{number}", "{a} {number}"])
-  _ = complaint(going_on(), ["{a}{number}-{b}"])
+  _ = complaint(score(), ["{a}{number}-{b}"])
   _ = complaint(blank_terms(), [each(a, "{number}"), "", each(b, ""), "{number}"])
 }
 

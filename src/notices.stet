@@ -15,7 +15,7 @@ pub fn after_form(subject: Subject, before: Plan, after: Plan) -> Notice? {
     :new_deal => warning(describe_lone_sector(before, after, at: before.deals.size))
     :existing_deal(at) => warning(describe_lone_sector(before, after, at))
     :terms(_) => warning(describe_more_off_terms(before, after))
-    :chances | :going_on => news(describe_brought_back(before, after))
+    :chances | :score => news(describe_brought_back(before, after))
     :over => news_and_warning(
       describe_brought_back(before, after),
       describe_still_open(after) else describe_waiting(after),

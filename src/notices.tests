@@ -25,8 +25,7 @@ test "ending the match warns of a break that's still open, or else of the spots 
 test "breaks that are back are news, unless there's a warning to follow" {
   var swept = lasting(booked_plan(), 3)
   swept.air(0)
-  expect after_form(each(:going_on, :chances), swept, lasting(swept, 5))
-    == :news("2 breaks are back.")
+  expect after_form(each(:score, :chances), swept, lasting(swept, 5)) == :news("2 breaks are back.")
   expect after_form(:over, swept, lasting(swept, 4)) is some(:warning(text))
     and text.starts_with("1 break is back. Fourth is still open.")
 }

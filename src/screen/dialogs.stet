@@ -7,16 +7,17 @@ pub fn form(edit state: App, title: Str) {
   var is_submitted = false
   ui.dialog("form", title, width: :fixed(72), () => {
     if edit state.mode is :filling_in(open) {
-      labels = open.fields.map(field => field.label)
+      labels = open.fields.map(field => field.id.label)
       for at, edit field in open.fields {
-        has_focus = ui.has_focus(field.label)
+        label = labels[at]
+        has_focus = ui.has_focus(label)
         ui.row(gap: 1, () => {
-          ui.label(field.label, style: if has_focus { focused } else { plain }, width: :fixed(9))
-          if ui.text_input(field.label, edit field.value) {
+          ui.label(label, style: if has_focus { focused } else { plain }, width: :fixed(9))
+          if ui.text_input(label, edit field.value) {
             if labels.get(at + 1) is some(next) { ui.focus(next) } else { is_submitted = true }
           }
 
-          ui.label(field.hint, style: muted, width: :fixed(32))
+          ui.label(field.id.hint, style: muted, width: :fixed(32))
         })
       }
 

@@ -35,7 +35,7 @@ fn while_browsing(edit state: App) {
   if ui.is_pressed(:char('D')) { state.delete_selection() }
   if ui.is_pressed(:char('a'), help: "aired") { state.ask_to_air() }
   if ui.is_pressed(:char('l'), help: "lost") { state.toggle_lost() }
-  if ui.is_pressed(:char('g')) { state.open(forms.going_on()) }
+  if ui.is_pressed(:char('g')) { state.open(forms.score()) }
   if ui.is_pressed(:char('o')) { state.open(forms.over(state.plan().endings)) }
   if ui.is_pressed(:char('p'), help: "propose") { state.propose() }
   if ui.is_pressed(:char('w'), help: "log") { state.is_log_wanted = true }

@@ -3,11 +3,12 @@
 import io
 import extra/term_ui as ui
 import /src/app { App }
+import /src/forms { FieldId }
 import /src/plans { Plan }
 import /src/sample
+import /src/screen/view
 import /src/storage
 import /test/keystrokes { clear, down, left, right, up }
-import /src/screen/view
 
 pub data Desk { state: App, session: ui.Session }
 
@@ -70,8 +71,10 @@ pub fn Desk.add_advertiser(edit self, name: Str, sector: Str) -> Text {
 }
 
 // Types over one field of the selected advertiser's form, and saves it.
-pub fn Desk.retype(edit self, field: Size, value: Str) -> Text {
-  @press("e" + down.repeat(field) + clear + value + "\r".repeat(6 - field))
+pub fn Desk.retype(edit self, id: FieldId, value: Str) -> Text {
+  fields = forms.new_deal().fields
+  at = fields.find_where(field => field.id == id) else panic("an advertiser has no {id}")
+  @press("e" + down.repeat(at) + clear + value + "\r".repeat(fields.size - at))
 }
 
 // Types over all four of an advertiser's terms, and saves them.

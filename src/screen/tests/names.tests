@@ -1,6 +1,7 @@
 // Typing and correcting an advertiser's sector and name.
 import system { FakeDisk }
 import /src/deals { Deal }
+import /src/forms { FieldId }
 import /src/plans { Plan }
 import /src/sample
 import /src/storage
@@ -26,7 +27,7 @@ test "an invisible character in a sector doesn't let rivals play back to back" {
   var desk = Desk(sample.plan())
   expect not desk.add_advertiser("Zing", each("drinks\u{200b}", "dri\u{ad}nks"))
     .contains("No other")
-  _ = desk.retype(2, "10")
+  _ = desk.retype(:spot_length, "10")
   _ = desk.carry_to(2, 3)
   expect desk.press(" ").contains("Rivals Fizz and Zing would play back to back in Changeover.")
   expect desk.state.plan().breaks == sample.plan().breaks
@@ -36,10 +37,10 @@ test "a sector can be corrected after a spot has aired, and nothing else about t
   var desk = Desk(sample.plan())
   _ = desk.press("ay\t" + down.repeat(6))
   walk_on = copy desk.state.plan().breaks[0]
-  expect desk.retype(1, "cars")
+  expect desk.retype(:sector, "cars")
     .contains("Rivals Volt and Chip would play back to back in Timeout 1.")
   _ = desk.press(escape)
-  _ = desk.retype(1, "drinks")
+  _ = desk.retype(:sector, "drinks")
 
   desk.restart()
   corrected = copy desk.state.plan()
@@ -51,7 +52,7 @@ test "a sector can be corrected after a spot has aired, and nothing else about t
   expect desk.drop_last().contains("Rivals Pop and Chip would play back to back in Trophy.")
   _ = desk.press(escape)
   expect desk.press("\tD").contains("Walk-on has aired")
-  (field, value) = each((0, "Crisp"), (2, "10"))
+  (field, value) = each((FieldId.name, "Crisp"), (FieldId.spot_length, "10"))
   expect desk.retype(field, value).contains("Walk-on has aired")
   expect desk.state.plan() == corrected
 }
@@ -64,7 +65,7 @@ test "a sector that no other advertiser has is saved, with a notice that lists t
     == `No other advertiser is in "drink". Other sectors: banks, cars, drinks, snacks.`
   expect desk.state.plan().deals[7].spot.sector == "drink"
 
-  expect not desk.retype(1, "Drinks").contains("No other")
+  expect not desk.retype(:sector, "Drinks").contains("No other")
   expect desk.state.plan().deals[7].spot.sector == "drinks"
 }
 
@@ -93,7 +94,7 @@ test "there's a notice exactly when an advertiser enters a sector that no other 
     } else {
       chosen[at] = sector
       _ = desk.press(up.repeat(5) + down.repeat(at))
-      desk.retype(1, sectors[sector])
+      desk.retype(:sector, sectors[sector])
     }
 
     expect desk.state.plan().deals[at].spot.sector == sectors[sector]
@@ -132,6 +133,6 @@ test "a plan that was saved with invisible characters opens, and keeps them as a
   var desk = Desk(opened)
   at = each(0, 1, 2, 6)
   _ = desk.press("\t" + down.repeat(at))
-  _ = desk.retype(4, "7")
+  _ = desk.retype(:price, "7")
   expect desk.state.plan().deals[at] == Deal { ..opened.deals[at], price: 7 }
 }

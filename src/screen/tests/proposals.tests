@@ -62,7 +62,7 @@ test "a proposal can reorder a break, but only the scheduler can play a commerci
   _ = desk.select_advertiser("Bee")
   _ = desk.press("D")
   _ = desk.give("Ace")
-  _ = desk.retype(3, "2")
+  _ = desk.retype(:showings, "2")
   expect desk.press("p").contains("Found no place") and desk.state.mode is :browsing
   _ = desk.drop_last()
   expect desk.promise("Ace").contains("safe")
