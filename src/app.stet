@@ -33,10 +33,10 @@ pub type App {
   // Set by a key, and cleared by main, which writes the files.
   pub is_log_wanted: Bool = false,
   pub pane: Pane = :lanes,
-  // The selected break, the position in it, and the selected deal. Each is 0 if there are none.
-  pub lane: Size = 0,
-  pub position: Size = 0,
-  pub deal: Size = 0,
+  // The selected break, the spot in it, and the selected deal. Each is 0 if there are none.
+  pub lane_index: Size = 0,
+  pub spot_index: Size = 0,
+  pub deal_index: Size = 0,
 }
   // **Aired spots never move,** whatever the scheduler does.
   claim every method {
@@ -64,7 +64,7 @@ pub fn App.shown_lineups(self) -> Lineups {
   if @mode is :choosing(offered, shown) { return offered[shown].lineups }
   :carrying(spot, others) = @mode else return @plan().lineups()
   var lineups = others
-  lineups[@lane].insert(@position, spot)
+  lineups[@lane_index].insert(@spot_index, spot)
   lineups
 }
 
@@ -76,13 +76,13 @@ pub fn App.preview(self) -> Plan {
 }
 
 pub fn App.selected_break(self) -> Break? {
-  if @pane is :lanes { @plan().breaks.get(@lane) } else { none }
+  if @pane is :lanes { @plan().breaks.get(@lane_index) } else { none }
 }
 
 pub fn App.selected_spot(self) -> Spot? {
   match @pane {
-    :lanes => (try @plan().breaks.get(@lane)).lineup.get(@position)
-    :promises => @plan().deals.get(@deal)?.spot
+    :lanes => (try @plan().breaks.get(@lane_index)).lineup.get(@spot_index)
+    :promises => @plan().deals.get(@deal_index)?.spot
   }
 }
 
@@ -98,21 +98,21 @@ pub fn App.switch_pane(edit self) {
 
 pub fn App.move_cursor(edit self, down: Int, right: Int) {
   if @pane is :promises {
-    @deal = nearest_index(@deal + down, @plan().deals.size)
+    @deal_index = nearest_index(@deal_index + down, @plan().deals.size)
   } else {
-    @select(@lane + down, @position + right)
+    @select(@lane_index + down, @spot_index + right)
   }
 }
 
-fn App.select(edit self, lane: Int, position: Int) {
-  @lane = nearest_index(lane, @plan().breaks.size)
-  positions = if @mode is :carrying(_, others) {
-    others[@lane].size + 1
+fn App.select(edit self, lane_index: Int, spot_index: Int) {
+  @lane_index = nearest_index(lane_index, @plan().breaks.size)
+  places = if @mode is :carrying(_, others) {
+    others[@lane_index].size + 1
   } else {
-    @shown_lineups().get(@lane)?.size else 0
+    @shown_lineups().get(@lane_index)?.size else 0
   }
 
-  @position = nearest_index(position, positions)
+  @spot_index = nearest_index(spot_index, places)
 }
 
 fn nearest_index(wanted: Int, count: Size) -> Size { max(min(wanted, count - 1), 0) }
@@ -120,8 +120,8 @@ fn nearest_index(wanted: Int, count: Size) -> Size { max(min(wanted, count - 1),
 // Leaves whatever was under way, and puts the cursors on things that exist.
 pub fn App.browse(edit self) {
   @mode = :browsing
-  @select(@lane, @position)
-  @deal = nearest_index(@deal, @plan().deals.size)
+  @select(@lane_index, @spot_index)
+  @deal_index = nearest_index(@deal_index, @plan().deals.size)
 }
 
 fn App.refuse(edit self, refusal: Refusal) { @notice = :warning(refusal.message()) }
@@ -143,7 +143,7 @@ pub fn App.pick_up(edit self) {
   var others = @plan().lineups()
   if @selected_break() is some(source) {
     if source.status is :aired { return @refuse(:has_aired(source.name)) }
-    others[@lane].remove(@position)
+    others[@lane_index].remove(@spot_index)
   } else if others.is_empty() {
     return @refuse(:no_breaks)
   }
@@ -167,7 +167,7 @@ pub fn App.accept(edit self) {
 pub fn App.take_out(edit self) {
   if @pane is :promises or @selected_spot() is none { return }
   var lineups = @plan().lineups()
-  lineups[@lane].remove(@position)
+  lineups[@lane_index].remove(@spot_index)
   @attempt(:rearrange(lineups))
 }
 
@@ -192,8 +192,9 @@ pub fn App.open(edit self, form: Form) { @mode = :filling_in(form) }
 
 pub fn App.edit_selection(edit self) {
   match @pane {
-    :lanes if @lane < @plan().breaks.size => @open(forms.existing_break(@plan(), @lane))
-    :promises if @deal < @plan().deals.size => @open(forms.existing_deal(@plan(), @deal))
+    :lanes if @lane_index < @plan().breaks.size => @open(forms.existing_break(@plan(), @lane_index))
+    :promises if @deal_index < @plan().deals.size =>
+      @open(forms.existing_deal(@plan(), @deal_index))
     else => {}
   }
 }
@@ -205,8 +206,8 @@ pub fn App.edit_terms(edit self) {
 
 pub fn App.delete_selection(edit self) {
   match @pane {
-    :lanes if @lane < @plan().breaks.size => @attempt(:remove_break(@lane))
-    :promises if @deal < @plan().deals.size => @attempt(:remove_deal(@deal))
+    :lanes if @lane_index < @plan().breaks.size => @attempt(:remove_break(@lane_index))
+    :promises if @deal_index < @plan().deals.size => @attempt(:remove_deal(@deal_index))
     else => {}
   }
 }
@@ -234,8 +235,9 @@ pub fn App.submit(edit self) -> Text? {
 // If the change added a break or an advertiser, the cursor goes to it.
 fn App.select_addition(edit self, change: Change, before: Plan) {
   match change {
-    :add_break(_, stage, _, near) => (@pane, @lane) = (:lanes, before.position_for(stage, near))
-    :add_deal(_) => (@pane, @deal) = (:promises, before.deals.size)
+    :add_break(_, stage, _, near) =>
+      (@pane, @lane_index) = (:lanes, before.index_for_break(stage, near))
+    :add_deal(_) => (@pane, @deal_index) = (:promises, before.deals.size)
     else => {}
   }
 }
@@ -244,19 +246,19 @@ fn App.select_addition(edit self, change: Change, before: Plan) {
 pub fn App.ask_to_air(edit self) {
   if @selected_break() is none { return @refuse(:no_break_selected) }
   var trial = copy @plan()
-  trial.air(@lane) catch refusal { return @refuse(refusal) }
+  trial.air(@lane_index) catch refusal { return @refuse(refusal) }
   @mode = :confirming_air
 }
 
 pub fn App.air(edit self) {
-  @attempt(:air(@lane))
-  @select(@plan().breaks.find_where(lane => lane.status is :open) else @lane, 0)
+  @attempt(:air(@lane_index))
+  @select(@plan().breaks.find_where(lane => lane.status is :open) else @lane_index, 0)
   if notices.after_airing(@plan()) is some(notice) { @notice = notice }
 }
 
 pub fn App.toggle_lost(edit self) {
   lane = @selected_break() else return @refuse(:no_break_selected)
-  @attempt(if lane.status.is_lost() { :reopen(@lane) } else { :lose(@lane) })
+  @attempt(if lane.status.is_lost() { :reopen(@lane_index) } else { :lose(@lane_index) })
   if lane.status is :open and notices.after_losing(@plan()) is some(notice) { @notice = notice }
 }
 

@@ -43,7 +43,8 @@ pub type Status = open | aired | lost | ruled_out
 
 pub fn Status.is_lost(self) -> Bool { self is :lost | :ruled_out }
 
-// A lost break keeps its spots, as a record of what was displaced.
+// A lost break keeps its spots, as a record of what was displaced. `break` is a keyword, so a
+// variable that holds one is called `lane`, after the way that it's drawn.
 pub type Break {
   pub readonly name: Name,
   pub readonly stage: Stage,

@@ -59,16 +59,16 @@ test "of the spots between two rivals, only the shortest that's a rival of neith
   expect lineups(plan)[0] == [fizz, if mint.seconds < 15 { mint } else { volt }, pop]
 }
 
-fn terms_of(signed: [Deal], spot: Spot) -> Terms {
-  signed.first_where(deal => deal.spot == spot)?.terms else panic("every spot has a deal")
+fn terms_of(deals: [Deal], spot: Spot) -> Terms {
+  deals.first_where(deal => deal.spot == spot)?.terms else panic("every spot has a deal")
 }
 
 // A slow model of `X`'s two steps, a spot at a time, which is kept apart from the code in order to
 // check it. Returns where each spot that's left was in the break.
-fn left_by_two_steps(signed: [Deal], stage: Stage, lineup: [Spot]) -> List<Int> {
+fn left_by_two_steps(deals: [Deal], stage: Stage, lineup: [Spot]) -> List<Int> {
   var left = List<Int>(), counting = List<Spot>()
   for at, spot in lineup {
-    Terms { from, until, position, per_break } = terms_of(signed, spot)
+    Terms { from, until, position, per_break } = terms_of(deals, spot)
     is_outside = stage.precedes(from else :before) or (until else :after).precedes(stage)
     is_over = per_break is some(limit) and counting.count(other => other == spot) >= limit
     if is_outside or is_over { continue }
@@ -79,7 +79,7 @@ fn left_by_two_steps(signed: [Deal], stage: Stage, lineup: [Spot]) -> List<Int> 
   }
 
   for at in copy left {
-    position = terms_of(signed, lineup[at]).position
+    position = terms_of(deals, lineup[at]).position
     if (position == :first and left.first() != at) or (position == :last and left.last() != at) {
       left.retain(other => other != at)
     }

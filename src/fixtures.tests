@@ -123,7 +123,7 @@ pub fn doubles(deal: Deal, lineup: [Spot]) -> Int {
 // calls none of the program's code in order to check it.
 pub fn spots_off_terms(deal: Deal, stage: Stage, lineup: [Spot]) -> Int {
   Terms { from, until, position, per_break } = deal.terms
-  is_outside = not (rank(from else :before) <= rank(stage) <= rank(until else :after))
+  is_outside = not (order_of(from else :before) <= order_of(stage) <= order_of(until else :after))
   var counted = 0, off_terms = 0
   for at, spot in lineup {
     if spot.advertiser != deal.spot.advertiser { continue }
@@ -134,7 +134,7 @@ pub fn spots_off_terms(deal: Deal, stage: Stage, lineup: [Spot]) -> Int {
   off_terms
 }
 
-fn rank(stage: Stage) -> Int {
+fn order_of(stage: Stage) -> Int {
   match stage {
     :before => 0
     :game(number) => number

@@ -70,9 +70,9 @@ spec fn status_after(lanes: [Break], at: Int, news: Change, most: Int) -> Status
 }
 
 // Where a break is once the change has been made, or none if it's deleted.
-spec fn position_after(plan: Plan, at: Int, change: Change) -> Int? {
+spec fn index_after(plan: Plan, at: Int, change: Change) -> Int? {
   match change {
-    :add_break(_, stage, _, near) if plan.position_for(stage, near) <= at => at + 1
+    :add_break(_, stage, _, near) if plan.index_for_break(stage, near) <= at => at + 1
     :remove_break(removed) if removed == at => none
     :remove_break(removed) if removed < at => at - 1
     else => at
@@ -108,7 +108,7 @@ pub fn History.apply(edit self, change: Change) {
   // An edit marks no break, so it's still known why each one was lost.
   claim if succeeds and not is_news(change) {
     every at, lane in (old @plan).breaks {
-      if position_after(old @plan, at, change) is some(moved) {
+      if index_after(old @plan, at, change) is some(moved) {
         @plan.breaks.get(moved)?.status == lane.status
       }
     }

@@ -19,27 +19,27 @@ test "undo stops at a break that aired" {
   expect history.undo() fails :airing_is_final
 }
 
-type Lane = Int where 0 <= it <= 3
+type LaneIndex = Int where 0 <= it <= 3
 type Advertiser = Int where 0 <= it <= 2
 type Length = Int where 3 <= it <= 5
 
 test "a promise that was called safe is kept when the match is played out" (
-  placements: List<(Lane, Advertiser)>,
+  placements: List<(LaneIndex, Advertiser)>,
   games: Length,
 ) {
   var history = History.new(plan_with([[], [], [], []]))
-  for (lane, advertiser) in placements {
+  for (at, advertiser) in placements {
     var lineups = history.plan.lineups()
-    lineups[lane].push([fizz, pop, volt][advertiser])
+    lineups[at].push([fizz, pop, volt][advertiser])
     history.apply(:rearrange(lineups)) catch _ {}
   }
 
   var called_safe = List<Deal>()
-  for lane in 0..4 {
+  for at in 0..4 {
     plan = copy history.plan
     called_safe.append(plan.deals.filter(deal => forecast.verdict(plan, deal) is :safe | :kept))
-    if plan.breaks[lane].stage.games_needed() <= games {
-      history.apply(:air(lane))
+    if plan.breaks[at].stage.games_needed() <= games {
+      history.apply(:air(at))
     } else {
       history.apply(:set_length(games, games))
     }

@@ -73,11 +73,11 @@ pub spec fn keeps_aired(before: [Break], after: [Break]) -> Bool {
   }
 }
 
-pub spec fn names_differ(signed: [Deal]) -> Bool {
-  every later in 0..signed.size {
+pub spec fn names_differ(deals: [Deal]) -> Bool {
+  every later in 0..deals.size {
     every earlier in 0..later {
-      unicode.name_key(signed[later].spot.advertiser)
-        != unicode.name_key(signed[earlier].spot.advertiser)
+      unicode.name_key(deals[later].spot.advertiser)
+        != unicode.name_key(deals[earlier].spot.advertiser)
     }
   }
 }
@@ -121,18 +121,18 @@ pub fn Plan.rearrange(edit self, lineups: Lineups) {
 }
 
 // Returns a spot that no deal would cover, if the breaks held these lineups.
-pub fn find_stray(signed: [Deal], lanes: [Break], lineups: Lineups) -> Spot? {
+pub fn find_stray(deals: [Deal], lanes: [Break], lineups: Lineups) -> Spot? {
   require lineups.size == lanes.size
 
   claim (result is none) == every at, lane in lanes {
     every spot in lineups[at] {
-      any deal in signed { deal.covers(spot, lane.status is :aired) }
+      any deal in deals { deal.covers(spot, lane.status is :aired) }
     }
   }
 
   for at, lane in lanes {
     for spot in lineups[at] {
-      if not signed.any(deal => deal.covers(spot, lane.status is :aired)) { return spot }
+      if not deals.any(deal => deal.covers(spot, lane.status is :aired)) { return spot }
     }
   }
 
@@ -164,8 +164,8 @@ fn with_lineups(lanes: [Break], lineups: Lineups) -> List<Break> {
   changed
 }
 
-// Where a new break goes: as near to the wanted position as the order of the broadcast allows.
-pub fn Plan.position_for(self, stage: Stage, wanted: Size) -> Size {
+// Where a new break goes: as near to the wanted index as the order of the broadcast allows.
+pub fn Plan.index_for_break(self, stage: Stage, wanted: Size) -> Size {
   last_earlier =
     @breaks.find_last_where(lane => lane.stage.precedes(stage) or lane.status is :aired)
   first = if last_earlier is some(at) { at + 1 } else { 0 }
@@ -176,7 +176,7 @@ pub fn Plan.position_for(self, stage: Stage, wanted: Size) -> Size {
 pub fn Plan.add_break(edit self, name: Name, stage: Stage, seconds: Seconds, near: Size) {
   if stage.games_needed() > @endings.most { fail Refusal.no_such_game(stage.games_needed()) }
   check_none_aired(@breaks, lane => stage.precedes(lane.stage))
-  @breaks.insert(@position_for(stage, near), Break.new(name, stage, seconds))
+  @breaks.insert(@index_for_break(stage, near), Break.new(name, stage, seconds))
 }
 
 pub fn Plan.edit_break(edit self, at: Size, name: Name, seconds: Seconds) {
@@ -196,8 +196,8 @@ fn check_none_aired(lanes: [Break], is_later: fn(Break) -> Bool) {
 }
 
 // A plan with two names of one `name_key` wouldn't open again, so that's tested in its own right.
-fn check_name_is_free(signed: [Deal], name: Name, except: Size?) {
-  for at, deal in signed {
+fn check_name_is_free(deals: [Deal], name: Name, except: Size?) {
+  for at, deal in deals {
     other = deal.spot.advertiser
     is_same =
       unicode.name_key(other) == unicode.name_key(name) or visible_key(other) == visible_key(name)
@@ -284,10 +284,10 @@ pub fn Plan.breaches(self, stage: Stage, lineup: [Spot]) -> List<Breach?> {
 
   var found = List<Breach?>.filled(lineup.size, none)
   for index, deal in @deals {
-    invariant every other, signed in @deals {
+    invariant every other_index, other in @deals {
       every at, spot in lineup {
-        spot.advertiser != signed.spot.advertiser
-          or (found[at] is none) == (other >= index or signed.counts_at(stage, lineup, at))
+        spot.advertiser != other.spot.advertiser
+          or (found[at] is none) == (other_index >= index or other.counts_at(stage, lineup, at))
       }
     }
 

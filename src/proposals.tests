@@ -128,12 +128,12 @@ fn expect_no_needless_showing(plan: Plan, rounds: Size) {
     for deal in plan.deals {
       booked = max(forecast.showings(plan, deal, plan.endings.most), deal.promised)
       if forecast.showings(after, deal, plan.endings.most) <= booked { continue }
-      for lane, lineup in proposal.lineups {
+      for lane_index, lineup in proposal.lineups {
         for at, spot in lineup {
           // "Fill the gaps" has to leave the plan's own spots where they are.
-          if spot != deal.spot or plan.breaks[lane].lineup.has(spot) { continue }
+          if spot != deal.spot or plan.breaks[lane_index].lineup.has(spot) { continue }
           var fewer = copy proposal.lineups
-          fewer[lane].remove(at)
+          fewer[lane_index].remove(at)
           if is_allowed(plan, fewer) {
             expect losses(plan, fewer) != losses(plan, proposal.lineups)
           }

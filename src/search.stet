@@ -30,7 +30,7 @@ fn Tally.off_terms(self) -> Int { @spots - @counted }
 
 // An open break, with the shortest match that's still possible and has it. Here a spot is the index
 // of its deal, and `booked` is the plan's tally of each.
-data Slot { lane: Size, stage: Stage, games_needed: Int, seconds: Int, booked: List<Tally> }
+data Slot { lane_index: Size, stage: Stage, games_needed: Int, seconds: Int, booked: List<Tally> }
 
 // `needed` and `booked` count showings in open breaks: enough for the promise, and in the plan now.
 // `spacers` can part its spot from a rival or from itself, and the shortest comes first.
@@ -67,7 +67,13 @@ pub fn Problem.new(plan: Plan) -> Problem {
     })
 
     tiers[games_needed - plan.endings.fewest].push(slots.size)
-    slots.push(Slot { lane: at, stage: lane.stage, games_needed, seconds: lane.seconds, booked })
+    slots.push(Slot {
+      lane_index: at,
+      stage: lane.stage,
+      games_needed,
+      seconds: lane.seconds,
+      booked,
+    })
   }
 
   tiers.retain(tier => not tier.is_empty())
@@ -99,8 +105,8 @@ data Cost { broken_promises: Int = 0, refunds: i128 = 0, missed_showings: Int = 
 Cost is Ordered
 
 // Between equal costs, it's better to change less, and then to repeat a spot less within a break.
-data Score { cost: Cost, changes: Int = 0, repeats: Int = 0 }
-Score is Ordered
+data Rank { cost: Cost, changes: Int = 0, repeats: Int = 0 }
+Rank is Ordered
 
 // Returns lineups that serve the aim better than both `start` and the plan do, if it finds any. The
 // same question always gets the same answer.
@@ -110,9 +116,9 @@ pub fn Problem.improve(self, start: Lineups, aim: Aim, rounds: Size = most_round
   // What was found for one aim may be worse at the next than doing nothing is.
   given = @rows_of(start, is_pinned: not aim.moves_others)
   standing = @rows_of(@current, is_pinned: not aim.moves_others)
-  var best = if @score(standing, aim).cost < @score(given, aim).cost { standing } else { given }
-  var best_score = @score(best, aim), rng = random.new(1)
-  first_cost = copy best_score.cost
+  var best = if @rank(standing, aim).cost < @rank(given, aim).cost { standing } else { given }
+  var best_rank = @rank(best, aim), rng = random.new(1)
+  first_cost = copy best_rank.cost
   size = @slots.size * @accounts.size * @endings.size
     + most_gaps * @accounts.sum(account => account.deal.promised)
   all_rounds = min(work_budget / size + 1, rounds)
@@ -131,17 +137,17 @@ pub fn Problem.improve(self, start: Lineups, aim: Aim, rounds: Size = most_round
     @place_waiting(edit rows, edit rng, uses_spacers, account => account.needed)
     @place_waiting(edit rows, edit rng, uses_spacers: false, account => account.booked)
     @take_spares_out(edit rows)
-    score = @score(rows, aim)
-    if score <= best_score { (best, best_score) = (rows, score) }
+    rank = @rank(rows, aim)
+    if rank <= best_rank { (best, best_rank) = (rows, rank) }
   }
 
-  if best_score.cost < first_cost { @lineups_of(best) } else { none }
+  if best_rank.cost < first_cost { @lineups_of(best) } else { none }
 }
 
 fn Problem.rows_of(self, lineups: Lineups, is_pinned: Bool) -> List<Row> {
   @slots.map(slot => {
     var row = Row { tallies: List.filled(@accounts.size, Tally {}), free: slot.seconds }
-    for at, spot in lineups[slot.lane] {
+    for at, spot in lineups[slot.lane_index] {
       deal = @accounts.find_where(account => account.deal.spot == spot)
         else panic("every spot has a deal")
       @insert(slot, edit row, at, Entry { deal, is_pinned })
@@ -156,7 +162,7 @@ fn Problem.lineups_of(self, rows: [Row]) -> Lineups {
   var lineups = @current
   for at, slot in @slots {
     if changes(slot, rows[at]) > 0 {
-      lineups[slot.lane] = rows[at].entries.map(entry => copy @spot(entry.deal))
+      lineups[slot.lane_index] = rows[at].entries.map(entry => copy @spot(entry.deal))
     }
   }
 
@@ -172,24 +178,24 @@ fn Problem.showings(self, rows: [Row], deal: Size, games: Int) -> Size {
   shown
 }
 
-fn Problem.score(self, rows: [Row], aim: Aim) -> Score {
-  var score = Score { cost: Cost {} }
+fn Problem.rank(self, rows: [Row], aim: Aim) -> Rank {
+  var rank = Rank { cost: Cost {} }
   for deal, account in @accounts {
     for ending in @endings {
       shown = @showings(rows, deal, ending.games)
       if shown >= account.deal.promised { break }  // A longer match has no fewer.
-      if aim is :keep_promises { score.cost.broken_promises += ending.weight }
-      score.cost.refunds += i128(account.deal.refund(shown)) * ending.weight
-      score.cost.missed_showings += account.deal.promised - shown
+      if aim is :keep_promises { rank.cost.broken_promises += ending.weight }
+      rank.cost.refunds += i128(account.deal.refund(shown)) * ending.weight
+      rank.cost.missed_showings += account.deal.promised - shown
     }
   }
 
   for at, slot in @slots {
-    score.changes += changes(slot, rows[at])
-    score.repeats += rows[at].tallies.sum(tally => tally.spots * tally.spots)
+    rank.changes += changes(slot, rows[at])
+    rank.repeats += rows[at].tallies.sum(tally => tally.spots * tally.spots)
   }
 
-  score
+  rank
 }
 
 // The spots that a break has gained or lost, or that a new order has brought on terms.
@@ -379,7 +385,7 @@ fn Problem.add_with_spacer(self, slot: Slot, edit row: Row, deal: Size, gap: Siz
   false
 }
 
-// The last position where the spot would count, and if possible one that isn't beside itself.
+// The last gap where the spot would count, and if possible one that isn't beside itself.
 fn Problem.find_gap(self, slot: Slot, row: Row, deal: Size, latest: Size) -> Size? {
   var fallback: Size? = none
   earliest = if @position(deal) is none { max(latest + 1 - most_gaps, 0) } else { latest }

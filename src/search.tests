@@ -4,8 +4,8 @@ import ./fixtures {
 }
 
 // Whether a proposal may give a break these spots, though a move by hand always could.
-fn spares_advertisers(plan: Plan, lane: Size, lineup: [Spot]) -> Bool {
-  (stage, now) = (plan.breaks[lane].stage, plan.breaks[lane].lineup)
+fn spares_advertisers(plan: Plan, at: Size, lineup: [Spot]) -> Bool {
+  (stage, now) = (plan.breaks[at].stage, plan.breaks[at].lineup)
   plan.deals.all(deal => {
     spots_off_terms(deal, stage, lineup) <= spots_off_terms(deal, stage, now)
       and doubles(deal, lineup) <= doubles(deal, now)
@@ -72,18 +72,18 @@ fn worth(plan: Plan, aim: Aim) -> Int {
   )
 }
 
-// Tries every lineup that a proposal could have, in the open breaks from `lane` on.
-fn most_worth(plan: Plan, aim: Aim, lane: Size, lineup: List<Spot> = []) -> Int? {
-  if lane == plan.breaks.size { return worth(plan, aim) }
-  if plan.breaks[lane].status is not :open { return most_worth(plan, aim, lane + 1) }
+// Tries every lineup that a proposal could have, in the open breaks from `at` on.
+fn most_worth(plan: Plan, aim: Aim, at: Size, lineup: List<Spot> = []) -> Int? {
+  if at == plan.breaks.size { return worth(plan, aim) }
+  if plan.breaks[at].status is not :open { return most_worth(plan, aim, at + 1) }
 
-  if not spares_advertisers(plan, lane, lineup) { return none }
+  if not spares_advertisers(plan, at, lineup) { return none }
   var trial = copy plan, lineups = plan.lineups()
-  lineups[lane] = lineup
+  lineups[at] = lineup
   trial.rearrange(lineups) catch _ { return none }
-  var best = try most_worth(trial, aim, lane + 1)
+  var best = try most_worth(trial, aim, at + 1)
   for deal in plan.deals {
-    if most_worth(plan, aim, lane, lineup + [deal.spot]) is some(more) { best = max(best, more) }
+    if most_worth(plan, aim, at, lineup + [deal.spot]) is some(more) { best = max(best, more) }
   }
 
   best

@@ -45,7 +45,7 @@ pub spec fn keeps_rivals_apart(lineup: [Spot]) -> Bool {
   }
 }
 
-// Returns the position of the first spot that comes straight after a rival.
+// Returns the index of the first spot that comes straight after a rival.
 pub fn find_clash(lineup: [Spot]) -> Size? {
   claim (result is none) == keeps_rivals_apart(lineup)
   claim if result is some(at) { 1 <= at < lineup.size }

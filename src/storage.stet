@@ -45,9 +45,9 @@ fn stray_in(saved: [u8]) -> Spot? {
   find_stray(parts.deals, parts.breaks, parts.breaks.map(lane => lane.lineup))
 }
 
-fn check_names_differ(signed: [Deal]) {
+fn check_names_differ(deals: [Deal]) {
   var taken = Set<Text>()
-  for deal in signed {
+  for deal in deals {
     if not taken.add(unicode.name_key(deal.spot.advertiser)) {
       fail SharedName { advertiser: deal.spot.advertiser }
     }

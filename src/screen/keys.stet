@@ -27,7 +27,7 @@ fn while_browsing(edit state: App) {
   if ui.is_pressed(:char(' '), help: "move") or ui.is_pressed(:enter) { state.pick_up() }
   if ui.is_pressed(:char('x')) { state.take_out() }
   if ui.is_pressed(:char('X')) { state.clear_off_terms() }
-  if ui.is_pressed(:char('b')) { state.open(forms.new_break(near: state.lane + 1)) }
+  if ui.is_pressed(:char('b')) { state.open(forms.new_break(near: state.lane_index + 1)) }
   if ui.is_pressed(:char('n')) { state.open(forms.new_deal()) }
   if ui.is_pressed(:char('c')) { state.open(forms.chances(state.plan().endings)) }
   if ui.is_pressed(:char('e')) { state.edit_selection() }

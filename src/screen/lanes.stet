@@ -43,7 +43,7 @@ pub fn draw(edit frame: Frame, state: App) {
     else return frame.put(1, 1, "No breaks yet. Press b to add one.", muted)
   scale = Scale { columns: layout.track_width, seconds: longest }
   lineups = state.shown_lineups()
-  (first, end) = styles.visible_rows(plan.breaks.size, state.lane, frame.rows - 1)
+  (first, end) = styles.visible_rows(plan.breaks.size, state.lane_index, frame.rows - 1)
   styles.mark_hidden_rows(edit frame, first, end, plan.breaks.size)
   for at in first..end {
     row = row_of(state, at, lineups[at], is_top: at == first)
@@ -73,7 +73,11 @@ fn row_of(state: App, at: Size, lineup: [Spot], is_top: Bool) -> Row {
     lane,
     lineup,
     marks: marks_of(plan, lane, lineup, is_proposal: state.mode is :choosing(_, _)),
-    selected_spot: if state.pane is :lanes and at == state.lane { state.position } else { none },
+    selected_spot: if state.pane is :lanes and at == state.lane_index {
+      state.spot_index
+    } else {
+      none
+    },
     shows_stage: is_top or plan.breaks[at - 1].stage != lane.stage,
   }
 }

@@ -12,11 +12,11 @@ const text_columns = 2
 
 pub fn draw(edit frame: Frame, state: App, plan: Plan) {
   has_focus = state.pane is :promises
-  (first, end) = styles.visible_rows(plan.deals.size, state.deal, frame.rows - 1)
+  (first, end) = styles.visible_rows(plan.deals.size, state.deal_index, frame.rows - 1)
   heading = if has_focus { focused } else { muted }
   var rows: List<List<Run>> = [titles(plan).map(text => Run { text, style: heading })]
   for at in first..end {
-    is_selected = has_focus and at == state.deal
+    is_selected = has_focus and at == state.deal_index
     if is_selected { frame.put(0, rows.size, "▶", focused) }
     rows.push(cells(plan, plan.deals[at], is_selected, frame.columns))
   }

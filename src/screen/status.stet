@@ -57,6 +57,6 @@ fn about_terms(state: App, deal: Deal) -> Text? {
   if deal.terms == Terms {} { return none }
   lane = state.selected_break() else return "Terms: {deal.terms.describe()}"
   if lane.status.is_lost() { return none }
-  breach = try state.plan().breaches(lane.stage, lane.lineup)[state.position]
+  breach = try state.plan().breaches(lane.stage, lane.lineup)[state.spot_index]
   "Off terms: {breach.reason()}"
 }

@@ -10,7 +10,7 @@ test "a break airs only after y, and then its spots stay put" {
   expect desk.press(down + "a").contains("Opener comes first.")
   expect desk.press(up + "a").contains("Has Opener aired?")
   expect line_with(desk.press("n"), "Opener").contains("100%")
-  expect line_with(desk.press("ay"), "Opener").contains("aired") and desk.state.lane == 1
+  expect line_with(desk.press("ay"), "Opener").contains("aired") and desk.state.lane_index == 1
 
   aired = copy desk.state.plan()
   _ = desk.press(up + each(" ", "x", "D", "l", "u", "\tD"))

@@ -90,5 +90,5 @@ test "D deletes the selected break or advertiser" {
   var desk = Desk(plan_with([[volt], [], [], [fizz]]))
   _ = desk.press(down.repeat(3) + "D\t" + down.repeat(2) + "D")
   expect desk.state.plan().lineups() == [[], [], []]
-  expect desk.state.lane == 2 and desk.state.deal == 1
+  expect desk.state.lane_index == 2 and desk.state.deal_index == 1
 }

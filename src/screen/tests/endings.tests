@@ -216,7 +216,7 @@ test "whatever is corrected, a break is open exactly when it's unmarked and can 
     first_open = before.breaks.find_where(lane => lane.status is :open) else at
     key = "aalloogcur".char_list()[rng.below(10)]
     desk.go_to(if key == 'a' and rng.chance(0.6) { first_open } else { at })
-    selected = copy desk.state.lane
+    selected = copy desk.state.lane_index
     if key == 'r' { desk.restart() }
     screen = match key {
       'a' => desk.press("ay")
