@@ -4,8 +4,9 @@ import ./breaks { Break, Game, Stage }
 import ./deals { Deal, Dollars, Showings, max_dollars, max_showings }
 import ./endings { Chance, Chances, Endings, Score, can_follow }
 import ./history { Change }
+import ./names
 import ./plans { Plan }
-import ./spots { Name, Seconds, Sector, Spot, max_seconds, visible_key, without_invisible }
+import ./spots { Name, Seconds, Sector, Spot, max_seconds }
 import ./terms { PerBreak, Position, Terms, is_in_order, max_per_break }
 
 pub type Subject =
@@ -250,7 +251,7 @@ fn Field.name(self) -> Name { Name.of(unicode.trim(@value)) else fail @not_a_nam
 // A saved name stays as it is unless the field is changed, even if nothing of it shows.
 fn Field.advertiser(self, saved: Name?) -> Name {
   if saved is some(name) and @value == name { return name }
-  if visible_key(@value).is_empty() { fail @not_a_name() }
+  if names.visible_key(@value).is_empty() { fail @not_a_name() }
   @name()
 }
 
@@ -259,7 +260,7 @@ fn Field.advertiser(self, saved: Name?) -> Name {
 // advertiser out of its rivals' sector.
 fn Field.sector(self, saved: Sector) -> Sector {
   if @value == saved { return saved }
-  Sector.of(unicode.name_key(unicode.words(without_invisible(@value)).join(" ")))
+  Sector.of(unicode.name_key(unicode.words(names.without_invisible(@value)).join(" ")))
     else fail @mistake("must be printable text")
 }
 

@@ -5,8 +5,9 @@ import unicode
 import ./breaks { Break, Stage }
 import ./deals { Deal }
 import ./endings { Chances, Endings, even_best_of_five }
+import ./names
 import ./refusals { Refusal }
-import ./spots { Name, Seconds, Spot, keeps_rivals_apart, visible_key }
+import ./spots { Name, Seconds, Spot, keeps_rivals_apart }
 import ./terms { Breach, Terms }
 
 pub type Plan {
@@ -46,18 +47,19 @@ pub type Plan {
     (lane.status is not :aired or lane.stage.games_needed() <= @endings.fewest)
       and (lane.status is not :open or lane.stage.games_needed() <= @endings.most)
   }
-  // No change gives two advertisers one name, in any spelling, or one could be its own rival. A
-  // reader's claim can't call `name_key`, so storage tests the plan that it starts from.
+  // No change gives two advertisers one name, in any spelling, or one could be its own rival. This
+  // is the first rule in names.stet. Storage checks it of a plan that's loaded, so that it can say
+  // which name is shared, as a broken claim couldn't.
   claim every method {
     if names_differ((old self).deals) { names_differ(@deals) }
   }
-  // **No second name.** Two names look alike only if both were there before, as they may be in a
-  // plan from an earlier version.
+  // **No second name,** which is the second rule there. Two names look alike only if both were
+  // there before, as they may be in a plan from an earlier version.
   claim every method {
     every one in @deals {
       every other in @deals {
         one.spot.advertiser == other.spot.advertiser
-          or visible_key(one.spot.advertiser) != visible_key(other.spot.advertiser)
+          or names.visible_key(one.spot.advertiser) != names.visible_key(other.spot.advertiser)
           or any earlier in (old self).deals { earlier.spot.advertiser == one.spot.advertiser }
       }
     }
@@ -195,13 +197,10 @@ fn check_none_aired(lanes: [Break], is_later: fn(Break) -> Bool) {
   }
 }
 
-// A plan with two names of one `name_key` wouldn't open again, so that's tested in its own right.
 fn check_name_is_free(deals: [Deal], name: Name, except: Size?) {
   for at, deal in deals {
     other = deal.spot.advertiser
-    is_same =
-      unicode.name_key(other) == unicode.name_key(name) or visible_key(other) == visible_key(name)
-    if some(at) != except and is_same { fail Refusal.name_taken(other) }
+    if some(at) != except and names.clash(other, name) { fail Refusal.name_taken(other) }
   }
 }
 

@@ -14,22 +14,6 @@ pub type Sector = Text
 
 fn is_printable(text: Str) -> Bool { text.chars.all(char => not char.is_unsafe_to_print()) }
 
-// Drops the characters that Unicode calls default ignorable, such as zero-width spaces. Those that
-// are unsafe to print stay, so that a name or a sector is still refused for them.
-pub fn without_invisible(text: Str) -> Text {
-  var visible = ""
-  for char in text.chars {
-    if char.is_unsafe_to_print() or not unicode.is_default_ignorable(char) {
-      visible.push_char(char)
-    }
-  }
-
-  visible
-}
-
-// Names that differ only in capitals or in invisible characters have one key.
-pub fn visible_key(name: Str) -> Text { unicode.name_key(without_invisible(name)) }
-
 // An advertiser has one commercial, so all of its spots are equal.
 pub data Spot { advertiser: Name, sector: Sector, seconds: Seconds }
 

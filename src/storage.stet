@@ -1,10 +1,10 @@
 // The files in an event's folder.
 import io
 import json { Json }
-import unicode
 import ./breaks { Break }
 import ./deals { Deal }
 import ./log
+import ./names
 import ./plans { Plan, find_stray, names_differ }
 import ./spots { Spot }
 
@@ -45,10 +45,11 @@ fn stray_in(saved: [u8]) -> Spot? {
   find_stray(parts.deals, parts.breaks, parts.breaks.map(lane => lane.lineup))
 }
 
+// Names that only look alike are let through, so that a plan from an earlier version opens.
 fn check_names_differ(deals: [Deal]) {
   var taken = Set<Text>()
   for deal in deals {
-    if not taken.add(unicode.name_key(deal.spot.advertiser)) {
+    if not taken.add(names.spelling_key(deal.spot.advertiser)) {
       fail SharedName { advertiser: deal.spot.advertiser }
     }
   }

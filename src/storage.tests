@@ -1,5 +1,6 @@
 import sim
 import system { FakeDisk }
+import unicode
 import ./spots { Name, Sector }
 import ./terms { Terms }
 import ./fixtures { drawn_plan, fizz, plan_with, pop, volt }
