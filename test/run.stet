@@ -57,6 +57,29 @@ fn start_event(plan: Plan) {
   storage.save_plan("final", plan)
 }
 
+// These two follow README.md's steps.
+fn readme_demo() {
+  start_event(sample.plan())
+  play([
+    (sweep, "Expected earnings $427,000"),
+    ("p", "Trophy +Roamer +Volt"),
+    ("\r" + down.repeat(3) + "ayw", "Saved the final log"),
+  ])
+  if not io.read_text("final/log.txt").ends_with("$745,000  $167,000  $578,000\n") {
+    panic("the log's totals aren't README.md's")
+  }
+}
+
+fn readme_own_event() {
+  io.remove_tree("final")
+  play([
+    ("c{clear}3\r{clear}60 40\r", "2 games 60%"),
+    ("bDecider\r60\r3\r", "Game 3  Decider"),
+    ("nFizz\rdrinks\r30\r1\r1000\r\r", "short"),
+    ("  ", "Expected earnings $400"),
+  ])
+}
+
 fn sweep_with_a_restart() {
   start_event(sample.plan())
   play([(sweep, "6 spots have no place")])
@@ -167,6 +190,8 @@ fn prompt_proposals() {
 }
 
 fn main() {
+  readme_demo()
+  readme_own_event()
   sweep_with_a_restart()
   scores_with_a_restart()
   corrections_with_a_restart()
